@@ -1,0 +1,31 @@
+// Small sewers for the tests of every module.
+import ./sewer { Manhole, Pipe, Survey }
+
+pub fn manhole(id: Str) -> Manhole { Manhole { id, cover: 12, invert: 9, access: :accessible } }
+
+// Reads "A>B" as a gravity pipe named AB, and "A^B" as a pumped one.
+pub fn pipe(sketch: Str) -> Pipe {
+  is_pumped = sketch.has('^')
+  (from, some(to)) = sketch.cut(if is_pumped { '^' } else { '>' }) else panic("a pipe has two ends")
+  Pipe { id: "{from}{to}", from, to, is_pumped, length: 50, diameter: 0.3 }
+}
+
+// Builds a sewer that's flooded at F from a sketch such as "F>A A>B". Its manholes are all alike:
+// the channel is at 9 m, the top of the pipes at 9.3 m, and the cover at 12 m.
+pub fn survey(sketch: Str, failed: [Str] = [], unfetched: [Str] = []) -> Survey {
+  var built = Survey.new("F")
+  for word in sketch.words() {
+    link = pipe(word)
+    for id in [link.from, link.to] {
+      if failed.has(id) {
+        built.add_failure(id, "no answer")
+      } else if not unfetched.has(id) {
+        built.add(manhole(id), [link])
+      }
+    }
+  }
+
+  built
+}
+
+pub fn names(pipes: [Pipe]) -> Text { pipes.map(link => link.id).join(" ") }

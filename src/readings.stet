@@ -18,7 +18,11 @@ pub data Sensor { id: Text, manhole: Text, status: Status }
 
 pub data Freshness { now: Moment, max_age: Duration }
 
-pub type Distrust = faulty(reason: Text) | stale(age: Duration) | unsurveyed
+pub type Distrust =
+  | faulty(reason: Text)
+  | stale(age: Duration)
+  | unsurveyed
+  | contradicted(manhole: Text)
 
 pub type Verdict = trusted(Height) | set_aside(Distrust)
 

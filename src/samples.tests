@@ -1,5 +1,6 @@
 // Small sewers for the tests of every module.
-import ./sewer { Manhole, Pipe, Survey }
+import ./readings { Freshness, Reading, Sensor }
+import ./sewer { Height, Manhole, Metres, Pipe, Survey }
 
 pub fn manhole(id: Str) -> Manhole { Manhole { id, cover: 12, invert: 9, access: :accessible } }
 
@@ -29,3 +30,18 @@ pub fn survey(sketch: Str, failed: [Str] = [], unfetched: [Str] = []) -> Survey 
 }
 
 pub fn names(pipes: [Pipe]) -> Text { pipes.map(link => link.id).join(" ") }
+
+pub const freshness = Freshness { now: Moment.epoch(), max_age: 15m }
+
+pub fn sensor(at: Str, height: Height, age: Duration = 0s) -> Sensor {
+  reading = Reading { taken: freshness.now - age, distance: height, reference: :above_datum }
+  Sensor { id: "s{at}", manhole: at, status: :working(reading) }
+}
+
+// Reads "A=12 B=9.1" as fresh readings of those heights.
+pub fn sensors(sketch: Str) -> List<Sensor> {
+  sketch.words().map(word => {
+    (at, some(number)) = word.cut('=') else panic("a reading has a height")
+    sensor(at, Height(Metres.read(number) else panic("a height is a number")))
+  })
+}

@@ -1,0 +1,83 @@
+// Catches sensors that are wrong but don't say so. Water runs downhill, so without a pump it can't
+// stand higher in one manhole than in another that drains into it.
+import ./readings { Freshness, Sensor, Verdict, is_sound, tolerance }
+import ./sewer { Height, Survey }
+
+pub data Checked { sensor: Sensor, verdict: Verdict }
+
+data WaterMark { manhole: Text, height: Height }
+
+// Gives each sensor its verdict. Their manholes have to be in the survey.
+pub fn check(survey: Survey, sensors: [Sensor], freshness: Freshness) -> List<Checked> {
+  claim result.size == sensors.size
+  claim every i, checked in result {
+    checked.sensor == sensors[i]
+      and if checked.verdict is :trusted(_) { is_sound(sensors[i], freshness) }
+  }
+
+  var all = List<Checked>()
+  for sensor in sensors {
+    verdict = readings.judge(sensor, survey.manholes[sensor.manhole], freshness)
+    all.push(Checked { sensor, verdict })
+  }
+
+  // The overflow is certain, so a sensor that contradicts it goes before it can discredit others.
+  if survey.flood_height() is some(height) {
+    set_aside(edit all, disputes(survey, marks(all), [
+      WaterMark { manhole: survey.flooded, height },
+    ]))
+  }
+
+  remaining = marks(all)
+  set_aside(edit all, disputes(survey, remaining, remaining))
+  all
+}
+
+fn marks(all: [Checked]) -> List<WaterMark> {
+  all.filter_map(checked => {
+    :trusted(height) = checked.verdict else return none
+    WaterMark { manhole: checked.sensor.manhole, height }
+  })
+}
+
+// All of a manhole's sensors go together, so that a dispute can't change which of them is believed.
+fn set_aside(edit all: List<Checked>, disputed: Map<Text, Text>) {
+  for edit checked in all {
+    if checked.verdict is :trusted(_) and disputed.get(checked.sensor.manhole) is some(other) {
+      checked.verdict = :set_aside(:contradicted(other))
+    }
+  }
+}
+
+// Maps the manhole of each mark that a witness contradicts to that witness's manhole.
+fn disputes(survey: Survey, questioned: [WaterMark], witnesses: [WaterMark]) -> Map<Text, Text> {
+  rising = witnesses.sorted_by(mark => mark.height)
+  lowest_above = spread(rising, id => survey.next_below(id))
+  highest_below = spread(rising.reversed(), id => survey.next_above(id))
+
+  var disputed = Map<Text, Text>()
+  for mark in questioned {
+    if highest_below.get(mark.manhole) is some(high) and high.height - mark.height > tolerance {
+      disputed[mark.manhole] = high.manhole
+    } else if lowest_above.get(mark.manhole) is some(low) and mark.height - low.height > tolerance {
+      disputed[mark.manhole] = low.manhole
+    }
+  }
+
+  disputed
+}
+
+// Gives each manhole the first of the marks that reaches it, counting its own.
+fn spread(sources: [WaterMark], neighbours: fn(Str) -> List<Text>) -> Map<Text, WaterMark> {
+  var reached = Map<Text, WaterMark>()
+  for mark in sources {
+    var waiting: List<Text> = [mark.manhole]
+    while waiting.pop() is some(id) {
+      if reached.has(id) { continue }
+      reached[id] = mark
+      waiting.append(neighbours(id))
+    }
+  }
+
+  reached
+}

@@ -1,0 +1,43 @@
+import ./samples
+
+// The manholes of the sensors that are still trusted. The flood at F stands at 12 m.
+fn trusted(pipes: Str, heights: Str) -> Text {
+  all = check(samples.survey(pipes), samples.sensors(heights), samples.freshness)
+  marks(all).map(mark => mark.manhole).join(" ")
+}
+
+test "heights that fall or stay level along the flow are all trusted" {
+  expect trusted("U>F F>A A>B B>C", "U=12 A=11.9 B=12.05 C=9.1") == "U A B C"
+}
+
+test "a sensor that's stuck low above backed-up water goes, along with its accuser" {
+  expect trusted("F>A A>B B>C C>D", "A=9.1 C=12 D=9.1") == "D"
+  expect trusted("F>A A>B B>C", "A=9.1 B=9.1 C=12") == ""
+}
+
+test "a sensor that denies the overflow goes, and takes no other with it" {
+  expect trusted("U>F F>A", each("F=9.1 A=12", "U=9.1 A=12")) == "A"
+}
+
+test "two sensors in one manhole have to agree" {
+  expect trusted("F>A", "A=9.1 A=9.25") == "A A"
+  expect trusted("F>A", "A=9.1 A=9.251") == ""
+}
+
+test "a dispute over one sensor takes the others in its manhole" {
+  expect trusted("F>A A>B", "A=9.15 B=9.25 B=9.35") == ""
+}
+
+test "heights aren't compared across a pump" {
+  expect trusted("P^F F>A A^B", "P=9.1 A=9.1 B=12") == "P A B"
+}
+
+test "a loop in the map doesn't keep the check going" {
+  expect trusted("F>A A>B B>A", "A=12 B=12") == "A B"
+}
+
+test "a stale sensor discredits no other" {
+  sensors = [samples.sensor("A", 9.1, age: 1h), samples.sensor("B", 12)]
+  all = check(samples.survey("F>A A>B"), sensors, samples.freshness)
+  expect all.map(checked => checked.verdict) == [:set_aside(:stale(1h)), :trusted(12)]
+}

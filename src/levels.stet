@@ -1,0 +1,66 @@
+// What the trusted heights say about the water in each manhole.
+import ./cross_check { Checked }
+import ./readings { tolerance }
+import ./sewer { Height, Metres, Survey }
+
+pub type Water =
+  | normal           // It flows freely, lower than the flood.
+  | at_flood_height  // It's backed up, and level with the flood.
+  | backed_up        // It's backed up, to some other height.
+  | inconclusive
+
+pub data Level { height: Height, water: Water }
+
+// By the manhole's id. A manhole with no trusted sensor has no entry.
+pub type Levels = Map<Text, Level>
+
+pub fn has_water(levels: Levels, id: Str, water: Water) -> Bool {
+  levels.get(id) is some(level) and level.water == water
+}
+
+// Where a manhole has several trusted sensors, the highest counts.
+pub fn measure(survey: Survey, sensors: [Checked]) -> Levels {
+  claim every id, _ in result {
+    any checked in sensors {
+      checked.sensor.manhole == id and checked.verdict is :trusted(_)
+    }
+  }
+
+  var levels = Map<Text, Level>()
+  for checked in sensors {
+    :trusted(height) = checked.verdict else continue
+    id = checked.sensor.manhole
+    if levels.get(id) is some(level) and level.height >= height { continue }
+    water = classify(height, normal_limit(survey, id), survey.flood_height())
+    levels[id] = Level { height, water }
+  }
+
+  levels
+}
+
+// The height at which a manhole begins to count as backed up.
+fn normal_limit(survey: Survey, id: Str) -> Metres? {
+  manhole = survey.manholes[id]
+  outlets = survey.outlets(id)
+  if outlets.any(pipe => pipe.is_pumped) { return try manhole.high_water }
+
+  pipes = if outlets.is_empty() { survey.inlets(id) } else { outlets }
+  if pipes.any(pipe => pipe.diameter is none) { return none }
+  (try manhole.invert) + (try pipes.filter_map(pipe => pipe.diameter).min())
+}
+
+fn classify(height: Height, limit: Metres?, flood_height: Height?) -> Water {
+  claim if result is :normal { limit is some(top) and height < top }
+  claim if result is :at_flood_height {
+    flood_height is some(flood) and flood - 0.15 <= height <= flood + 0.15
+  }
+
+  if limit is some(top) and height < top {
+    // The flood can't rise into a pipe that lies higher, so that would be low whatever is blocked.
+    is_out_of_reach = flood_height is some(flood) and height >= flood - tolerance
+    return if is_out_of_reach { :inconclusive } else { :normal }
+  }
+
+  if flood_height is some(flood) and (height - flood).abs() <= tolerance { return :at_flood_height }
+  if limit is none { :inconclusive } else { :backed_up }
+}

@@ -1,4 +1,6 @@
 // Small sewers for the tests of every module.
+import ./cross_check
+import ./levels
 import ./readings { Freshness, Reading, Sensor }
 import ./sewer { Height, Manhole, Metres, Pipe, Survey }
 
@@ -44,4 +46,8 @@ pub fn sensors(sketch: Str) -> List<Sensor> {
     (at, some(number)) = word.cut('=') else panic("a reading has a height")
     sensor(at, Height(Metres.read(number) else panic("a height is a number")))
   })
+}
+
+pub fn measured(sewer: Survey, heights: Str) -> levels.Levels {
+  levels.measure(sewer, cross_check.check(sewer, sensors(heights), freshness))
 }

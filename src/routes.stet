@@ -1,0 +1,111 @@
+// The pipes that the flood would drain through, which is where its cause has to be. A route ends
+// at normal flow or at a pump, since water doesn't back up through either.
+import graph
+import ./levels { Levels, has_water }
+import ./sewer { Pipe, Survey }
+
+pub data Routes {
+  manholes: Set<Text>,  // Those that the flood reaches by gravity, nearest first.
+  pipes: List<Pipe>,    // Nearest first.
+}
+
+// Each pipe starts at the flooded manhole, or where an earlier gravity pipe ends.
+pub spec fn lead_from(pipes: [Pipe], flooded: Str) -> Bool {
+  every i in 0..pipes.size {
+    pipes[i].from == flooded
+      or any j in 0..i { not pipes[j].is_pumped and pipes[j].to == pipes[i].from }
+  }
+}
+
+// The manholes are the flooded one and the ends of the gravity pipes, which all lead from it.
+spec fn Routes.start_at(self, flooded: Str) -> Bool {
+  lead_from(@pipes, flooded)
+    and @manholes.has(flooded)
+    and every pipe in @pipes { pipe.is_pumped or @manholes.has(pipe.to) }
+    and every id in @manholes {
+      id == flooded or any pipe in @pipes { not pipe.is_pumped and pipe.to == id }
+    }
+}
+
+spec fn goes_on(survey: Survey, levels: Levels, pipes: [Pipe], id: Str) -> Bool {
+  has_water(levels, id, :normal) or every pipe in survey.outlets(id) { pipes.has(pipe) }
+}
+
+pub fn follow(survey: Survey, levels: Levels) -> Routes {
+  claim lead_from(result.pipes, survey.flooded)
+
+  // Only a pump or normal flow ends a route.
+  claim result.manholes.has(survey.flooded)
+  claim every pipe in result.pipes { pipe.is_pumped or result.manholes.has(pipe.to) }
+  claim every id in result.manholes {
+    has_water(levels, id, :normal) or every pipe in survey.outlets(id) { result.pipes.has(pipe) }
+  }
+
+  var routes = Routes { manholes: Set(), pipes: [] }, done = 0
+  routes.manholes.add(survey.flooded)
+  while done < routes.manholes.size {
+    invariant routes.start_at(survey.flooded)
+    invariant every k in 0..done {
+      goes_on(survey, levels, routes.pipes, routes.manholes.key_at(k))
+    }
+
+    id = copy routes.manholes.key_at(done)
+    if not has_water(levels, id, :normal) { routes.extend(survey, id) }
+    done += 1
+  }
+
+  routes
+}
+
+fn Routes.extend(edit self, survey: Survey, id: Str) {
+  proved require @start_at(survey.flooded), @manholes.has(id)
+
+  claim @start_at(survey.flooded)
+  claim @pipes == old @pipes + survey.outlets(id)
+  claim @manholes.size >= (old @manholes).size
+  claim every k in 0..(old @manholes).size { @manholes.key_at(k) == (old @manholes).key_at(k) }
+
+  for pipe in survey.outlets(id) {
+    @pipes.push(pipe)
+    if not pipe.is_pumped { @manholes.add(pipe.to) }
+  }
+}
+
+// Maps each pipe that the flood has plainly passed through to the manhole that shows it: one whose
+// water is level with the flood, and which the flood has no other way to reach.
+pub fn Routes.passed_through(self, levels: Levels) -> Map<Pipe, Text> {
+  claim every pipe, witness in result {
+    not pipe.is_pumped and has_water(levels, witness, :at_flood_height)
+  }
+
+  inlets = @pipes.group_by(pipe => pipe.to)
+  dominators = @gravity_graph().dominators(0)
+
+  var witnesses = Map<Pipe, Text>(), visited = Set<Int>()
+  for witness in @manholes {
+    if not has_water(levels, witness, :at_flood_height) { continue }
+
+    var at = @number(witness)
+    while at != 0 and visited.add(at) {
+      ways_in = inlets[@manholes.key_at(at)].filter(pipe => not pipe.is_pumped)
+      if ways_in is [only] { witnesses[only] = witness }
+      at = dominators.immediate_dominator(at) else panic("the flood reaches each of these manholes")
+    }
+  }
+
+  witnesses
+}
+
+// The flooded manhole is number 0.
+fn Routes.number(self, id: Str) -> Int {
+  @manholes.position(id) else panic("a gravity pipe's ends are on its route")
+}
+
+fn Routes.gravity_graph(self) -> graph.Graph {
+  var below = List.filled(@manholes.size, List<Int>())
+  for pipe in @pipes {
+    if not pipe.is_pumped { below[@number(pipe.from)].push(@number(pipe.to)) }
+  }
+
+  graph.Graph.of_lists(below)
+}

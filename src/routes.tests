@@ -1,0 +1,32 @@
+import ./samples { names }
+
+fn followed(pipes: Str, heights: Str) -> Text {
+  survey = samples.survey(pipes)
+  names(follow(survey, samples.measured(survey, heights)).pipes)
+}
+
+test followed {
+  "U>F F>A S>A A>B", ""          => "FA AB"
+  "F>A A>B B>C", "B=9.1"         => "FA AB"
+  "F>A A>B B>C", "B=10"          => "FA AB BC"
+  "F>W W^A A>B", ""              => "FW WA"
+  "F>A F>B A>J B>J J>K", "A=9.1" => "FA FB BJ JK"
+  "F>A A>B B>F", ""              => "FA AB BF"
+}
+
+fn passed(pipes: Str, heights: Str) -> Text {
+  survey = samples.survey(pipes)
+  water = samples.measured(survey, heights)
+  witnesses = follow(survey, water).passed_through(water)
+  witnesses.map((pipe, witness) => "{pipe.id} by {witness}").sorted().join(", ")
+}
+
+test passed {
+  "F>A A>B B>C", "B=12"             => "AB by B, FA by B"
+  "F>A A>B B>C", "A=12 B=12"        => "AB by B, FA by A"
+  "F>A A>B B>C", "B=11"             => ""
+  "F>W W^A A>B", "A=12 B=12"        => ""
+  "F>A A>B A>C B>J C>J J>K", "K=12" => "FA by K, JK by K"
+  "F>A A>B B>F", "F=12 A=12"        => "FA by A"
+  "F>F", "F=12"                     => ""
+}

@@ -1,0 +1,117 @@
+// Joins the pipes that are still suspected into stretches, and ranks those.
+import graph
+import ./sewer { Pipe }
+import ./signs { Sign, Signs }
+
+pub type Likelihood = likely | possible | unlikely
+
+pub data Clue { manhole: Text, sign: Sign }
+
+// One pump, or gravity pipes that run end to end with no fork and no sign between them.
+pub data Stretch {
+  pipes: List<Pipe>,
+  above: Clue,   // The nearest sign at or above its upper end.
+  below: Clue?,  // The nearest sign at or below its lower end.
+  likelihood: Likelihood,
+}
+
+pub fn Stretch.is_pump(self) -> Bool { @pipes[0].is_pumped }
+
+// From its upper end to its lower.
+pub fn Stretch.manholes(self) -> List<Text> {
+  var ids: List<Text> = [@pipes[0].from]
+  for pipe in @pipes { ids.push(pipe.to) }
+  ids
+}
+
+// Returns the likeliest first, and among equals the nearest to the flood. `suspects` are some of
+// `route_pipes`, in the same order.
+pub fn rank(suspects: [Pipe], route_pipes: [Pipe], signs: Signs) -> List<Stretch> {
+  claim every pipe in suspects {
+    any stretch in result { stretch.pipes.has(pipe) }
+  }
+
+  claim every stretch in result {
+    every pipe in stretch.pipes { suspects.has(pipe) }
+  }
+
+  links = Links {
+    inlets: route_pipes.filter(pipe => not pipe.is_pumped).group_by(pipe => pipe.to),
+    outlets: route_pipes.group_by(pipe => pipe.from),
+  }
+
+  join(suspects, links, signs)
+    .map(pipes => assess(pipes, links, signs))
+    .sorted_by(stretch => Int(stretch.likelihood))
+}
+
+// The routes' pipes, by manhole. A pump ends its route, so it's no manhole's inlet.
+type Links { inlets: Map<Text, List<Pipe>>, outlets: Map<Text, List<Pipe>> }
+
+fn Links.above(self, id: Str) -> List<Text> {
+  pipes = @inlets.get(id) else return []
+  pipes.map(pipe => pipe.from)
+}
+
+fn Links.below(self, id: Str) -> List<Text> {
+  pipes = @outlets.get(id) else return []
+  pipes.filter(pipe => not pipe.is_pumped).map(pipe => pipe.to)
+}
+
+fn Links.runs_through(self, id: Str) -> Bool {
+  @inlets.get(id) is some([_]) and @outlets.get(id) is some([outlet]) and not outlet.is_pumped
+}
+
+fn join(suspects: [Pipe], links: Links, signs: Signs) -> List<List<Pipe>> {
+  claim every pipe in suspects {
+    any run in result { run.has(pipe) }
+  }
+
+  claim every run in result {
+    every pipe in run { suspects.has(pipe) }
+  }
+
+  var runs = List<List<Pipe>>(), run_ending_at = Map<Text, Int>()
+  for pipe in suspects {
+    number = run_ending_at.get(pipe.from) else runs.size
+    if number == runs.size { runs.push([pipe]) } else { runs[number].push(pipe) }
+    if not pipe.is_pumped and links.runs_through(pipe.to) and not signs.has(pipe.to) {
+      run_ending_at[pipe.to] = number
+    }
+  }
+
+  runs
+}
+
+fn assess(pipes: [Pipe], links: Links, signs: Signs) -> Stretch {
+  claim result.pipes == pipes
+
+  first = pipes[0]
+  above = nearest(signs, first.from, id => links.above(id)) else panic("the flood is a sign")
+  if first.is_pumped {
+    likelihood = pump_likelihood(above.sign, above.manhole == first.from)
+    return Stretch { pipes, above, below: none, likelihood }
+  }
+
+  below = nearest(signs, pipes[pipes.size - 1].to, id => links.below(id))
+  Stretch { pipes, above, below, likelihood: gravity_likelihood(above.sign, below?.sign) }
+}
+
+fn nearest(signs: Signs, start: Str, neighbours: fn(Str) -> List<Text>) -> Clue? {
+  starts: List<Text> = [start]
+  manhole = try graph.first_reachable(starts, id => signs.has(id), id => neighbours(id))
+  Clue { manhole, sign: signs[manhole] }
+}
+
+table gravity_likelihood(above: Sign, below: Sign?) -> Likelihood {
+  :normal | _                        => :unlikely
+  _       | some(:overflowing) or some(:at_flood_height) => :unlikely
+  _       | some(:normal)            => :likely
+  _       | some(:backed_up) or none => :possible
+}
+
+table pump_likelihood(above: Sign, is_in_wet_well: Bool) -> Likelihood {
+  :normal | _     => :unlikely
+  _       | true  => :likely
+  _       | false => :possible
+}

@@ -1,0 +1,37 @@
+import ./routes
+import ./samples { names }
+
+// Ranks all of the routes' pipes, with none ruled out.
+fn ranked(pipes: Str, heights: Str) -> Text {
+  survey = samples.survey(pipes)
+  levels = samples.measured(survey, heights)
+  followed = routes.follow(survey, levels)
+  rank(followed.pipes, followed.pipes, signs.find(survey, levels, followed))
+    .map(stretch => "{stretch.likelihood.name} {names(stretch.pipes)}")
+    .join(", ")
+}
+
+test "backed-up water above normal flow comes first" {
+  expect ranked("F>A A>B B>C C>D", "C=9.1") == "likely FA AB BC"
+  expect ranked("F>A A>B B>C C>D", "A=11 C=9.1") == "likely AB BC, possible FA"
+}
+
+test "with no sensor below it, a stretch is only possible" {
+  expect ranked("F>A A>B", "") == "possible FA AB"
+}
+
+test "a stretch ends where routes part or meet" {
+  expect ranked("F>A A>B A>C C>D", "D=9.1") == "likely FA, likely AC CD, possible AB"
+  expect ranked("F>A F>B A>J B>J J>K K>L", "K=12")
+    == "possible KL, unlikely FA AJ, unlikely FB BJ, unlikely JK"
+}
+
+test "a pump is a stretch of its own, and the water beyond it says nothing" {
+  expect ranked("F>W W^A A>B", each("", "A=9.1", "A=12")) == "possible FW, possible WA"
+  expect ranked("F>W W^A", "W=12") == "likely WA, unlikely FW"
+  expect ranked("F^A", "") == "likely FA"
+}
+
+test "a loop in the map is cut where it closes" {
+  expect ranked("F>A A>B B>C C>A", "") == "possible FA, possible AB BC CA"
+}

@@ -51,6 +51,8 @@ fn Pipe.is_same_as(self, other: Pipe) -> Bool {
 
 pub fn Survey.add_failure(edit self, id: Str, reason: Str) { @failures[id] = reason }
 
+pub fn Survey.has_asked_for(self, id: Str) -> Bool { @manholes.has(id) or @failures.has(id) }
+
 pub fn Survey.outlets(self, id: Str) -> List<Pipe> {
   claim every pipe in result { pipe.from == id }
 

@@ -1,0 +1,124 @@
+// Joins the map to the sensors, and says where the blockage can be.
+import ./cross_check { Checked }
+import ./levels { Levels, has_water }
+import ./readings { Freshness, Sensor, is_sound }
+import ./routes { Routes, lead_from }
+import ./sewer { Pipe, Survey }
+import ./signs
+import ./stretches { Stretch }
+
+pub type Obstacle = request_failed(reason: Text) | out_of_reach
+
+// A manhole whose own pipes are unknown.
+pub data Branch { manhole: Text, obstacle: Obstacle, may_hide_blockage: Bool }
+
+pub data Findings {
+  sensors: List<Checked>,
+  levels: Levels,
+  pipes: List<Pipe>,           // Every pipe on the flood's routes, nearest first.
+  ruled_out: Map<Pipe, Text>,  // Each with the manhole whose sensor rules it out.
+  stretches: List<Stretch>,
+  unexplored: List<Branch>,
+  dead_ends: List<Text>,  // Manholes on the routes from which the map shows no way on.
+}
+
+spec fn has_sound_sensor(id: Str, sensors: [Sensor], freshness: Freshness) -> Bool {
+  any sensor in sensors { sensor.manhole == id and is_sound(sensor, freshness) }
+}
+
+// Whether the flood gets to this manhole by the listed pipes, without a pump.
+spec fn Findings.reach(self, survey: Survey, id: Str) -> Bool {
+  id == survey.flooded or any pipe in @pipes { not pipe.is_pumped and pipe.to == id }
+}
+
+pub fn diagnose(survey: Survey, sensors: [Sensor], freshness: Freshness) -> Findings {
+  // **A stale or faulty sensor never rules out a pipe,** either by ending a route or by keeping one
+  // of the route's pipes out of the stretches.
+  claim every id: Text {
+    if result.reach(survey, id) and not has_sound_sensor(id, sensors, freshness) {
+      every pipe in survey.outlets(id) { result.pipes.has(pipe) }
+    }
+  }
+
+  claim every pipe in result.pipes {
+    result.ruled_out.has(pipe) or any stretch in result.stretches { stretch.pipes.has(pipe) }
+  }
+
+  claim every _, witness in result.ruled_out { has_sound_sensor(witness, sensors, freshness) }
+
+  // **Every stretch is connected to the flooded manhole by listed pipes.**
+  claim every stretch in result.stretches {
+    every pipe in stretch.pipes { result.pipes.has(pipe) }
+  }
+
+  claim lead_from(result.pipes, survey.flooded)
+
+  // **A failed request is an unexplored branch, and never a dead end.**
+  claim every id, _ in survey.failures {
+    any branch in result.unexplored { branch.manhole == id }
+  }
+
+  claim every id in result.dead_ends {
+    not survey.failures.has(id) and survey.manholes.has(id) and survey.outlets(id).is_empty()
+  }
+
+  // **No route stops unannounced** at a manhole that wasn't fetched.
+  claim every id: Text {
+    if result.reach(survey, id) and not survey.manholes.has(id) {
+      any branch in result.unexplored { branch.manhole == id and branch.may_hide_blockage }
+    }
+  }
+
+  checked = cross_check.check(survey, sensors, freshness)
+  water = levels.measure(survey, checked)
+  prove every id, _ in water { has_sound_sensor(id, sensors, freshness) }
+
+  followed = routes.follow(survey, water)
+  ruled_out = followed.passed_through(water)
+  suspects = followed.pipes.filter(pipe => not ruled_out.has(pipe))
+  Findings {
+    stretches: stretches.rank(suspects, followed.pipes, signs.find(survey, water, followed)),
+    unexplored: unexplored_branches(survey, followed),
+    dead_ends: followed.manholes.keys().filter(id => is_dead_end(survey, water, id)),
+    sensors: checked,
+    levels: water,
+    pipes: followed.pipes,
+    ruled_out,
+  }
+}
+
+fn unexplored_branches(survey: Survey, followed: Routes) -> List<Branch> {
+  claim every id, _ in survey.failures {
+    any branch in result { branch.manhole == id }
+  }
+
+  claim every id in followed.manholes {
+    survey.manholes.has(id)
+      or any branch in result { branch.manhole == id and branch.may_hide_blockage }
+  }
+
+  var branches = List<Branch>()
+  for manhole, reason in survey.failures {
+    invariant every branch in branches {
+      branch.may_hide_blockage == followed.manholes.has(branch.manhole)
+    }
+
+    may_hide_blockage = followed.manholes.has(manhole)
+    branches.push(Branch { manhole, obstacle: :request_failed(reason), may_hide_blockage })
+  }
+
+  for manhole in followed.manholes {
+    if not survey.has_asked_for(manhole) {
+      branches.push(Branch { manhole, obstacle: :out_of_reach, may_hide_blockage: true })
+    }
+  }
+
+  branches
+}
+
+fn is_dead_end(survey: Survey, water: Levels, id: Str) -> Bool {
+  survey.manholes.has(id)
+    and not survey.failures.has(id)
+    and survey.outlets(id).is_empty()
+    and not has_water(water, id, :normal)
+}

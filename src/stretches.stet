@@ -24,6 +24,10 @@ pub fn Stretch.manholes(self) -> List<Text> {
   ids
 }
 
+pub fn Stretch.knows_water_in(self, id: Str) -> Bool {
+  @above.manhole == id or (@below is some(clue) and clue.manhole == id)
+}
+
 // Returns the likeliest first, and among equals the nearest to the flood. `suspects` are some of
 // `route_pipes`, in the same order.
 pub fn rank(suspects: [Pipe], route_pipes: [Pipe], signs: Signs) -> List<Stretch> {

@@ -8,6 +8,10 @@ pub type Height = Metres where -10_000 <= it <= 10_000
 // The range is far more than any pipe measures, and keeps a sum of lengths from overflowing.
 pub type Length = Metres where 0 <= it <= 1_000_000
 
+pub fn height_of(metres: F64) -> Height? { Height.of(try Metres.from_float(metres, :half_even)) }
+
+pub fn length_of(metres: F64) -> Length? { Length.of(try Metres.from_float(metres, :half_even)) }
+
 // Any place where pipes meet or end, including a pump's wet well and an outfall.
 pub data Manhole {
   id: Text,

@@ -1,0 +1,84 @@
+// The utility's map. API.md describes what it answers.
+import json { Json }
+import ./remote { Server, bad_answer }
+import ./sewer { Height, Length, Manhole, Metres, Pipe }
+
+pub data Address is Json { address: Text, manhole: Id }
+
+data Addresses is Json { matches: List<Address> }
+
+pub type Id = Text where not it.is_blank(), "can't be blank"
+
+// `pipes` has no default, or an answer that lacked them would pass for a dead end.
+data ManholeJson is Json {
+  id: Id,
+  location: Text?,
+  cover_m: F64?,
+  invert_m: F64?,
+  high_water_m: F64?,
+  access: Text?,
+  outfall: Bool = false,
+  pipes: List<PipeJson>,
+}
+
+type PipeKind = gravity | pumped
+
+data PipeJson { id: Id, from: Id, to: Id, kind: PipeKind, length_m: F64, diameter_mm: F64? }
+
+pub fn find_address(map: Server, address: Str) -> List<Address> {
+  map.get<Addresses>("/addresses?q={address}").matches
+}
+
+// Returns the manhole, and every pipe that enters or leaves it.
+pub fn fetch_manhole(map: Server, id: Str) -> (Manhole, List<Pipe>) {
+  sent = map.get<ManholeJson>("/manhole?id={id}")
+  if sent.id != id { fail bad_answer("it describes {sent.id}") }
+
+  (to_manhole(sent), sent.pipes.map(pipe => to_pipe(pipe, id)))
+}
+
+fn to_manhole(sent: ManholeJson) -> Manhole {
+  var cover = to_height(sent.cover_m), invert = to_height(sent.invert_m)
+  if (cover, invert) is (some(top), some(bottom)) and top <= bottom {
+    // One of them is wrong, and there's no telling which.
+    cover = none
+    invert = none
+  }
+
+  access = sent.access else "access unknown"
+  Manhole {
+    id: sent.id,
+    location: sent.location,
+    cover,
+    invert,
+    high_water: to_height(sent.high_water_m),
+    access: if access == "accessible" { :accessible } else { :barred(access) },
+    is_outfall: sent.outfall,
+  }
+}
+
+fn to_pipe(sent: PipeJson, manhole: Str) -> Pipe {
+  if sent.from != manhole and sent.to != manhole {
+    fail bad_answer("pipe {sent.id} doesn't touch this manhole")
+  }
+
+  // Maps often have 0 for a diameter that was never measured.
+  diameter = to_length((sent.diameter_mm else 0.0) / 1000.0)
+  Pipe {
+    id: sent.id,
+    from: sent.from,
+    to: sent.to,
+    is_pumped: sent.kind is :pumped,
+    length: to_length(sent.length_m),
+    diameter: if diameter == 0 { none } else { diameter },
+  }
+}
+
+fn to_height(sent: F64?) -> Height? {
+  number = try sent
+  sewer.height_of(number) else fail bad_answer("a height is out of range")
+}
+
+fn to_length(number: F64) -> Length {
+  sewer.length_of(number) else fail bad_answer("a pipe's size is out of range")
+}

@@ -1,0 +1,48 @@
+// How both servers are called.
+import json { Json }
+import tasks
+import web
+
+// How many requests a server gets at a time.
+const max_requests = 4
+
+pub type Server { api: web.Client }
+
+// The reason is worded for the report.
+pub data RequestFailed { reason: Text }
+
+pub type Answer<T> = answered(T) | failed(reason: Text)
+
+pub fn server(url: Url) -> Server {
+  retry = web.Retry { max_attempts: 2, statuses: [429, 500, 502, 503, 504] }
+  Server { api: web.Client { site: web.site(url), timeout: 5s, retry } }
+}
+
+pub fn Server.get<T: Json + Owned>(self, path: Url) -> T {
+  match @api.send(path, web.Request { decompress: true }) {
+    :response(response) => {
+      if response.status != 200 {
+        fail RequestFailed { reason: "the server answered {response.status}" }
+      }
+
+      json.decode<T>(response.body) catch e { fail bad_answer("{e}") }
+    }
+    :timed_out | :canceled(_) => fail RequestFailed { reason: "no answer in time" }
+    other => fail RequestFailed { reason: other.describe() }
+  }
+}
+
+pub fn bad_answer(problem: Str) -> RequestFailed {
+  RequestFailed { reason: "bad answer: {problem}" }
+}
+
+// Asks about each manhole, a few at a time. One request that fails doesn't stop the others.
+pub fn ask_each<T: Owned>(
+  ids: [Text],
+  ask: concurrent fn(Str) -> T fails RequestFailed,
+) -> List<(Text, Answer<T>)> {
+  tasks.map(ids, max_tasks: max_requests, id => {
+    answer = ask(id) catch e { return (copy id, Answer<T>.failed(e.reason)) }
+    (copy id, Answer<T>.answered(answer))
+  })
+}

@@ -27,3 +27,19 @@ leaves it.
 | `cover_m`, `invert_m` | The heights of the cover and of the channel's bottom, in metres above the map's datum | no |
 | `high_water_m` | In a wet well, the height that working pumps keep the water under | no |
 | `outfall` | `true` where the sewer is meant to end | no |
+
+## The sensors, at SENSORS_URL
+
+`/sensors?manhole=MH3` gives the latest reading of each sensor in that manhole, by the sensor's id.
+For a manhole that has none, `sensors` is `{}`.
+
+    {"manhole": "MH3",
+     "sensors": {"L3": {"status": "ok", "time": "2027-01-08T02:04:00Z",
+                        "value": 2380, "unit": "mm", "measured": "above_invert"}}}
+
+| Field | Meaning |
+|-|-|
+| `status` | `ok`, or else what's wrong, such as `flat battery`. The other fields are only needed with `ok` |
+| `time` | When the reading was taken, in RFC 3339 |
+| `value`, `unit` | The distance to the water, in `m`, `cm`, `mm` or `ft` |
+| `measured` | `above_invert` for a depth, `below_cover` for a drop, or `above_datum` for a height on the map's datum |

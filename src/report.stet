@@ -1,0 +1,237 @@
+// Words the findings for the crew, with what to do first and the evidence after it.
+import printf
+import unicode
+import ./cross_check { Checked }
+import ./findings { Branch, Findings }
+import ./levels { Water }
+import ./openings { Next, Step }
+import ./readings { Distrust }
+import ./sewer { Metres, Pipe, Survey }
+import ./signs { Sign }
+import ./stretches { Clue, Stretch }
+
+// `unread` says why each of its manholes' sensors couldn't be read.
+pub fn write(survey: Survey, found: Findings, unread: Map<Text, Text>) -> Text {
+  paragraph(summary(survey, found, unread))
+    + section("WHERE TO LOOK", stretch_lines(survey, found.stretches))
+    + section(
+      "ORDER FOR OPENING MANHOLES",
+      step_lines(survey, openings.plan(survey, found.stretches)),
+    )
+    + section("UNEXPLORED BRANCHES", found.unexplored.map(branch => branch_line(survey, branch)))
+    + section("WHERE THE MAP ENDS", found.dead_ends.map(id => dead_end_line(survey, id)))
+    + section("PIPES FROM THE FLOOD", pipe_lines(found))
+    + section("SENSORS", sensor_lines(found) + unread_lines(unread))
+}
+
+fn section(title: Str, lines: [Text]) -> Text {
+  if lines.is_empty() { "" } else { "\n{title}\n{paragraph(lines)}" }
+}
+
+// Every line passes through here, so that a server's text can't forge a line or work the terminal.
+fn paragraph(lines: [Text]) -> Text {
+  lines.map(line => "{printf.replace_control_chars(line)}\n").join("")
+}
+
+fn columns(rows: [List<Text>]) -> List<Text> {
+  unicode.format_table(rows, []).lines().map(line => copy line)
+}
+
+fn summary(survey: Survey, found: Findings, unread: Map<Text, Text>) -> List<Text> {
+  var lines: List<Text> = ["Flood at {place(survey, survey.flooded)}."]
+  lines.push(
+    if survey.flood_height() is some(flood) {
+      "The water stands at its cover, at a height of {height(flood)}."
+    } else {
+      "The height of its cover is unknown, so no sensor can be compared with the flood."
+    }
+  )
+
+  if not survey.failures.is_empty() {
+    lines.push(
+      "INCOMPLETE: {survey.failures.size.with_noun("map request", "map requests")} failed."
+    )
+  }
+
+  if not unread.is_empty() {
+    lines.push("INCOMPLETE: {unread.size.with_noun("sensor request", "sensor requests")} failed.")
+  }
+
+  if found.sensors.any(checked => checked.verdict == :set_aside(:contradicted(survey.flooded))) {
+    lines.push("A sensor conflicts with a flood here. Check that this is the right manhole.")
+  }
+
+  if found.stretches.is_empty() { lines.push("No stretch of known pipe is suspected.") }
+  lines
+}
+
+// ## Stretches
+
+fn stretch_lines(survey: Survey, stretches: [Stretch]) -> List<Text> {
+  var lines = List<Text>()
+  for number, stretch in stretches {
+    lines.push("Stretch {letter(number)}, {stretch.likelihood.name}: {extent(stretch)}")
+    lines.push("   Above: {clue_words(stretch.above)}.")
+    if stretch.below is some(clue) {
+      lines.push("   Below: {clue_words(clue)}.")
+    } else if not stretch.is_pump() {
+      lines.push("   Below: no sensor shows how the water is flowing.")
+    }
+
+    for id in stretch.manholes() {
+      if survey.manholes.get(id) is some(manhole) and manhole.access is :barred(reason) {
+        lines.push("   {id} can't be opened: {reason}.")
+      }
+    }
+  }
+
+  lines
+}
+
+fn extent(stretch: Stretch) -> Text {
+  ids = stretch.manholes()
+  pipes = stretch.pipes.map(pipe => pipe.id).join(", ")
+  if stretch.is_pump() { return "the pump at {ids[0]}, or its rising main {pipes}" }
+
+  total = stretch.pipes.sum(pipe => pipe.length)
+  "{ids[0]} to {ids[ids.size - 1]}, {length(total)} along {pipes}"
+}
+
+fn clue_words(clue: Clue) -> Text { "{clue.manhole} is {sign_words(clue.sign)}" }
+
+table sign_words(sign: Sign) -> Str {
+  :overflowing     => "overflowing"
+  :at_flood_height => "backed up level with the flood"
+  :backed_up       => "backed up"
+  :normal          => "flowing normally"
+}
+
+// ## The order for opening
+
+fn step_lines(survey: Survey, steps: [Step]) -> List<Text> {
+  var lines = List<Text>()
+  for number, step in steps {
+    start = "{number + 1}. Stretch {letter(step.stretch)}:"
+    match step.task {
+      :look(id, if_low, if_full) => {
+        lines.push("{start} open {place(survey, id)}.")
+        lines.push("   If it's low, {next_words(if_low)}.")
+        lines.push("   If it's full, {next_words(if_full)}.")
+      }
+      :clear_from(id) => lines.push("{start} open {place(survey, id)}, and work from there.")
+      :check_pump => lines.push("{start} check that the pump is running and delivering.")
+      :get_access => lines.push("{start} no manhole on it is known to be accessible.")
+    }
+  }
+
+  lines
+}
+
+fn next_words(next: Next) -> Text {
+  match next {
+    :go_to(step) => "go to step {step + 1}"
+    :suspect(upper, lower) => "suspect {upper} to {lower}"
+    :look_above_stretch => "look upstream of this stretch"
+    :look_below_stretch => "look downstream of this stretch"
+  }
+}
+
+// ## Where the walk stopped
+
+fn branch_line(survey: Survey, branch: Branch) -> Text {
+  id = branch.manhole
+  pipes = (survey.inlets(id) + survey.outlets(id)).map(pipe => pipe.id)
+  way = if pipes.is_empty() { "" } else { ", by {pipes.join(", ")}" }
+  why = match branch.obstacle {
+    :request_failed(reason) => "the map request failed ({reason})"
+    :out_of_reach => "the walk stopped here (see --reach)"
+  }
+
+  risk = if branch.may_hide_blockage { " The blockage may be beyond it." } else { "" }
+  "{id}{way}: unexplored, as {why}.{risk}"
+}
+
+fn dead_end_line(survey: Survey, id: Str) -> Text {
+  if survey.manholes[id].is_outfall {
+    "{place(survey, id)}: an outfall. It may be blocked, or held shut by high water outside."
+  } else {
+    "{place(survey, id)}: a dead end. The blockage may be in a pipe that isn't mapped."
+  }
+}
+
+// ## The evidence
+
+fn pipe_lines(found: Findings) -> List<Text> {
+  var verdicts = Map<Pipe, Text>()
+  for pipe, witness in found.ruled_out {
+    verdicts[pipe] = "ruled out: {witness} is level with the flood"
+  }
+
+  for number, stretch in found.stretches {
+    for pipe in stretch.pipes { verdicts[pipe] = "stretch {letter(number)}" }
+  }
+
+  columns(found.pipes.map(pipe => pipe_row(pipe, verdicts[pipe])))
+}
+
+fn pipe_row(pipe: Pipe, verdict: Str) -> List<Text> {
+  kind = if pipe.is_pumped { "pumped" } else { "gravity" }
+  [pipe.id, "{pipe.from} to {pipe.to}", kind, length(pipe.length), verdict]
+}
+
+fn sensor_lines(found: Findings) -> List<Text> {
+  columns(found.sensors.map(checked => sensor_row(found, checked)))
+}
+
+fn sensor_row(found: Findings, checked: Checked) -> List<Text> {
+  id = checked.sensor.manhole
+  verdict = match checked.verdict {
+    :trusted(water) => "{height(water)}, {water_words(found.levels[id].water)}"
+    :set_aside(distrust) => "not used: {distrust_words(distrust)}"
+  }
+
+  [checked.sensor.id, "in {id}", verdict]
+}
+
+table water_words(water: Water) -> Str {
+  :normal          => "flowing normally"
+  :at_flood_height => "backed up level with the flood"
+  :backed_up       => "backed up"
+  :inconclusive    => "inconclusive"
+}
+
+fn distrust_words(distrust: Distrust) -> Text {
+  match distrust {
+    :faulty(reason) => "faulty ({reason})"
+    :stale(age) => "stale ({age.seconds() / 60} min old)"
+    :unsurveyed => "the map lacks this manhole's heights"
+    :contradicted(id) => "conflicts with the water in {id}"
+  }
+}
+
+// A server that's down fails every request in the same way, which then takes one line.
+fn unread_lines(unread: Map<Text, Text>) -> List<Text> {
+  unread.keys()
+    .group_by(id => unread[id])
+    .map((reason, ids) => "Couldn't ask about {ids.join(", ")}: {reason}.")
+}
+
+// ## Names and numbers
+
+fn place(survey: Survey, id: Str) -> Text {
+  if survey.manholes.get(id) is some(manhole) and manhole.location is some(location) {
+    "{id} ({location})"
+  } else {
+    id
+  }
+}
+
+// Stretches are lettered, so that they can't be taken for the numbered steps.
+fn letter(number: Int) -> Text {
+  last = "ABCDEFGHIJKLMNOPQRSTUVWXYZ"[number % 26]
+  if number < 26 { "{Char(last)}" } else { "{letter(number / 26 - 1)}{Char(last)}" }
+}
+
+fn height(metres: Metres) -> Text { "{metres} m" }
+
+fn length(metres: Metres) -> Text { "{metres.to_int(:half_up)} m" }

@@ -1,0 +1,59 @@
+import ./samples
+import ./sewer { Manhole }
+
+fn written(survey: Survey, heights: Str = "") -> Text {
+  write(survey, findings.diagnose(survey, samples.sensors(heights), samples.freshness), Map())
+}
+
+test "a failed pump" {
+  expect written(samples.survey("F>W W^A"), "W=12") == """
+    Flood at F.
+    The water stands at its cover, at a height of 12.000 m.
+
+    WHERE TO LOOK
+    Stretch A, likely: the pump at W, or its rising main WA
+       Above: W is backed up level with the flood.
+
+    ORDER FOR OPENING MANHOLES
+    1. Stretch A: check that the pump is running and delivering.
+
+    PIPES FROM THE FLOOD
+    FW  F to W  gravity  50 m  ruled out: W is level with the flood
+    WA  W to A  pumped   50 m  stretch A
+
+    SENSORS
+    sW  in W  12.000 m, backed up level with the flood
+
+    """
+}
+
+test "each way that a route can stop has its own words" {
+  var survey = samples.survey("F>A F>B F>C F>D", failed: ["A"], unfetched: ["B"])
+  survey.add(Manhole { ..samples.manhole("D"), is_outfall: true }, [])
+  expect written(survey).contains("""
+    UNEXPLORED BRANCHES
+    A, by FA: unexplored, as the map request failed (no answer). The blockage may be beyond it.
+    B, by FB: unexplored, as the walk stopped here (see --reach). The blockage may be beyond it.
+
+    WHERE THE MAP ENDS
+    C: a dead end. The blockage may be in a pipe that isn't mapped.
+    D: an outfall. It may be blocked, or held shut by high water outside.
+    """)
+}
+
+test "the crew is told if the flooded manhole's own sensor reads low" {
+  expect written(samples.survey("F>A"), "F=9.1").contains("Check that this is the right manhole")
+}
+
+test "a server's text can't add a line or an escape code" {
+  var survey = samples.survey("F>A")
+  survey.add(Manhole { ..samples.manhole("F"), location: "x\nSENSORS\u{1b}[2J" }, [])
+  text = written(survey)
+  expect not text.contains("\nSENSORS") and not text.contains("\u{1b}")
+}
+
+test letter {
+  0  => "A"
+  25 => "Z"
+  26 => "AA"
+}

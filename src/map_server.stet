@@ -1,5 +1,6 @@
 // The utility's map. API.md describes what it answers.
 import json { Json }
+import unicode
 import ./remote { Server, bad_answer }
 import ./sewer { Height, Length, Manhole, Metres, Pipe }
 
@@ -25,8 +26,11 @@ type PipeKind = gravity | pumped
 
 data PipeJson { id: Id, from: Id, to: Id, kind: PipeKind, length_m: F64, diameter_mm: F64? }
 
+// The server may match loosely, so an address that's just what was typed wins over the others.
 pub fn find_address(map: Server, address: Str) -> List<Address> {
-  map.get<Addresses>("/addresses?q={address}").matches
+  matches = map.get<Addresses>("/addresses?q={address}").matches
+  exact = matches.filter(found => unicode.name_key(found.address) == unicode.name_key(address))
+  if exact.is_empty() { matches } else { exact }
 }
 
 // Returns the manhole, and every pipe that enters or leaves it.

@@ -14,12 +14,18 @@ const town = "F>A A>B B>C C>D D>E S>C"
 const addresses = [("12 Quay Street", "F"), ("112 Quay Street", "S"), ("Fish & Chips", "F")]
 const depths = [("A", 2950), ("D", 60)]
 
-shared type Servers {}
+shared type Servers { broken_manhole: Text = "", breakdown: FakeResponse = FakeResponse {} }
+
+fn Servers.break_down(edit self, id: Str, take response: FakeResponse) {
+  @broken_manhole = id
+  @breakdown = response
+}
 
 Servers is Peers {
   fn respond(edit self, request: PeerRequest) -> FakeResponse {
     match (request.peer, request.route) {
       ("map", ["GET", "addresses"]) => FakeResponse { body: matches_json(request.query["q"]) }
+      ("map", ["GET", "manhole"]) if request.query["id"] == @broken_manhole => @breakdown
       ("map", ["GET", "manhole"]) => FakeResponse { body: manhole_json(request.query["id"]) }
       ("sensors", ["GET", "sensors"]) => {
         FakeResponse { body: sensors_json(request.query["manhole"], request.at - 5m) }
@@ -156,5 +162,70 @@ test "--reach decides where the walk stops" {
   with_servers(() => {
     run = run_command("--manhole F --reach 1")
     expect run.exit_code == 0 and run.stdout.contains("B, by AB: unexplored, as the walk stopped")
+  })
+}
+
+// ## Servers that fail
+
+test "however a map request fails, its manhole is unexplored and not a dead end" {
+  breakdown = each(
+    FakeResponse { status: each(0, 204, 302, 404, 429, 500) },
+    FakeResponse { body: each("", "<html>", `{"id": "B"}`) },
+    FakeResponse { body: manhole_json("B"), delay_ms: 6000 },
+  )
+  Peers.break_down("B", breakdown)
+  with_servers(() => {
+    run = run_command("--manhole F")
+    expect run.exit_code == 1 and run.stderr == ""
+    expect run.stdout.contains("INCOMPLETE: 1 map request failed.\n")
+    expect run.stdout.contains("\nB, by AB: unexplored, as the map request failed")
+    expect not run.stdout.contains("dead end")
+  })
+}
+
+test "with no map, an address gets no report, and a manhole is unexplored" {
+  with_servers(() => {
+    set_peer("map", each(:down, :stall, :status(404)))
+    by_address = run_command("fish")
+    expect by_address.exit_code == 3 and by_address.stdout == ""
+
+    by_manhole = run_command("--manhole F")
+    expect by_manhole.exit_code == 1 and by_manhole.stdout.contains("\nF: unexplored")
+  })
+}
+
+test "with no sensors, every pipe is still suspected" {
+  with_servers(() => {
+    set_peer("sensors", each(:down, :stall, :status(404)))
+    run = run_command("--manhole F")
+    expect run.exit_code == 1
+    expect run.stdout.contains("Stretch A, possible: F to E,")
+    expect run.stdout.contains("Couldn't ask about F, A, B, C, D, E, S: ")
+  })
+}
+
+test "slow servers can't hold the report past the time limit" {
+  with_servers(() => {
+    set_peer("map", :slow(2s))
+    set_peer("sensors", :stall)
+    start = Clock.now()
+    printed = run_command("--manhole F --time-limit 5s").stdout
+    expect Clock.now() - start < 11s
+    expect printed.contains("B, by AB: unexplored, as the map request failed (no answer in time)")
+  })
+}
+
+test "whatever is lost, the blocked pipe is suspected or lies beyond an unexplored branch" {
+  with_servers(() => {
+    set_peer("map", :flaky(40))
+    set_peer("sensors", :flaky(40), optional: true)
+    printed = simulate(only: [], () => run_command("--manhole F")).stdout
+    expect printed.lines().any(line => {
+      (line.starts_with("BC ") and line.contains("stretch"))
+        or (["F:", "A,", "B,"].any(id => line.starts_with(id))
+          and line.ends_with("may be beyond it."))
+    })
+
+    expect printed.lines().all(line => line.starts_with("E:") or not line.contains("dead end"))
   })
 }

@@ -7,8 +7,8 @@ import ./levels { Water }
 import ./openings { Next, Step }
 import ./readings { Distrust }
 import ./sewer { Metres, Pipe, Survey }
-import ./signs { Sign }
-import ./stretches { Clue, Stretch }
+import ./signs { Clue, Sign }
+import ./stretches { Stretch }
 
 // `unread` says why each of its manholes' sensors couldn't be read.
 pub fn write(survey: Survey, found: Findings, unread: Map<Text, Text>) -> Text {
@@ -97,7 +97,11 @@ fn extent(stretch: Stretch) -> Text {
   "{ids[0]} to {ids[ids.size - 1]}, {length(total)} along {pipes}"
 }
 
-fn clue_words(clue: Clue) -> Text { "{clue.manhole} is {sign_words(clue.sign)}" }
+fn clue_words(clue: Clue) -> Text {
+  words = sign_words(clue.sign)
+  side = clue.inferred_from else return "{clue.manhole} is {words}"
+  "{clue.manhole} seems to be {words}, going by {side} on a side branch"
+}
 
 table sign_words(sign: Sign) -> Str {
   :overflowing     => "overflowing"

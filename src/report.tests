@@ -57,3 +57,9 @@ test letter {
   25 => "Z"
   26 => "AA"
 }
+
+test "a clue from a side branch says so, and its junction is still opened" {
+  text = written(samples.survey("F>J J>N S>J"), "S=12 N=9.1")
+  expect text.contains("J seems to be backed up level with the flood, going by S on a side branch")
+  expect text.contains("1. Stretch A: open J.\n")
+}

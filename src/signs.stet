@@ -1,17 +1,30 @@
 // The manholes on the flood's routes where something shows whether the water is backed up.
+import graph
 import ./levels { Levels }
+import ./readings { tolerance }
 import ./routes { Routes }
-import ./sewer { Survey }
+import ./sewer { Height, Survey }
 
 pub type Sign = overflowing | at_flood_height | backed_up | normal
 
+// `inferred_from` is the manhole up a side branch whose sensor suggests the sign. A flap valve or a
+// second blockage in the branch would mislead, so such a clue ranks pipes and never rules one out.
+pub data Clue { manhole: Text, sign: Sign, inferred_from: Text? = none }
+
+pub fn Clue.was_seen_in(self, id: Str) -> Bool { @manhole == id and @inferred_from is none }
+
 // By the manhole's id.
-pub type Signs = Map<Text, Sign>
+pub type Signs = Map<Text, Clue>
 
 pub fn find(survey: Survey, levels: Levels, routes: Routes) -> Signs {
-  var signs = Map<Text, Sign>()
+  backup = lowest_backup(survey, levels, routes)
+  var signs = Map<Text, Clue>()
   for id in routes.manholes {
-    if own_sign(survey, levels, id) is some(sign) { signs[id] = sign }
+    if own_sign(survey, levels, id) is some(sign) {
+      signs[id] = Clue { manhole: id, sign }
+    } else if backup is some(height) and infer(survey, levels, routes, id, height) is some(clue) {
+      signs[id] = clue
+    }
   }
 
   signs
@@ -26,4 +39,45 @@ fn own_sign(survey: Survey, levels: Levels, id: Str) -> Sign? {
     :backed_up => :backed_up
     :inconclusive => none
   }
+}
+
+// The lowest that water is known to stand where it's backed up on the routes.
+fn lowest_backup(survey: Survey, levels: Levels, routes: Routes) -> Height? {
+  var lowest = try survey.flood_height()
+  for id, level in levels {
+    if routes.manholes.has(id) and level.water is :backed_up and level.height < lowest {
+      lowest = level.height
+    }
+  }
+
+  lowest
+}
+
+// Water that's backed up at a junction runs up its side branches until it's level. So a branch that
+// lies lower and still flows normally shows that its junction is clear.
+fn infer(survey: Survey, levels: Levels, routes: Routes, junction: Str, backup: Height) -> Clue? {
+  for id in side_branches(survey, routes, junction) {
+    level = levels.get(id) else continue
+    if level.water is :at_flood_height {
+      return Clue { manhole: junction, sign: :at_flood_height, inferred_from: id }
+    }
+
+    if level.water is :normal and level.height < backup - tolerance {
+      return Clue { manhole: junction, sign: :normal, inferred_from: id }
+    }
+  }
+
+  none
+}
+
+// The manholes off the routes that have no way to drain but by gravity to this junction, nearest
+// first.
+fn side_branches(survey: Survey, routes: Routes, junction: Str) -> Set<Text> {
+  graph.reachable(feeders(survey, routes, junction), id => feeders(survey, routes, id))
+}
+
+fn feeders(survey: Survey, routes: Routes, id: Str) -> List<Text> {
+  survey.next_above(id).filter(above => {
+    not routes.manholes.has(above) and survey.outlets(above).size == 1
+  })
 }

@@ -1,11 +1,9 @@
 // Joins the pipes that are still suspected into stretches, and ranks those.
 import graph
 import ./sewer { Pipe }
-import ./signs { Sign, Signs }
+import ./signs { Clue, Sign, Signs }
 
 pub type Likelihood = likely | possible | unlikely
-
-pub data Clue { manhole: Text, sign: Sign }
 
 // One pump, or gravity pipes that run end to end with no fork and no sign between them.
 pub data Stretch {
@@ -24,8 +22,9 @@ pub fn Stretch.manholes(self) -> List<Text> {
   ids
 }
 
+// Whether opening this manhole would show nothing new.
 pub fn Stretch.knows_water_in(self, id: Str) -> Bool {
-  @above.manhole == id or (@below is some(clue) and clue.manhole == id)
+  @above.was_seen_in(id) or (@below is some(clue) and clue.was_seen_in(id))
 }
 
 // Returns the likeliest first, and among equals the nearest to the flood. `suspects` are some of
@@ -104,7 +103,7 @@ fn assess(pipes: [Pipe], links: Links, signs: Signs) -> Stretch {
 fn nearest(signs: Signs, start: Str, neighbours: fn(Str) -> List<Text>) -> Clue? {
   starts: List<Text> = [start]
   manhole = try graph.first_reachable(starts, id => signs.has(id), id => neighbours(id))
-  Clue { manhole, sign: signs[manhole] }
+  signs[manhole]
 }
 
 table gravity_likelihood(above: Sign, below: Sign?) -> Likelihood {

@@ -1,5 +1,6 @@
 import ./routes
 import ./samples { names }
+import ./sewer { Manhole }
 
 // Ranks all of the routes' pipes, with none ruled out.
 fn ranked(pipes: Str, heights: Str) -> Text {
@@ -34,4 +35,23 @@ test "a pump is a stretch of its own, and the water beyond it says nothing" {
 
 test "a loop in the map is cut where it closes" {
   expect ranked("F>A A>B B>C C>A", "") == "possible FA, possible AB BC CA"
+}
+
+test "a side branch shows which side of its junction is likelier" {
+  town = "F>A A>J J>B B>N S>J T>S"
+  expect ranked(town, "N=9.1 T=12") == "likely JB BN, unlikely FA AJ"
+  expect ranked(town, "N=9.1 T=9.1") == "likely FA AJ, unlikely JB BN"
+}
+
+test "a side branch says nothing if it's pumped, or has another way to drain" {
+  heights = "N=9.1 S={each("9.1", "12")}"
+  expect ranked("F>J J>N {each("S^J", "S>J S>Z")}", heights) == "likely FJ JN"
+}
+
+test "a side branch says nothing if it lies higher than the backed-up water" {
+  var survey = samples.survey("F>A A>J J>N S>J")
+  survey.add(Manhole { ..samples.manhole("S"), invert: 11 }, [])
+  (heights, is_telling) = each(("A=12 S=11.1", true), ("A=10.5 S=11.1", false))
+  levels = samples.measured(survey, heights)
+  expect signs.find(survey, levels, routes.follow(survey, levels)).has("J") == is_telling
 }

@@ -1,4 +1,5 @@
 // Joins the map to the sensors, and says where the blockage can be.
+import graph
 import ./cross_check { Checked }
 import ./levels { Levels, has_water }
 import ./readings { Freshness, Sensor, is_sound }
@@ -20,6 +21,7 @@ pub data Findings {
   stretches: List<Stretch>,
   unexplored: List<Branch>,
   dead_ends: List<Text>,  // Manholes on the routes from which the map shows no way on.
+  feeding_pumps: List<Pipe>,
 }
 
 spec fn has_sound_sensor(id: Str, sensors: [Sensor], freshness: Freshness) -> Bool {
@@ -80,6 +82,7 @@ pub fn diagnose(survey: Survey, sensors: [Sensor], freshness: Freshness) -> Find
     stretches: stretches.rank(suspects, followed.pipes, signs.find(survey, water, followed)),
     unexplored: unexplored_branches(survey, followed),
     dead_ends: followed.manholes.keys().filter(id => is_dead_end(survey, water, id)),
+    feeding_pumps: feeding_pumps(survey, followed),
     sensors: checked,
     levels: water,
     pipes: followed.pipes,
@@ -114,6 +117,12 @@ fn unexplored_branches(survey: Survey, followed: Routes) -> List<Branch> {
   }
 
   branches
+}
+
+// The pumps whose sewage runs into the routes, and so into manholes that the crew may have open.
+fn feeding_pumps(survey: Survey, followed: Routes) -> List<Pipe> {
+  upstream = graph.reachable(followed.manholes.keys(), id => survey.next_above(id))
+  upstream.keys().flat_map(id => survey.inlets(id)).filter(pipe => pipe.is_pumped)
 }
 
 fn is_dead_end(survey: Survey, water: Levels, id: Str) -> Bool {

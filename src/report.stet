@@ -18,6 +18,7 @@ pub fn write(survey: Survey, found: Findings, unread: Map<Text, Text>) -> Text {
       "ORDER FOR OPENING MANHOLES",
       step_lines(survey, openings.plan(survey, found.stretches)),
     )
+    + section("PUMPS UPSTREAM", found.feeding_pumps.map(pipe => pump_line(pipe)))
     + section("UNEXPLORED BRANCHES", found.unexplored.map(branch => branch_line(survey, branch)))
     + section("WHERE THE MAP ENDS", found.dead_ends.map(id => dead_end_line(survey, id)))
     + section("PIPES FROM THE FLOOD", pipe_lines(found))
@@ -138,6 +139,10 @@ fn next_words(next: Next) -> Text {
     :look_above_stretch => "look upstream of this stretch"
     :look_below_stretch => "look downstream of this stretch"
   }
+}
+
+fn pump_line(pipe: Pipe) -> Text {
+  "{pipe.from} pumps into {pipe.to} by {pipe.id}, and can start without warning."
 }
 
 // ## Where the walk stopped

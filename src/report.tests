@@ -63,3 +63,13 @@ test "a clue from a side branch says so, and its junction is still opened" {
   expect text.contains("J seems to be backed up level with the flood, going by S on a side branch")
   expect text.contains("1. Stretch A: open J.\n")
 }
+
+test "the crew is warned of each pump that feeds the flood's routes" {
+  expect written(samples.survey("P^F F>A S>A Q^S A^B")).contains("""
+    PUMPS UPSTREAM
+    P pumps into F by PF, and can start without warning.
+    Q pumps into S by QS, and can start without warning.
+
+    PIPES FROM THE FLOOD
+    """)
+}

@@ -1,3 +1,4 @@
+import ./floods
 import ./samples
 import ./sewer { Manhole }
 
@@ -72,4 +73,46 @@ test "the crew is warned of each pump that feeds the flood's routes" {
 
     PIPES FROM THE FLOOD
     """)
+}
+
+// ## The rules, read back from the printed report
+
+// The words of each line under a title.
+fn rows_under(text: Str, title: Str) -> List<List<Text>> {
+  (_, some(rest)) = text.cut_text("\n{title}\n") else return []
+  rest.cut_text("\n\n").0
+    .lines()
+    .map(line => line.words().map(word => copy word.trim_chars(punctuation)))
+}
+
+const punctuation = ascii_set(",.:")
+
+test "the printed report keeps the rules" (seed: u64) {
+  flood = floods.generate(seed)
+  survey = flood.survey
+  text =
+    write(survey, findings.diagnose(survey, flood.honest + flood.broken, samples.freshness), Map())
+
+  var reached: List<Text> = [survey.flooded], listed = List<Text>()
+  for row in rows_under(text, "PIPES FROM THE FLOOD") {
+    [id, from, "to", to, ..] = row else panic("a pipe's line names its ends")
+    expect reached.has(from)
+    reached.push(to)
+    listed.push(id)
+  }
+
+  for row in rows_under(text, "WHERE TO LOOK") {
+    if row[0] != "Stretch" { continue }
+    at = row.find_where(word => word is "along" | "main") else panic("a stretch names its pipes")
+    expect row[at + 1..].all(id => listed.has(id))
+  }
+
+  for id, _ in survey.failures {
+    expect rows_under(text, "UNEXPLORED BRANCHES").any(row => row[0] == id)
+    expect rows_under(text, "WHERE THE MAP ENDS").all(row => row[0] != id)
+  }
+
+  for row in rows_under(text, "ORDER FOR OPENING MANHOLES") {
+    if row is [_, "Stretch", _, "open", id, ..] { expect survey.manholes[id].access == :accessible }
+  }
 }

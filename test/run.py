@@ -1,0 +1,74 @@
+#!/usr/bin/env python3
+"""Runs the built tool, $PROGRAM, over real sockets: on the demo's town, and on a whole city."""
+import os
+import pathlib
+import subprocess
+import sys
+import threading
+import time
+
+sys.dont_write_bytecode = True
+sys.path.insert(0, str(pathlib.Path(__file__).resolve().parent.parent / "demo"))
+from servers import Town, quayside, serving
+
+
+def report(town, exit_code, *arguments):
+    with serving(town) as environment:
+        command = [os.environ["PROGRAM"], *arguments]
+        run = subprocess.run(command, env=environment, capture_output=True, text=True, timeout=300)
+    assert (run.returncode, run.stderr) == (exit_code, ""), (run.returncode, run.stderr)
+    return run.stdout
+
+
+def test_demo():
+    text = report(quayside(), 1, "12 Quay Street")
+    assert "Stretch A, likely: MH3 to MH7, 214 m along P3, P4, P5, P6\n" in text, text
+    assert "1. Stretch A: open MH5 (Rope Walk, north end).\n" in text, text
+    assert "MH21, by P21: unexplored" in text, text
+
+
+class CountingTown(Town):
+    """Answers slowly, and counts how many requests it has at once."""
+
+    lock = threading.Lock()
+    active = most_active = 0
+
+    def answer(self, path, query):
+        with self.lock:
+            self.active += 1
+            self.most_active = max(self.most_active, self.active)
+        time.sleep(0.05)
+        with self.lock:
+            self.active -= 1
+        return super().answer(path, query)
+
+
+def test_a_few_requests_at_a_time():
+    town = CountingTown()
+    town.add_manhole("F", None, 12, 9)
+    for n in range(20):
+        town.add_manhole(f"M{n}", None, 12, 9)
+        town.add_pipe(f"P{n}", "F", f"M{n}", 50)
+    report(town, 0, "--manhole", "F")
+    assert 2 <= town.most_active <= 4, town.most_active
+
+
+def test_city(size=5000):
+    """A trunk sewer of this many manholes, each with a side branch that has a sensor."""
+    town = Town()
+    blocked = size - 10
+    for n in range(size):
+        town.add_manhole(f"T{n}", None, 12, 9)
+        town.add_manhole(f"S{n}", None, 12, 9)
+        town.add_pipe(f"B{n}", f"S{n}", f"T{n}", 20)
+        town.add_sensor(f"L{n}", f"S{n}", 12 if n <= blocked else 9.1, "m", "above_datum")
+        if n > 0:
+            town.add_pipe(f"P{n - 1}", f"T{n - 1}", f"T{n}", 50)
+    text = report(town, 0, "--manhole", "T0", "--reach", str(size), "--time-limit", "2m")
+    assert f"Stretch A, likely: T{blocked} to T{blocked + 1}, 50 m along P{blocked}\n" in text
+    assert text.count(", likely:") == 1
+
+
+test_demo()
+test_a_few_requests_at_a_time()
+test_city()

@@ -23,7 +23,7 @@ data Options {
   reach: Size = 30,          // how many pipes to follow downstream
   branch_reach: Size = 3,    // how many pipes to follow up each side branch
   max_age: Period = 15m,     // a reading that's older than this is stale
-  time_limit: Period = 30s,  // how long to spend walking the map, and again on the sensors
+  time_limit: Period = 30s,  // how long to wait for each of the address, the map and the sensors
 }
   where address.is_empty() != (manhole is none), "give either an address or --manhole",
     address.all(word => not word.is_blank()), "the address can't be blank"
@@ -69,7 +69,7 @@ fn run(options: Options) -> u8 {
   flooded = if options.manhole is some(id) {
     copy id
   } else {
-    found = locate(map, options.address.join(" "))
+    found = tasks.limit_waits(options.time_limit, () => locate(map, options.address.join(" ")))
     Console.print(printf.replace_control_chars("{found.address} drains to {found.manhole}."))
     found.manhole
   }

@@ -215,6 +215,14 @@ test "slow servers can't hold the report past the time limit" {
   })
 }
 
+test "the time limit covers looking up the address" {
+  with_servers(() => {
+    set_peer("map", :slow(2s))
+    stderr = "which-manhole: can't look up the address: no answer in time\n"
+    expect run_command("fish --time-limit 1s") == CommandResult { exit_code: 3, stderr }
+  })
+}
+
 test "whatever is lost, the blocked pipe is suspected or lies beyond an unexplored branch" {
   with_servers(() => {
     set_peer("map", :flaky(40))

@@ -1,7 +1,7 @@
 // Joins the map to the sensors, and says where the blockage can be.
 import graph
 import ./cross_check { Checked }
-import ./levels { Levels, has_water }
+import ./levels { Levels, Water, has_water }
 import ./readings { Freshness, Sensor, is_sound }
 import ./routes { Routes, lead_from }
 import ./sewer { Pipe, Survey }
@@ -24,8 +24,15 @@ pub data Findings {
   feeding_pumps: List<Pipe>,
 }
 
-spec fn has_sound_sensor(id: Str, sensors: [Sensor], freshness: Freshness) -> Bool {
-  any sensor in sensors { sensor.manhole == id and is_sound(sensor, freshness) }
+spec fn has_trusted_sensor(id: Str, sensors: [Checked]) -> Bool {
+  any checked in sensors {
+    checked.sensor.manhole == id and checked.verdict is :trusted(_)
+  }
+}
+
+// Whether a trusted sensor shows such water in this manhole.
+spec fn Findings.show(self, id: Str, water: Water) -> Bool {
+  has_trusted_sensor(id, @sensors) and has_water(@levels, id, water)
 }
 
 // Whether the flood gets to this manhole by the listed pipes, without a pump.
@@ -36,8 +43,14 @@ spec fn Findings.reach(self, survey: Survey, id: Str) -> Bool {
 pub fn diagnose(survey: Survey, sensors: [Sensor], freshness: Freshness) -> Findings {
   // **A stale or faulty sensor never rules out a pipe,** either by ending a route or by keeping one
   // of the route's pipes out of the stretches.
+  claim result.sensors.size == sensors.size
+  claim every i, entry in result.sensors {
+    entry.sensor == sensors[i]
+      and if entry.verdict is :trusted(_) { is_sound(sensors[i], freshness) }
+  }
+
   claim every id: Text {
-    if result.reach(survey, id) and not has_sound_sensor(id, sensors, freshness) {
+    if result.reach(survey, id) and not result.show(id, :normal) {
       every pipe in survey.outlets(id) { result.pipes.has(pipe) }
     }
   }
@@ -46,7 +59,9 @@ pub fn diagnose(survey: Survey, sensors: [Sensor], freshness: Freshness) -> Find
     result.ruled_out.has(pipe) or any stretch in result.stretches { stretch.pipes.has(pipe) }
   }
 
-  claim every _, witness in result.ruled_out { has_sound_sensor(witness, sensors, freshness) }
+  claim every pipe, witness in result.ruled_out {
+    not pipe.is_pumped and result.show(witness, :at_flood_height) and result.reach(survey, witness)
+  }
 
   // **Every stretch is connected to the flooded manhole by listed pipes.**
   claim every stretch in result.stretches {
@@ -73,7 +88,7 @@ pub fn diagnose(survey: Survey, sensors: [Sensor], freshness: Freshness) -> Find
 
   checked = cross_check.check(survey, sensors, freshness)
   water = levels.measure(survey, checked)
-  prove every id, _ in water { has_sound_sensor(id, sensors, freshness) }
+  prove every id, _ in water { has_trusted_sensor(id, checked) }
 
   followed = routes.follow(survey, water)
   ruled_out = followed.passed_through(water)

@@ -32,14 +32,10 @@ spec fn goes_on(survey: Survey, levels: Levels, pipes: [Pipe], id: Str) -> Bool 
 }
 
 pub fn follow(survey: Survey, levels: Levels) -> Routes {
-  claim lead_from(result.pipes, survey.flooded)
+  claim result.start_at(survey.flooded)
 
   // Only a pump or normal flow ends a route.
-  claim result.manholes.has(survey.flooded)
-  claim every pipe in result.pipes { pipe.is_pumped or result.manholes.has(pipe.to) }
-  claim every id in result.manholes {
-    has_water(levels, id, :normal) or every pipe in survey.outlets(id) { result.pipes.has(pipe) }
-  }
+  claim every id in result.manholes { goes_on(survey, levels, result.pipes, id) }
 
   var routes = Routes { manholes: Set(), pipes: [] }, done = 0
   routes.manholes.add(survey.flooded)
@@ -75,7 +71,7 @@ fn Routes.extend(edit self, survey: Survey, id: Str) {
 // water is level with the flood, and which the flood has no other way to reach.
 pub fn Routes.passed_through(self, levels: Levels) -> Map<Pipe, Text> {
   claim every pipe, witness in result {
-    not pipe.is_pumped and has_water(levels, witness, :at_flood_height)
+    not pipe.is_pumped and @manholes.has(witness) and has_water(levels, witness, :at_flood_height)
   }
 
   inlets = @pipes.group_by(pipe => pipe.to)

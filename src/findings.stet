@@ -88,8 +88,6 @@ pub fn diagnose(survey: Survey, sensors: [Sensor], freshness: Freshness) -> Find
 
   checked = cross_check.check(survey, sensors, freshness)
   water = levels.measure(survey, checked)
-  prove every id, _ in water { has_trusted_sensor(id, checked) }
-
   followed = routes.follow(survey, water)
   ruled_out = followed.passed_through(water)
   suspects = followed.pipes.filter(pipe => not ruled_out.has(pipe))

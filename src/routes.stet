@@ -40,6 +40,7 @@ pub fn follow(survey: Survey, levels: Levels) -> Routes {
   var routes = Routes { manholes: Set(), pipes: [] }, done = 0
   routes.manholes.add(survey.flooded)
   while done < routes.manholes.size {
+    // All that's been found leads from the flood, and the first `done` manholes have been followed.
     invariant routes.start_at(survey.flooded)
     invariant every k in 0..done {
       goes_on(survey, levels, routes.pipes, routes.manholes.key_at(k))

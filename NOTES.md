@@ -1,10 +1,13 @@
 # Notes
 
 ## Open questions
-- SPEC.md gives neither server's API, so this project made them up. What do the utility's real ones
-  look like, and do they need a token?
+- SPEC.md gives neither server's API, so this project made them up (API.md). What do the
+  utility's real ones look like, and do they need a token? None is sent.
 - SPEC.md doesn't say when a sensor is stale, how close two heights must be to count as level, or
-  how far "nearby" is. A drainage engineer should confirm the figures that were chosen.
+  how far "nearby" is. A drainage engineer should confirm 15 minutes, 0.15 m, and 30 pipes
+  downstream with 3 up each side branch.
+- Is one sensor that claims to work enough to rule a pipe out? Here it is, so one that's stuck at a
+  believable level, with nothing to contradict it, gets past rule 1. Catching it would take its history.
 
 ## Rules that must always hold
 1. A stale or faulty sensor never rules out a pipe.
@@ -13,3 +16,29 @@
 4. The blocked pipe is never dropped: it's in a suggested stretch, or beyond an unexplored branch.
 5. Water levels are never compared across a pump.
 6. The crew is only sent to open a manhole that the map says is accessible.
+
+## Other rules
+- An address that matches exactly, apart from case, wins over looser matches. If the matches drain to
+  different manholes, they're listed and none is chosen.
+- A server gets at most four requests at a time. Each has 5 seconds, and a second try if that may help.
+- The walk never crosses a pump. A 404 for a manhole is a failed request, like any answer that can't be
+  read or that the time limit cuts off.
+- The sensors that are read are those in the manholes that were fetched.
+- The flooded manhole is taken to be overflowing at its cover's height, whatever a sensor says. The
+  blockage is only sought downstream of it.
+- A manhole is backed up from the top of its smallest outlet (or inlet, if it has no outlet), and a wet
+  well from its high-water mark. Free flow as high as the flood is inconclusive.
+- Heights within 0.15 m are level. Of a manhole's trusted sensors, the highest counts.
+- A reading isn't used if it's over 0.15 m under the channel or above the cover, or if the map lacks
+  either height. A cover that isn't above its channel makes both unknown.
+- If water reads over 0.15 m higher than in the same manhole, or than in one that drains to it by
+  gravity, the sensors of both manholes aren't used.
+- Normal flow rules out the pipes that the flood could only reach through it, and they aren't listed.
+  Water that's level with the flood rules out only pipes that every known way to it passes through.
+- A sensor on a side branch ranks stretches, and never rules one out.
+- A stretch is *likely* between backed-up water and normal flow, as is a pump whose wet well is backed
+  up. It's *unlikely* below normal flow, or above water that's level with the flood. Otherwise it's
+  *possible*. Among equals, the one that's fewest pipes from the flood comes first.
+- Each stretch has its own steps, so a manhole that two share can be in the order twice.
+- A manhole isn't accessible if the map doesn't say, or if it wasn't fetched.
+- The report warns of each known pump that feeds the flood's pipes.

@@ -51,9 +51,10 @@ high-water mark. The report goes on to list the pipes from the flood, and what w
 These hold for the findings that the report is written from, whatever was fetched and read. The claims
 are in src/findings.stet and src/openings.stet.
 
-- Every known pipe that the flood drains into is in a suggested stretch, unless a trusted sensor shows
-  normal flow above it, or water level with the flood in a manhole that the flood reaches. That the
-  pipe is on the only known way to that manhole is only tested. Level water never rules out a pump.
+- Every known pipe downstream of the flood, as far as the first pump, is in a suggested stretch, unless
+  a trusted sensor shows normal flow above it, or water level with the flood in a manhole that the flood
+  reaches. That every known way to that manhole takes the pipe is only tested. Level water never rules
+  out a pump.
 - A sensor is never trusted if it's marked faulty, or if its reading is too old or dated over two
   minutes ahead. Catching one that reads an impossible level, or conflicts with another, is only tested.
 - Every pipe of every stretch is listed, and is joined to the flooded manhole by listed pipes, with no

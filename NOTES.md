@@ -23,6 +23,8 @@
 - A server gets at most four requests at a time. Each has 5 seconds, and a second try if that may help.
 - The walk never crosses a pump. A 404 for a manhole is a failed request, like any answer that can't be
   read or that the time limit cuts off.
+- A pipe is known by its id, its ends and its kind. So one that's gravity at one end and pumped at the
+  other counts as both, and is listed twice. Its length and diameter are those that were sent first.
 - The sensors that are read are those in the manholes that were fetched.
 - The flooded manhole is taken to be overflowing at its cover's height, whatever a sensor says. The
   blockage is only sought downstream of it.

@@ -38,6 +38,12 @@ test "the flooded manhole itself can be unexplored" {
   expect found.stretches.is_empty() and found.dead_ends.is_empty()
 }
 
+test "a pump isn't ruled out because its wet well took it for a gravity pipe" {
+  found = diagnose(samples.survey("F>W W>A W^A A>B"), samples.sensors("A=12"), freshness)
+  expect found.stretches.any(stretch => stretch.is_pump())
+  expect names(found.pipes).ends_with("AB")
+}
+
 // ## Made-up floods
 
 test "the blocked pipe is suspected, or lies beyond an unexplored branch" (seed: u64) {

@@ -49,8 +49,10 @@ pub fn Survey.add(edit self, take manhole: Manhole, pipes: [Pipe]) {
   @manholes.put(manhole.id, manhole)
 }
 
+// If its two ends disagree on whether a pipe is pumped, it's kept as both kinds. Believing just one
+// could hide either a pump or the pipes beyond it.
 fn Pipe.is_same_as(self, other: Pipe) -> Bool {
-  @id == other.id and @from == other.from and @to == other.to
+  @id == other.id and @from == other.from and @to == other.to and @is_pumped == other.is_pumped
 }
 
 pub fn Survey.add_failure(edit self, id: Str, reason: Str) { @failures[id] = reason }

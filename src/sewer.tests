@@ -12,6 +12,30 @@ test "a pipe that only its lower manhole lists is still an outlet of the upper o
   expect names(survey.outlets("F")) == "FA FB"
 }
 
+test "pipes that share only an id, or only their ends, are all kept" {
+  first = samples.pipe("F>A")
+  second =
+    each(Pipe { ..first, id: "twin" }, Pipe { ..first, to: "B" }, Pipe { ..first, from: "B" })
+  var survey = samples.survey("F>A")
+  survey.add(samples.manhole("B"), [second])
+  expect survey.outlets(second.from).has(second) and survey.inlets(second.to).has(second)
+  expect survey.outlets("F").has(first) and survey.inlets("A").has(first)
+}
+
+test "a pipe that one end calls pumped and the other doesn't is kept as both" {
+  (earlier, later) = each(("F>A", "F^A"), ("F^A", "F>A"))
+  var survey = samples.survey(earlier)
+  survey.add(samples.manhole("A"), [samples.pipe(later)])
+  expect survey.outlets("F") == [samples.pipe(earlier), samples.pipe(later)]
+}
+
+test "a pipe whose ends disagree on its size is kept once, as it was first described" {
+  first = samples.pipe("F>A")
+  var survey = samples.survey("F>A")
+  survey.add(samples.manhole("A"), [Pipe { ..first, length: 51, diameter: none }])
+  expect survey.outlets("F") == [first] and survey.inlets("A") == [first]
+}
+
 test "a pump parts a manhole from its neighbours" {
   survey = samples.survey("F>A P^A A>B A^C")
   expect survey.next_above("A") == ["F"]

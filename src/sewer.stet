@@ -37,17 +37,61 @@ pub type Survey {
 
 pub fn Survey.new(flooded: Str) -> Survey { Survey { flooded } }
 
+// This is written apart from `Pipe.is_same_as`, which it checks.
+spec fn includes(pipes: [Pipe], sent: Pipe) -> Bool {
+  any pipe in pipes {
+    (pipe.id, pipe.from, pipe.to, pipe.is_pumped) == (sent.id, sent.from, sent.to, sent.is_pumped)
+  }
+}
+
+// Whether this pipe is an outlet of its upper manhole, and an inlet of its lower one.
+pub spec fn Survey.knows(self, pipe: Pipe) -> Bool {
+  includes(@outlets(pipe.from), pipe) and includes(@inlets(pipe.to), pipe)
+}
+
 // A pipe counts at both of its ends, even if the map only lists it at one.
 pub fn Survey.add(edit self, take manhole: Manhole, pipes: [Pipe]) {
-  for pipe in pipes {
-    for end in [pipe.from, pipe.to] {
-      edit known = @pipes_at.get_or_insert(end, [])
-      if not known.any(other => other.is_same_as(pipe)) { known.push(pipe) }
+  // No pipe is lost, and none is made up.
+  claim every pipe in pipes { @knows(pipe) }
+  claim every pipe: Pipe {
+    if (old self).knows(pipe) { @knows(pipe) }
+  }
+
+  claim every pipe: Pipe {
+    if @outlets(pipe.from).has(pipe) { (old self).outlets(pipe.from).has(pipe) or pipes.has(pipe) }
+  }
+
+  for at, pipe in pipes {
+    invariant every sent in pipes[..at] {
+      includes(@kept_at(sent.from), sent) and includes(@kept_at(sent.to), sent)
     }
+
+    invariant every id: Text {
+      every kept in (old self).kept_at(id) { @kept_at(id).has(kept) }
+    }
+
+    invariant every id: Text {
+      every kept in @kept_at(id) { (old self).kept_at(id).has(kept) or pipes.has(kept) }
+    }
+
+    @add_pipe_at(pipe.from, pipe)
+    @add_pipe_at(pipe.to, pipe)
   }
 
   @manholes.put(manhole.id, manhole)
 }
+
+fn Survey.add_pipe_at(edit self, end: Str, pipe: Pipe) {
+  claim includes(@kept_at(end), pipe)
+  claim @kept_at(end) == (old self).kept_at(end)
+    or @kept_at(end) == (old self).kept_at(end) + [pipe]
+  claim every id: Text { id == end or @kept_at(id) == (old self).kept_at(id) }
+
+  edit known = @pipes_at.get_or_insert(end, [])
+  if not known.any(other => other.is_same_as(pipe)) { known.push(pipe) }
+}
+
+spec fn Survey.kept_at(self, id: Str) -> [Pipe] { @pipes_at.get(id) else [] }
 
 // If its two ends disagree on whether a pipe is pumped, it's kept as both kinds. Believing just one
 // could hide either a pump or the pipes beyond it.
@@ -71,17 +115,27 @@ pub fn Survey.outlets(self, id: Str) -> List<Pipe> {
 }
 
 pub fn Survey.inlets(self, id: Str) -> List<Pipe> {
+  claim every pipe in result { pipe.to == id }
+
   pipes = @pipes_at.get(id) else return []
   pipes.filter(pipe => pipe.to == id)
 }
 
 // The manholes that this one drains straight into, with no pump between.
 pub fn Survey.next_below(self, id: Str) -> List<Text> {
+  claim every below: Text {
+    result.has(below) == any pipe in @outlets(id) { pipe.to == below and not pipe.is_pumped }
+  }
+
   @outlets(id).filter(pipe => not pipe.is_pumped).map(pipe => pipe.to)
 }
 
 // The manholes that drain straight into this one, with no pump between.
 pub fn Survey.next_above(self, id: Str) -> List<Text> {
+  claim every above: Text {
+    result.has(above) == any pipe in @inlets(id) { pipe.from == above and not pipe.is_pumped }
+  }
+
   @inlets(id).filter(pipe => not pipe.is_pumped).map(pipe => pipe.from)
 }
 

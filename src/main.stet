@@ -64,6 +64,14 @@ fn locate(map: Server, typed: Str) -> Address {
 }
 
 fn run(options: Options) -> u8 {
+  // **A map request that failed is an unexplored branch, and never a dead end,** from the request
+  // to the findings that the report is written from.
+  claim before report.write(_, found, _) {
+    every remote.request<walk.Fetched>(id, _) failed _ {
+      not found.dead_ends.has(id) and any branch in found.unexplored { branch.manhole == id }
+    }
+  }
+
   map = connect("MAP_URL", settings.url("MAP_URL"))
   sensors = connect("SENSORS_URL", settings.url("SENSORS_URL"))
   flooded = if options.manhole is some(id) {
@@ -77,7 +85,11 @@ fn run(options: Options) -> u8 {
   // A request that the time limit cuts short fails like any other, and the report shows it.
   reach = walk.Reach { downstream: options.reach, up_branches: options.branch_reach }
   survey = tasks.limit_waits(options.time_limit, () => {
-    walk.explore(flooded, reach, id => map_server.fetch_manhole(map, id))
+    walk.explore(flooded, reach, id => {
+      claim if succeeds { map_server.fetch_manhole(id: id) returned _ }
+
+      map_server.fetch_manhole(map, id)
+    })
   })
 
   gathered = tasks.limit_waits(options.time_limit, () => {

@@ -33,8 +33,24 @@ pub fn find_address(map: Server, address: Str) -> List<Address> {
   if exact.is_empty() { matches } else { exact }
 }
 
+spec fn is_as_sent(manhole: Manhole, pipes: [Pipe], sent: ManholeJson) -> Bool {
+  manhole.id == sent.id
+    and (manhole.access is :accessible) == (sent.access == "accessible")
+    and pipes.size == sent.pipes.size
+    and every i, pipe in sent.pipes {
+      (pipes[i].id, pipes[i].from, pipes[i].to) == (pipe.id, pipe.from, pipe.to)
+        and pipes[i].is_pumped == (pipe.kind is :pumped)
+    }
+}
+
 // Returns the manhole, and every pipe that enters or leaves it.
 pub fn fetch_manhole(map: Server, id: Str) -> (Manhole, List<Pipe>) {
+  claim if succeeds {
+    any Server.get<ManholeJson>(_, _) returned answer {
+      answer.id == id and is_as_sent(result.0, result.1, answer)
+    }
+  }
+
   sent = map.get<ManholeJson>("/manhole?id={id}")
   if sent.id != id { fail bad_answer("it describes {sent.id}") }
 

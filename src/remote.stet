@@ -19,6 +19,10 @@ pub fn server(url: Url) -> Server {
 }
 
 pub fn Server.get<T: Json + Owned>(self, path: Url) -> T {
+  claim if succeeds {
+    last web.Client.send returned :response(answer) and answer.status == 200
+  }
+
   match @api.send(path, web.Request { decompress: true }) {
     :response(response) => {
       if response.status != 200 {
@@ -41,8 +45,22 @@ pub fn ask_each<T: Owned>(
   ids: [Text],
   ask: concurrent fn(Str) -> T fails RequestFailed,
 ) -> List<(Text, Answer<T>)> {
+  // No request's outcome is lost, or put down to another manhole.
+  claim every request<T>(id, _) failed _ {
+    any (asked, answer) in result { asked == id and answer is :failed(_) }
+  }
+
+  claim every request<T>(id, _) returned sent {
+    any (asked, answer) in result {
+      asked == id and answer is :answered(kept) and identical(kept, sent)
+    }
+  }
+
   tasks.map(ids, max_tasks: max_requests, id => {
-    answer = ask(id) catch e { return (copy id, Answer<T>.failed(e.reason)) }
+    answer = request(id, ask) catch e { return (copy id, Answer<T>.failed(e.reason)) }
     (copy id, Answer<T>.answered(answer))
   })
 }
+
+// Claims can't name the calls of a function parameter, so every request is made through this.
+fn request<T: Owned>(id: Str, ask: concurrent fn(Str) -> T fails RequestFailed) -> T { ask(id) }

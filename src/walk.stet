@@ -1,21 +1,42 @@
 // Walks the map outward from the flooded manhole, a ring of manholes at a time.
-import ./remote { RequestFailed }
+import ./remote { Answer, RequestFailed }
 import ./sewer { Manhole, Pipe, Survey }
 
 // Both are counted in pipes.
 pub data Reach { downstream: Size, up_branches: Size }
+
+// A manhole, and the pipes that enter or leave it.
+pub type Fetched = (Manhole, List<Pipe>)
+
+// Whether each map request that has failed so far is recorded as a failure.
+spec fn has_every_failure(survey: Survey) -> Bool {
+  every remote.request<Fetched>(id, _) failed _ { survey.failures.has(id) }
+}
+
+spec fn has_every_answer(survey: Survey) -> Bool {
+  every remote.request<Fetched>(_, _) returned fetched { holds(survey, fetched) }
+}
+
+spec fn holds(survey: Survey, fetched: Fetched) -> Bool {
+  survey.manholes.has(fetched.0.id) and every pipe in fetched.1 { survey.knows(pipe) }
+}
 
 // Goes downstream first, since that matters most if time runs out, and then up the branches that
 // join it. It never crosses a pump.
 pub fn explore(
   flooded: Str,
   reach: Reach,
-  fetch: concurrent fn(Str) -> (Manhole, List<Pipe>) fails RequestFailed,
+  fetch: concurrent fn(Str) -> Fetched fails RequestFailed,
 ) -> Survey {
+  claim result.flooded == flooded
+  claim has_every_failure(result) and has_every_answer(result)
+
   var survey = Survey.new(flooded)
   var ring: List<Text> = [flooded]
   fetch_ring(edit survey, ring, fetch)
   for _ in 0..reach.downstream {
+    invariant has_every_failure(survey) and has_every_answer(survey)
+
     ring = not_yet_asked(survey, ring.flat_map(id => survey.next_below(id)))
     if ring.is_empty() { break }
     fetch_ring(edit survey, ring, fetch)
@@ -23,6 +44,8 @@ pub fn explore(
 
   ring = survey.manholes.keys()
   for _ in 0..reach.up_branches {
+    invariant has_every_failure(survey) and has_every_answer(survey)
+
     ring = not_yet_asked(survey, ring.flat_map(id => survey.next_above(id)))
     if ring.is_empty() { break }
     fetch_ring(edit survey, ring, fetch)
@@ -38,12 +61,41 @@ fn not_yet_asked(survey: Survey, ids: [Text]) -> List<Text> {
 fn fetch_ring(
   edit survey: Survey,
   ring: [Text],
-  fetch: concurrent fn(Str) -> (Manhole, List<Pipe>) fails RequestFailed,
+  fetch: concurrent fn(Str) -> Fetched fails RequestFailed,
 ) {
-  for (id, answer) in remote.ask_each(ring, fetch) {
+  claim has_every_failure(survey) and has_every_answer(survey)
+  claim adds_to(survey, old survey)
+
+  record(edit survey, remote.ask_each(ring, fetch))
+}
+
+fn record(edit survey: Survey, answers: [(Text, Answer<Fetched>)]) {
+  claim every (id, answer) in answers { is_recorded(survey, id, answer) }
+  claim adds_to(survey, old survey)
+
+  for at, (id, answer) in answers {
+    invariant every (asked, earlier) in answers[..at] { is_recorded(survey, asked, earlier) }
+    invariant adds_to(survey, old survey)
+
     match answer {
       :answered((manhole, pipes)) => survey.add(manhole, pipes)
       :failed(reason) => survey.add_failure(id, reason)
     }
   }
+}
+
+spec fn is_recorded(survey: Survey, id: Str, answer: Answer<Fetched>) -> Bool {
+  match answer {
+    :answered(fetched) => holds(survey, fetched)
+    :failed(_) => survey.failures.has(id)
+  }
+}
+
+spec fn adds_to(later: Survey, earlier: Survey) -> Bool {
+  later.flooded == earlier.flooded
+    and every id, _ in earlier.failures { later.failures.has(id) }
+    and every id, _ in earlier.manholes { later.manholes.has(id) }
+    and every pipe: Pipe {
+      if earlier.knows(pipe) { later.knows(pipe) }
+    }
 }

@@ -1,19 +1,28 @@
 // Catches sensors that are wrong but don't say so. Water runs downhill, so without a pump it can't
 // stand higher in one manhole than in another that drains into it.
-import ./readings { Freshness, Sensor, Verdict, is_sound, tolerance }
+import ./readings { Freshness, Sensor, Verdict, is_sound, reads, tolerance }
 import ./sewer { Height, Survey }
 
 pub data Checked { sensor: Sensor, verdict: Verdict }
 
 data WaterMark { manhole: Text, height: Height }
 
+// Whether each trusted sensor is neither stale nor faulty, and has the height that it read.
+pub spec fn trusts_only_sound(all: [Checked], survey: Survey, freshness: Freshness) -> Bool {
+  every checked in all {
+    if checked.verdict is :trusted(height) {
+      is_sound(checked.sensor, freshness)
+        and survey.manholes.get(checked.sensor.manhole) is some(manhole)
+        and reads(checked.sensor, manhole, height)
+    }
+  }
+}
+
 // Gives each sensor its verdict. Their manholes have to be in the survey.
 pub fn check(survey: Survey, sensors: [Sensor], freshness: Freshness) -> List<Checked> {
   claim result.size == sensors.size
-  claim every i, checked in result {
-    checked.sensor == sensors[i]
-      and if checked.verdict is :trusted(_) { is_sound(sensors[i], freshness) }
-  }
+  claim every i, checked in result { checked.sensor == sensors[i] }
+  claim trusts_only_sound(result, survey, freshness)
 
   var all = List<Checked>()
   for sensor in sensors {

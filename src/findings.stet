@@ -1,8 +1,8 @@
 // Joins the map to the sensors, and says where the blockage can be.
 import graph
-import ./cross_check { Checked }
-import ./levels { Levels, Water, has_water }
-import ./readings { Freshness, Sensor, is_sound }
+import ./cross_check { Checked, trusts_only_sound }
+import ./levels { Levels, has_water, is_highest, is_level_with_flood, is_normal }
+import ./readings { Freshness, Sensor }
 import ./routes { Routes, lead_from }
 import ./sewer { Pipe, Survey }
 import ./signs
@@ -24,15 +24,20 @@ pub data Findings {
   feeding_pumps: List<Pipe>,
 }
 
-spec fn has_trusted_sensor(id: Str, sensors: [Checked]) -> Bool {
-  any checked in sensors {
-    checked.sensor.manhole == id and checked.verdict is :trusted(_)
-  }
+// Whether the highest trusted sensor in this manhole reads a height at which it flows normally.
+spec fn Findings.show_normal_flow(self, survey: Survey, id: Str) -> Bool {
+  @levels.get(id) is some(level)
+    and level.water is :normal
+    and is_highest(@sensors, id, level.height)
+    and is_normal(survey, id, level.height)
 }
 
-// Whether a trusted sensor shows such water in this manhole.
-spec fn Findings.show(self, id: Str, water: Water) -> Bool {
-  has_trusted_sensor(id, @sensors) and has_water(@levels, id, water)
+// Whether it reads a height at which the manhole is backed up, level with the flood.
+spec fn Findings.show_level_water(self, survey: Survey, id: Str) -> Bool {
+  @levels.get(id) is some(level)
+    and level.water is :at_flood_height
+    and is_highest(@sensors, id, level.height)
+    and is_level_with_flood(survey, id, level.height)
 }
 
 // Whether the flood gets to this manhole by the listed pipes, without a pump.
@@ -44,13 +49,11 @@ pub fn diagnose(survey: Survey, sensors: [Sensor], freshness: Freshness) -> Find
   // **A stale or faulty sensor never rules out a pipe,** either by ending a route or by keeping one
   // of the route's pipes out of the stretches.
   claim result.sensors.size == sensors.size
-  claim every i, entry in result.sensors {
-    entry.sensor == sensors[i]
-      and if entry.verdict is :trusted(_) { is_sound(sensors[i], freshness) }
-  }
+  claim every i, entry in result.sensors { entry.sensor == sensors[i] }
+  claim trusts_only_sound(result.sensors, survey, freshness)
 
   claim every id: Text {
-    if result.reach(survey, id) and not result.show(id, :normal) {
+    if result.reach(survey, id) and not result.show_normal_flow(survey, id) {
       every pipe in survey.outlets(id) { result.pipes.has(pipe) }
     }
   }
@@ -60,7 +63,9 @@ pub fn diagnose(survey: Survey, sensors: [Sensor], freshness: Freshness) -> Find
   }
 
   claim every pipe, witness in result.ruled_out {
-    not pipe.is_pumped and result.show(witness, :at_flood_height) and result.reach(survey, witness)
+    not pipe.is_pumped
+      and result.show_level_water(survey, witness)
+      and result.reach(survey, witness)
   }
 
   // **Every stretch is connected to the flooded manhole by listed pipes.**

@@ -18,12 +18,54 @@ pub fn has_water(levels: Levels, id: Str, water: Water) -> Bool {
   levels.get(id) is some(level) and level.water == water
 }
 
+// Whether water at this height is under a wet well's high-water mark, or else under the top of each
+// of the manhole's outlets. With no outlet, it goes by the inlets.
+spec fn flows_freely(survey: Survey, id: Str, height: Height) -> Bool {
+  manhole = survey.manholes.get(id) else return false
+  if any pipe in survey.outlets(id) { pipe.is_pumped } {
+    return manhole.high_water is some(mark) and height < mark
+  }
+
+  pipes = if survey.outlets(id).is_empty() { survey.inlets(id) } else { survey.outlets(id) }
+  not pipes.is_empty() and manhole.invert is some(invert) and every pipe in pipes {
+    pipe.diameter is some(diameter) and height < invert + diameter
+  }
+}
+
+spec fn flooded_cover(survey: Survey) -> Height? { survey.manholes.get(survey.flooded)?.cover }
+
+pub spec fn is_normal(survey: Survey, id: Str, height: Height) -> Bool {
+  flows_freely(survey, id, height)
+    and if flooded_cover(survey) is some(flood) { height < flood - 0.15 }
+}
+
+pub spec fn is_level_with_flood(survey: Survey, id: Str, height: Height) -> Bool {
+  not flows_freely(survey, id, height)
+    and flooded_cover(survey) is some(flood)
+    and flood - 0.15 <= height <= flood + 0.15
+}
+
+// Whether a trusted sensor in this manhole reads this height, and none reads higher.
+pub spec fn is_highest(sensors: [Checked], id: Str, height: Height) -> Bool {
+  any checked in sensors {
+    checked.sensor.manhole == id and checked.verdict == :trusted(height)
+  }
+    and every checked in sensors {
+      if checked.sensor.manhole == id and checked.verdict is :trusted(other) { other <= height }
+    }
+}
+
+spec fn is_labelled_rightly(survey: Survey, id: Str, level: Level) -> Bool {
+  (level.water is :normal) == is_normal(survey, id, level.height)
+    and (level.water is :at_flood_height) == is_level_with_flood(survey, id, level.height)
+}
+
 // Where a manhole has several trusted sensors, the highest counts.
 pub fn measure(survey: Survey, sensors: [Checked]) -> Levels {
-  claim every id, _ in result {
-    any checked in sensors {
-      checked.sensor.manhole == id and checked.verdict is :trusted(_)
-    }
+  claim every id, level in result { is_highest(sensors, id, level.height) }
+  claim every id, level in result { is_labelled_rightly(survey, id, level) }
+  claim every checked in sensors {
+    if checked.verdict is :trusted(_) { result.has(checked.sensor.manhole) }
   }
 
   var levels = Map<Text, Level>()
@@ -40,6 +82,10 @@ pub fn measure(survey: Survey, sensors: [Checked]) -> Levels {
 
 // The height at which a manhole begins to count as backed up.
 fn normal_limit(survey: Survey, id: Str) -> Metres? {
+  claim every height: Height {
+    (result is some(top) and height < top) == flows_freely(survey, id, height)
+  }
+
   manhole = survey.manholes[id]
   outlets = survey.outlets(id)
   if outlets.any(pipe => pipe.is_pumped) { return try manhole.high_water }

@@ -33,8 +33,23 @@ pub spec fn is_sound(sensor: Sensor, freshness: Freshness) -> Bool {
     and reading.taken - freshness.now <= 2m
 }
 
+// Whether the sensor puts the water at this height, and that's inside its manhole.
+pub spec fn reads(sensor: Sensor, manhole: Manhole, height: Height) -> Bool {
+  sensor.status is :working(reading)
+    and manhole.invert is some(invert)
+    and manhole.cover is some(cover)
+    and invert - 0.15 <= height <= cover + 0.15
+    and match reading.reference {
+      :above_invert => reading.distance == height - invert
+      :below_cover => reading.distance == cover - height
+      :above_datum => reading.distance == height
+    }
+}
+
 pub fn judge(sensor: Sensor, manhole: Manhole, freshness: Freshness) -> Verdict {
-  claim if result is :trusted(_) { is_sound(sensor, freshness) }
+  claim every height: Height {
+    (result == :trusted(height)) == (is_sound(sensor, freshness) and reads(sensor, manhole, height))
+  }
 
   reading = match sensor.status {
     :working(reading) => reading

@@ -1,4 +1,6 @@
 import ./samples
+import ./sewer { Pipe }
+import ./tangles { Spot, Tangle }
 
 // The manholes of the sensors that are still trusted. The flood at F stands at 12 m.
 fn trusted(pipes: Str, heights: Str) -> Text {
@@ -40,4 +42,36 @@ test "a stale sensor discredits no other" {
   sensors = [samples.sensor("A", 9.1, age: 1h), samples.sensor("B", 12)]
   all = check(samples.survey("F>A A>B"), sensors, samples.freshness)
   expect all.map(checked => checked.verdict) == [:set_aside(:stale(1h)), :trusted(12)]
+}
+
+// ## A slow model, which compares every pair
+
+fn drains_to(pipes: [Pipe], upper: Str, lower: Str) -> Bool {
+  var below: List<Text> = [upper]
+  for _ in Spot.all {
+    for pipe in pipes {
+      if not pipe.is_pumped and below.has(pipe.from) { below.push_unique(pipe.to) }
+    }
+  }
+
+  below.has(lower)
+}
+
+fn runs_uphill(pipes: [Pipe], upper: WaterMark, lower: WaterMark) -> Bool {
+  lower.height > upper.height + 0.15 and drains_to(pipes, upper.manhole, lower.manhole)
+}
+
+fn undisputed(pipes: [Pipe], all: [WaterMark], witnesses: [WaterMark]) -> List<WaterMark> {
+  disputed = all.filter(mark => {
+    witnesses.any(other => runs_uphill(pipes, mark, other) or runs_uphill(pipes, other, mark))
+  })
+
+  all.filter(mark => disputed.all(other => other.manhole != mark.manhole))
+}
+
+test "just the sensors that conflict with the flood or another are set aside" (tangle: Tangle) {
+  all = tangle.gauges.map(((spot, depth)) => WaterMark { manhole: spot.id(), height: depth.height })
+  believable = undisputed(tangle.pipes(), all, [WaterMark { manhole: "F", height: 12 }])
+  expect marks(check(tangle.survey(), tangle.sensors(), samples.freshness))
+    == undisputed(tangle.pipes(), believable, believable)
 }

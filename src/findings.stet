@@ -3,7 +3,7 @@ import graph
 import ./cross_check { Checked, trusts_only_sound }
 import ./levels { Levels, has_water, is_highest, is_level_with_flood, is_normal }
 import ./readings { Freshness, Sensor }
-import ./routes { Routes, lead_from }
+import ./routes { Routes, is_only_way_in, lead_from }
 import ./sewer { Pipe, Survey }
 import ./signs
 import ./stretches { Stretch }
@@ -68,12 +68,15 @@ pub fn diagnose(survey: Survey, sensors: [Sensor], freshness: Freshness) -> Find
       and result.reach(survey, witness)
   }
 
+  claim every pipe, _ in result.ruled_out { is_only_way_in(pipe, result.pipes) }
+
   // **Every stretch is connected to the flooded manhole by listed pipes.**
   claim every stretch in result.stretches {
     every pipe in stretch.pipes { result.pipes.has(pipe) }
   }
 
   claim lead_from(result.pipes, survey.flooded)
+  claim every pipe in result.pipes { survey.outlets(pipe.from).has(pipe) }
 
   // **A failed request is an unexplored branch, and never a dead end.**
   claim every id, _ in survey.failures {

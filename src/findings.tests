@@ -1,5 +1,6 @@
 import ./floods
 import ./samples { freshness, names }
+import ./tangles { Spot, Tangle }
 
 fn suspected(found: Findings) -> Text {
   found.stretches.map(stretch => names(stretch.pipes)).join(", ")
@@ -67,12 +68,7 @@ test "stale and faulty sensors change nothing but the list of sensors" (seed: u6
   expect Findings { ..found, sensors: without.sensors } == without
 }
 
-// ## Tangled maps, with forks and loops
-
-type Spot = f | a | b | c | d
-data Link { from: Spot, to: Spot, is_pumped: Bool }
-
-fn id_of(spot: Spot) -> Text { spot.name.upper_ascii() }
+// ## Tangled maps, with forks, loops and parallel pipes
 
 // Where the flood gets to by gravity without one pipe, stopping at normal flow.
 fn wetted(pipes: [Pipe], water: Levels, without: Pipe?) -> List<Text> {
@@ -87,19 +83,11 @@ fn wetted(pipes: [Pipe], water: Levels, without: Pipe?) -> List<Text> {
   ids
 }
 
-test "a pipe is only ruled out if the flood can't reach its witness without it" (
-  links: List<Link>,
-  gauges: List<(Spot, Bool)>,
-) {
-  sketch =
-    links.map(link => "{id_of(link.from)}{if link.is_pumped { "^" } else { ">" }}{id_of(link.to)}")
-  survey = samples.survey("F>A {sketch.join(" ")}")
-  sensors = gauges
-    .map(((spot, is_full)) => samples.sensor(id_of(spot), if is_full { 12 } else { 9.1 }))
-    .filter(sensor => survey.manholes.has(sensor.manhole))
-  found = diagnose(survey, sensors, freshness)
-
-  pipes = survey.manholes.keys().flat_map(id => survey.outlets(id))
+test "a pipe is only ruled out if the flood can't reach its witness without it" (tangle: Tangle) {
+  // Many sensors tend to discredit each other, so each manhole is also tried as the only witness.
+  sensors = each(tangle.sensors(), samples.sensors("{each(Spot.all).id()}=12"))
+  found = diagnose(tangle.survey(), sensors, freshness)
+  pipes = tangle.pipes()
   wet = wetted(pipes, found.levels, none)
   for pipe in pipes {
     is_on_route = wet.has(pipe.from) and not has_water(found.levels, pipe.from, :normal)
@@ -109,4 +97,42 @@ test "a pipe is only ruled out if the flood can't reach its witness without it" 
   for pipe, witness in found.ruled_out {
     expect wet.has(witness) and not wetted(pipes, found.levels, pipe).has(witness)
   }
+}
+
+test "level water rules out neither of two parallel pipes" {
+  var survey = samples.survey("F>A A>B B>C")
+  survey.add(samples.manhole("A"), [Pipe { ..samples.pipe("A>B"), id: "twin" }])
+  expect suspected(diagnose(survey, samples.sensors("C=12"), freshness)) == "AB, twin"
+}
+
+test "a stretch runs end to end, and each pipe that isn't ruled out is in one" (tangle: Tangle) {
+  found = diagnose(tangle.survey(), tangle.sensors(), freshness)
+  for stretch in found.stretches {
+    for i in 1..stretch.pipes.size {
+      (upper, lower) = (stretch.pipes[i - 1], stretch.pipes[i])
+      expect upper.to == lower.from and not upper.is_pumped and not lower.is_pumped
+    }
+  }
+
+  in_stretches = found.stretches.flat_map(stretch => stretch.pipes)
+  for pipe in found.pipes {
+    expect in_stretches.count(other => other == pipe)
+      == if found.ruled_out.has(pipe) { 0 } else { 1 }
+  }
+}
+
+test "sensors that only a pump joins to the flood change no stretch" (tangle: Tangle) {
+  var joined: List<Text> = ["F"]
+  for _ in Spot.all {
+    for pipe in tangle.pipes() {
+      if not pipe.is_pumped and (joined.has(pipe.from) or joined.has(pipe.to)) {
+        joined.push_unique(pipe.from)
+        joined.push_unique(pipe.to)
+      }
+    }
+  }
+
+  near = tangle.sensors().filter(sensor => joined.has(sensor.manhole))
+  expect diagnose(tangle.survey(), tangle.sensors(), freshness).stretches
+    == diagnose(tangle.survey(), near, freshness).stretches
 }

@@ -31,8 +31,15 @@ spec fn goes_on(survey: Survey, levels: Levels, pipes: [Pipe], id: Str) -> Bool 
   has_water(levels, id, :normal) or every pipe in survey.outlets(id) { pipes.has(pipe) }
 }
 
+// Whether no other gravity pipe runs into this one's lower manhole, as a parallel one would.
+pub spec fn is_only_way_in(pipe: Pipe, pipes: [Pipe]) -> Bool {
+  pipes.has(pipe)
+    and every other in pipes { other == pipe or other.is_pumped or other.to != pipe.to }
+}
+
 pub fn follow(survey: Survey, levels: Levels) -> Routes {
   claim result.start_at(survey.flooded)
+  claim every pipe in result.pipes { survey.outlets(pipe.from).has(pipe) }
 
   // Only a pump or normal flow ends a route.
   claim every id in result.manholes { goes_on(survey, levels, result.pipes, id) }
@@ -42,6 +49,7 @@ pub fn follow(survey: Survey, levels: Levels) -> Routes {
   while done < routes.manholes.size {
     // All that's been found leads from the flood, and the first `done` manholes have been followed.
     invariant routes.start_at(survey.flooded)
+    invariant every pipe in routes.pipes { survey.outlets(pipe.from).has(pipe) }
     invariant every k in 0..done {
       goes_on(survey, levels, routes.pipes, routes.manholes.key_at(k))
     }
@@ -74,6 +82,8 @@ pub fn Routes.passed_through(self, levels: Levels) -> Map<Pipe, Text> {
   claim every pipe, witness in result {
     not pipe.is_pumped and @manholes.has(witness) and has_water(levels, witness, :at_flood_height)
   }
+
+  claim every pipe, _ in result { is_only_way_in(pipe, @pipes) }
 
   inlets = @pipes.group_by(pipe => pipe.to)
   dominators = @gravity_graph().dominators(0)

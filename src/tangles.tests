@@ -1,0 +1,48 @@
+// Maps of five manholes that are joined in any way at all, with sensors that read anything.
+import ./readings { Sensor }
+import ./samples
+import ./sewer { Height, Pipe, Survey }
+
+pub type Spot = f | a | b | c | d
+
+pub data Link { from: Spot, to: Spot, is_pumped: Bool }
+
+// Some of these are level with each other, and some just miss.
+pub table Depth | height: Height {
+  low           | 9.1
+  nearly_full   | 9.25
+  full          | 9.3
+  under_flood   | 11.84
+  nearly_level  | 11.85
+  level         | 12
+  over_flood    | 12.15
+}
+
+pub data Tangle { links: List<Link>, gauges: List<(Spot, Depth)> }
+
+pub fn Spot.id(self) -> Text { @name.upper_ascii() }
+
+// Each has its own id, so a link that's repeated is a parallel pipe.
+pub fn Tangle.pipes(self) -> List<Pipe> {
+  var pipes: List<Pipe> = [samples.pipe("F>A")]
+  for n, link in @links {
+    sketch = "{link.from.id()}{if link.is_pumped { "^" } else { ">" }}{link.to.id()}"
+    pipes.push(Pipe { ..samples.pipe(sketch), id: "P{n}" })
+  }
+
+  pipes
+}
+
+pub fn Tangle.survey(self) -> Survey {
+  var survey = Survey.new("F")
+  for spot in Spot.all {
+    id = spot.id()
+    survey.add(samples.manhole(id), @pipes().filter(pipe => pipe.from == id or pipe.to == id))
+  }
+
+  survey
+}
+
+pub fn Tangle.sensors(self) -> List<Sensor> {
+  @gauges.map(((spot, depth)) => samples.sensor(spot.id(), depth.height))
+}

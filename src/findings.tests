@@ -1,4 +1,4 @@
-import ./floods
+import ./floods { Flood, Layout }
 import ./samples { freshness, names }
 import ./tangles { Spot, Tangle }
 
@@ -47,22 +47,27 @@ test "a pump isn't ruled out because its wet well took it for a gravity pipe" {
 
 // ## Made-up floods
 
+fn is_kept(flood: Flood, found: Findings) -> Bool {
+  found.stretches.any(stretch => stretch.pipes.has(flood.blocked))
+    or found.unexplored.any(branch => branch.may_hide_blockage and flood.way.has(branch.manhole))
+}
+
 test "the blocked pipe is suspected, or lies beyond an unexplored branch" (seed: u64) {
-  flood = floods.generate(seed)
+  flood = floods.generate(seed, each(Layout.all))
+  expect is_kept(flood, diagnose(flood.survey, flood.honest + flood.broken, freshness))
+}
+
+test "where nothing forks, no stretch is likelier than the blocked one" (seed: u64) {
+  flood = floods.generate(seed, :tree)
   found = diagnose(flood.survey, flood.honest + flood.broken, freshness)
-  blocked = flood.path[flood.path.size - 1]
-  if found.stretches.first_where(stretch => stretch.pipes.has(blocked)) is some(stretch) {
+  if found.stretches.first_where(stretch => stretch.pipes.has(flood.blocked)) is some(stretch) {
     expect stretch.likelihood != :unlikely
     expect found.stretches.all(other => other == stretch or other.likelihood != :likely)
-  } else {
-    expect found.unexplored.any(branch => {
-      branch.may_hide_blockage and flood.path.any(pipe => pipe.from == branch.manhole)
-    })
   }
 }
 
 test "stale and faulty sensors change nothing but the list of sensors" (seed: u64) {
-  flood = floods.generate(seed)
+  flood = floods.generate(seed, each(Layout.all))
   without = diagnose(flood.survey, flood.honest, freshness)
   found = diagnose(flood.survey, flood.broken + flood.honest, freshness)
   expect Findings { ..found, sensors: without.sensors } == without

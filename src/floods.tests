@@ -1,101 +1,201 @@
 // Makes up a sewer, blocks one pipe and works out where the water goes, with none of the program's
-// own reasoning. Manhole 0 is the outfall, and every other drains into one with a lower number.
+// own reasoning. Manhole 0 is the outfall, and every pipe runs to a manhole with a lower number.
 import random
 import ./readings { Reading, Reference, Sensor }
 import ./samples
 import ./sewer { Height, Manhole, Metres, Pipe, Survey }
 
+pub type Layout =
+  | tree    // Each manhole has one outlet.
+  | forked  // Some have a second: a fork, a parallel pipe or an overflow.
+
 pub data Flood {
   survey: Survey,
-  honest: List<Sensor>,
+  honest: List<Sensor>,  // In some floods these are exact, and in others out by up to 0.15 m.
   broken: List<Sensor>,  // Stale or faulty, and reading anything.
-  path: List<Pipe>,      // From the flooded manhole down to the blocked pipe, which is last.
+  blocked: Pipe,
+  way: List<Text>,  // The manholes from the flooded one down to the blocked pipe.
 }
 
 // Heights are in millimetres.
-data Node { drains_to: Int, is_pumped: Bool, invert: Int, cover: Int }
+data Node { invert: Int, cover: Int }
 
-pub fn generate(seed: u64) -> Flood {
+// An overflow is a small pipe that leaves high in its manhole. A dry one is never reached.
+type Kind = gravity | pumped | overflow | dry_overflow
+
+data Link { number: Int, from: Int, to: Int, kind: Kind }
+
+data Town { nodes: List<Node>, links: List<Link> }
+
+// `heights` has the water in each manhole.
+data Water { flooded: Int, heights: List<Int> }
+
+const flowing_depth = 50
+const max_sensor_error = 150
+
+// A manhole that's this deep in water is full, by more than a sensor's error.
+const full_depth = 650
+
+pub fn generate(seed: u64, layout: Layout) -> Flood {
   var rng = random.new(seed)
-  nodes = lay_out(edit rng)
-  blocked = 1 + rng.below(nodes.size - 1)
+  town = lay_out(edit rng, layout)
+  blocked = town.links[rng.below(town.links.size)]
+  open = town.links.filter(link => link != blocked and link.kind is :gravity | :overflow)
+  water = back_up(edit rng, town, blocked, open)
 
-  // The water rises behind the blockage until it finds the lowest cover.
-  var behind: List<Int> = [blocked]
-  for n in blocked + 1..nodes.size {
-    if not nodes[n].is_pumped and behind.has(nodes[n].drains_to) { behind.push(n) }
+  below_flood = downstream(open, water.flooded)
+  var flood = Flood {
+    survey: Survey.new(name(water.flooded)),
+    honest: [],
+    broken: [],
+    blocked: blocked.pipe(),
+    way: upstream(open, blocked.from).filter(n => below_flood.has(n)).map(n => name(n)),
   }
 
-  flooded = behind.min_by(n => nodes[n].cover) else panic("the blocked pipe has a manhole")
-  var flood = Flood { survey: Survey.new("M{flooded}"), honest: [], broken: [], path: [] }
   failing_percent = [0, 10, 50][rng.below(3)]
-  for n, node in nodes {
+  error = [0, max_sensor_error][rng.below(2)]
+  for n, node in town.nodes {
     if rng.below(100) < failing_percent {
-      flood.survey.add_failure("M{n}", "no answer")
+      flood.survey.add_failure(name(n), "no answer")
       continue
     }
 
-    add_manhole(edit flood.survey, nodes, n, is_buried: rng.below(4) == 0)
-    flowing = node.invert + 50
-    water = if behind.has(n) { max(flowing, nodes[flooded].cover) } else { flowing }
-    if rng.below(2) == 0 { flood.honest.push(sensor(edit rng, n, node, water, 1m)) }
+    add_manhole(edit flood.survey, town, n, is_buried: rng.below(4) == 0)
     if rng.below(2) == 0 {
-      lie = if water == flowing { nodes[flooded].cover } else { flowing }
+      misread = [-error, error, rng.below(2 * error + 1) - error][rng.below(3)]
+      flood.honest.push(sensor(edit rng, n, node, water.heights[n] + misread, 1m))
+    }
+
+    if rng.below(2) == 0 {
+      flowing = node.invert + flowing_depth
+      lie = if water.heights[n] == flowing { town.nodes[water.flooded].cover } else { flowing }
       flood.broken.push(match rng.below(4) {
         0 => sensor(edit rng, n, node, lie, 16m)
         1 => sensor(edit rng, n, node, lie, 0s - 3m)
         2 => sensor(edit rng, n, node, node.invert - 500, 1m)
-        else => Sensor { id: "L{n}", manhole: "M{n}", status: :faulty("fouled") }
+        else => Sensor { id: "L{n}", manhole: name(n), status: :faulty("fouled") }
       })
     }
   }
 
-  var at = flooded
-  loop {
-    flood.path.push(outlet(nodes, at))
-    if at == blocked { return flood }
-    at = nodes[at].drains_to
-  }
+  flood
 }
 
-fn lay_out(edit rng: random.Rng) -> List<Node> {
-  var nodes: List<Node> = [Node { drains_to: 0, is_pumped: false, invert: 0, cover: 9000 }]
+// ## The sewer
+
+fn lay_out(edit rng: random.Rng, layout: Layout) -> Town {
+  var town = Town { nodes: [Node { invert: 0, cover: 9000 }], links: [] }
   for n in 1..2 + rng.below(18) {
-    drains_to = if rng.below(4) == 0 { rng.below(n) } else { n - 1 }
+    to = if rng.below(4) == 0 { rng.below(n) } else { n - 1 }
     is_pumped = rng.below(10) == 0
-    invert = nodes[drains_to].invert + if is_pumped { -3000 } else { 50 + rng.below(400) }
-    nodes.push(Node {
-      drains_to,
-      is_pumped,
-      invert,
-      cover: max(invert + 600, 2000 + rng.below(4000)),
-    })
+    invert = town.nodes[to].invert + if is_pumped { -3000 } else { 50 + rng.below(400) }
+    town.nodes.push(Node { invert, cover: max(invert + 600, 2000 + rng.below(4000)) })
+    town.add_link(n, to, if is_pumped { :pumped } else { :gravity })
+
+    if layout is :forked and rng.below(2) == 0 {
+      other = if rng.below(4) == 0 { to } else { rng.below(n) }
+      kind = [Kind.gravity, :overflow, :dry_overflow][rng.below(3)]
+      town.add_link(n, other, if town.nodes[other].invert <= invert - 50 { kind } else { :pumped })
+    }
   }
 
-  nodes
+  town
 }
+
+fn Town.add_link(edit self, from: Int, to: Int, kind: Kind) {
+  @links.push(Link { number: @links.size, from, to, kind })
+}
+
+// Both of these count the start, and rely on the links being in order of their upper manholes.
+fn upstream(links: [Link], start: Int) -> List<Int> {
+  var found: List<Int> = [start]
+  for link in links {
+    if found.has(link.to) { found.push_unique(link.from) }
+  }
+
+  found
+}
+
+fn downstream(links: [Link], start: Int) -> List<Int> {
+  var found: List<Int> = [start]
+  for link in reverse links {
+    if found.has(link.from) { found.push_unique(link.to) }
+  }
+
+  found
+}
+
+// ## The water
+
+// The water rises behind the blockage until it finds the lowest cover. `open` is the links that it
+// can run along. Some of it may escape by other pipes, but they can't take it all.
+fn back_up(edit rng: random.Rng, town: Town, blocked: Link, open: [Link]) -> Water {
+  behind = upstream(open, blocked.from)
+  var water = Water {
+    flooded: town.lowest_cover(behind),
+    heights: town.nodes.map(node => node.invert + flowing_depth),
+  }
+
+  // Water that's escaping isn't level, but slopes a share of the way that the channel does.
+  top = town.nodes[water.flooded]
+  exits = open.filter(link => behind.has(link.from) and not behind.has(link.to))
+  slope_percent = if exits.is_empty() { 0 } else { [0, 10, 50][rng.below(3)] }
+  for n in behind {
+    invert = town.nodes[n].invert
+    sloped = top.cover - max(top.invert - invert, 0) * slope_percent / 100
+    water.raise(n, max(sloped, min(invert + full_depth, top.cover)))
+  }
+
+  // What escapes can overload a manhole that the blocked pipe didn't feed, which backs up in turn.
+  relieved = downstream(open, blocked.to)
+  spills = exits.filter(link => {
+    water.heights[link.from] >= town.nodes[link.from].invert + 600 and not relieved.has(link.to)
+  })
+
+  if rng.below(4) > 0 and rng.choice(spills) is some(spill) {
+    pool = upstream(open, spill.to).filter(n => not behind.has(n))
+    lowest = town.lowest_cover(pool)
+    height = min(water.heights[spill.from] - [0, 100, 500][rng.below(3)], town.nodes[lowest].cover)
+    for n in pool { water.raise(n, height) }
+  }
+
+  water
+}
+
+fn Town.lowest_cover(self, among: [Int]) -> Int {
+  among.min_by(n => @nodes[n].cover) else panic("water stands in some manhole")
+}
+
+fn Water.raise(edit self, n: Int, to: Int) { @heights[n] = max(@heights[n], to) }
+
+// ## What the servers say
+
+fn name(n: Int) -> Text { "M{n}" }
 
 fn height(millimetres: Int) -> Height { Height(Metres.units(millimetres)) }
 
-fn outlet(nodes: [Node], n: Int) -> Pipe {
-  samples.pipe("M{n}{if nodes[n].is_pumped { "^" } else { ">" }}M{nodes[n].drains_to}")
+fn Link.pipe(self) -> Pipe {
+  Pipe {
+    id: "P{@number}",
+    from: name(@from),
+    to: name(@to),
+    is_pumped: @kind is :pumped,
+    length: 50,
+    diameter: if @kind is :overflow | :dry_overflow { 0.15 } else { 0.3 },
+  }
 }
 
-fn add_manhole(edit survey: Survey, nodes: [Node], n: Int, is_buried: Bool) {
-  var pipes = List<Pipe>()
-  for other in 1..nodes.size {
-    if other == n or nodes[other].drains_to == n { pipes.push(outlet(nodes, other)) }
-  }
-
+fn add_manhole(edit survey: Survey, town: Town, n: Int, is_buried: Bool) {
   manhole = Manhole {
-    id: "M{n}",
-    cover: height(nodes[n].cover),
-    invert: height(nodes[n].invert),
-    high_water: height(nodes[n].invert + 500),
+    id: name(n),
+    cover: height(town.nodes[n].cover),
+    invert: height(town.nodes[n].invert),
+    high_water: height(town.nodes[n].invert + 500),
     access: if is_buried { :barred("buried") } else { :accessible },
   }
 
-  survey.add(manhole, pipes)
+  links = town.links.filter(link => link.from == n or link.to == n)
+  survey.add(manhole, links.map(link => link.pipe()))
 }
 
 fn sensor(edit rng: random.Rng, n: Int, node: Node, water: Int, age: Duration) -> Sensor {
@@ -107,5 +207,5 @@ fn sensor(edit rng: random.Rng, n: Int, node: Node, water: Int, age: Duration) -
   }
 
   reading = Reading { taken: samples.freshness.now - age, distance: height(distance), reference }
-  Sensor { id: "L{n}", manhole: "M{n}", status: :working(reading) }
+  Sensor { id: "L{n}", manhole: name(n), status: :working(reading) }
 }

@@ -88,7 +88,7 @@ fn rows_under(text: Str, title: Str) -> List<List<Text>> {
 const punctuation = ascii_set(",.:")
 
 test "the printed report keeps the rules" (seed: u64) {
-  flood = floods.generate(seed)
+  flood = floods.generate(seed, each(floods.Layout.all))
   survey = flood.survey
   text =
     write(survey, findings.diagnose(survey, flood.honest + flood.broken, samples.freshness), Map())

@@ -36,7 +36,8 @@
 - If water reads over 0.15 m higher than in the same manhole, or than in one that drains to it by
   gravity, the sensors of both manholes aren't used.
 - Normal flow rules out the pipes that the flood could only reach through it, and they aren't listed.
-  Water that's level with the flood rules out only pipes that every known way to it passes through.
+  Water that's level with the flood rules out only pipes that every known way to it passes through,
+  counting ways that back up against the flow. Where routes meet, it rules out no inlet.
 - A sensor on a side branch ranks stretches, and never rules one out.
 - A stretch is *likely* between backed-up water and normal flow, as is a pump whose wet well is backed
   up. It's *unlikely* below normal flow, or above water that's level with the flood. Otherwise it's

@@ -97,7 +97,7 @@ pub fn diagnose(survey: Survey, sensors: [Sensor], freshness: Freshness) -> Find
   checked = cross_check.check(survey, sensors, freshness)
   water = levels.measure(survey, checked)
   followed = routes.follow(survey, water)
-  ruled_out = followed.passed_through(water)
+  ruled_out = followed.passed_through(survey, water)
   suspects = followed.pipes.filter(pipe => not ruled_out.has(pipe))
   Findings {
     stretches: stretches.rank(suspects, followed.pipes, signs.find(survey, water, followed)),

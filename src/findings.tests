@@ -45,6 +45,14 @@ test "a pump isn't ruled out because its wet well took it for a gravity pipe" {
   expect names(found.pipes).ends_with("AB")
 }
 
+// V's overflow into the tank D is dry. The tank has filled by another way, and so says nothing of
+// FV.
+test "water that could have got to a sensor against the flow doesn't rule a pipe out" {
+  other_way = each("F>T D>T", "S>F S>D")
+  found = diagnose(samples.survey("F>V V>N V>D {other_way}"), samples.sensors("D=12"), freshness)
+  expect found.ruled_out.is_empty()
+}
+
 // ## Made-up floods
 
 fn is_kept(flood: Flood, found: Findings) -> Bool {
@@ -55,6 +63,11 @@ fn is_kept(flood: Flood, found: Findings) -> Bool {
 test "the blocked pipe is suspected, or lies beyond an unexplored branch" (seed: u64) {
   flood = floods.generate(seed, each(Layout.all))
   expect is_kept(flood, diagnose(flood.survey, flood.honest + flood.broken, freshness))
+}
+
+test "floods that once lost the blocked pipe to backflow" {
+  flood = floods.generate(each(361_458, 584_416), :forked)
+  expect is_kept(flood, diagnose(flood.survey, flood.honest, freshness))
 }
 
 test "where nothing forks, no stretch is likelier than the blocked one" (seed: u64) {
@@ -75,12 +88,12 @@ test "stale and faulty sensors change nothing but the list of sensors" (seed: u6
 
 // ## Tangled maps, with forks, loops and parallel pipes
 
-// Where the flood gets to by gravity without one pipe, stopping at normal flow.
-fn wetted(pipes: [Pipe], water: Levels, without: Pipe?) -> List<Text> {
+// Where the flood gets to by gravity, stopping at normal flow.
+fn wetted(pipes: [Pipe], water: Levels) -> List<Text> {
   var ids: List<Text> = ["F"]
   for _ in Spot.all {
     for pipe in pipes {
-      if pipe.is_pumped or pipe == without or has_water(water, pipe.from, :normal) { continue }
+      if pipe.is_pumped or has_water(water, pipe.from, :normal) { continue }
       if ids.has(pipe.from) { ids.push_unique(pipe.to) }
     }
   }
@@ -88,19 +101,30 @@ fn wetted(pipes: [Pipe], water: Levels, without: Pipe?) -> List<Text> {
   ids
 }
 
-test "a pipe is only ruled out if the flood can't reach its witness without it" (tangle: Tangle) {
+fn both_ways(pipes: [Pipe]) -> List<Pipe> {
+  pipes + pipes.map(pipe => Pipe { ..pipe, from: pipe.to, to: pipe.from })
+}
+
+test "a pipe is ruled out if it's the flood's only way to level water" (tangle: Tangle) {
   // Many sensors tend to discredit each other, so each manhole is also tried as the only witness.
   sensors = each(tangle.sensors(), samples.sensors("{each(Spot.all).id()}=12"))
   found = diagnose(tangle.survey(), sensors, freshness)
   pipes = tangle.pipes()
-  wet = wetted(pipes, found.levels, none)
+  wet = wetted(pipes, found.levels)
   for pipe in pipes {
     is_on_route = wet.has(pipe.from) and not has_water(found.levels, pipe.from, :normal)
     expect found.pipes.has(pipe) == is_on_route
   }
 
-  for pipe, witness in found.ruled_out {
-    expect wet.has(witness) and not wetted(pipes, found.levels, pipe).has(witness)
+  level = wet.filter(id => has_water(found.levels, id, :at_flood_height))
+  for pipe in pipes {
+    without = wetted(both_ways(pipes.filter(other => other != pipe)), found.levels)
+    witnesses = level.filter(id => not without.has(id))
+    if found.ruled_out.get(pipe) is some(witness) {
+      expect witnesses.has(witness)
+    } else if found.pipes.count(other => other.to == pipe.to and not other.is_pumped) <= 1 {
+      expect witnesses.is_empty()
+    }
   }
 }
 

@@ -77,8 +77,9 @@ fn Routes.extend(edit self, survey: Survey, id: Str) {
 }
 
 // Maps each pipe that the flood has plainly passed through to the manhole that shows it: one whose
-// water is level with the flood, and which the flood has no other way to reach.
-pub fn Routes.passed_through(self, levels: Levels) -> Map<Pipe, Text> {
+// water is level with the flood, and which the flood has no other way to reach. Water backs up
+// pipes too, so a way against the flow counts.
+pub fn Routes.passed_through(self, survey: Survey, levels: Levels) -> Map<Pipe, Text> {
   claim every pipe, witness in result {
     not pipe.is_pumped and @manholes.has(witness) and has_water(levels, witness, :at_flood_height)
   }
@@ -86,16 +87,19 @@ pub fn Routes.passed_through(self, levels: Levels) -> Map<Pipe, Text> {
   claim every pipe, _ in result { is_only_way_in(pipe, @pipes) }
 
   inlets = @pipes.group_by(pipe => pipe.to)
-  dominators = @gravity_graph().dominators(0)
+  basin = Basin.around_flood(survey, levels)
+  dominators = basin.ways.dominators(0)
 
   var witnesses = Map<Pipe, Text>(), visited = Set<Int>()
   for witness in @manholes {
     if not has_water(levels, witness, :at_flood_height) { continue }
 
-    var at = @number(witness)
+    var at = number(basin.manholes, witness)
     while at != 0 and visited.add(at) {
-      ways_in = inlets[@manholes.key_at(at)].filter(pipe => not pipe.is_pumped)
-      if ways_in is [only] { witnesses[only] = witness }
+      // Water can't first arrive from a neighbour that it only reaches through this manhole.
+      entrances = basin.ways.successors(at).count(other => not dominators.dominates(at, other))
+      ways_in = inlets[basin.manholes.key_at(at)].filter(pipe => not pipe.is_pumped)
+      if entrances == 1 and ways_in is [only] { witnesses[only] = witness }
       at = dominators.immediate_dominator(at) else panic("the flood reaches each of these manholes")
     }
   }
@@ -103,16 +107,23 @@ pub fn Routes.passed_through(self, levels: Levels) -> Map<Pipe, Text> {
   witnesses
 }
 
-// The flooded manhole is number 0.
-fn Routes.number(self, id: Str) -> Int {
-  @manholes.position(id) else panic("a gravity pipe's ends are on its route")
+// All that the flood could fill, going either way along gravity pipes as far as normal flow. The
+// flooded manhole is number 0, and `ways` has an edge in each direction for each pipe.
+type Basin { manholes: Set<Text>, ways: graph.Graph }
+
+fn Basin.around_flood(survey: Survey, levels: Levels) -> Basin {
+  starts: List<Text> = [survey.flooded]
+  manholes = graph.reachable(starts, id => neighbours(survey, levels, id))
+  ways = manholes.map(id => neighbours(survey, levels, id).map(other => number(manholes, other)))
+  Basin { manholes, ways: graph.Graph.of_lists(ways) }
 }
 
-fn Routes.gravity_graph(self) -> graph.Graph {
-  var below = List.filled(@manholes.size, List<Int>())
-  for pipe in @pipes {
-    if not pipe.is_pumped { below[@number(pipe.from)].push(@number(pipe.to)) }
-  }
+fn neighbours(survey: Survey, levels: Levels, id: Str) -> List<Text> {
+  (survey.next_below(id) + survey.next_above(id)).filter(other => {
+    not has_water(levels, other, :normal)
+  })
+}
 
-  graph.Graph.of_lists(below)
+fn number(manholes: Set<Text>, id: Str) -> Int {
+  manholes.position(id) else panic("the flood can fill this manhole")
 }

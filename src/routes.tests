@@ -17,7 +17,7 @@ test followed {
 fn passed(pipes: Str, heights: Str) -> Text {
   survey = samples.survey(pipes)
   water = samples.measured(survey, heights)
-  witnesses = follow(survey, water).passed_through(water)
+  witnesses = follow(survey, water).passed_through(survey, water)
   witnesses.map((pipe, witness) => "{pipe.id} by {witness}").sorted().join(", ")
 }
 
@@ -27,6 +27,9 @@ test passed {
   "F>A A>B B>C", "B=11"             => ""
   "F>W W^A A>B", "A=12 B=12"        => ""
   "F>A A>B A>C B>J C>J J>K", "K=12" => "FA by K, JK by K"
-  "F>A A>B B>F", "F=12 A=12"        => "FA by A"
+  "F>A A>B B>F", "F=12 A=12"        => ""
+  "F>A A>B B>C C>A", "A=12"         => ""
+  "F>A A>J F>O O>J", "A=12"         => ""
+  "F>A A>J F>O O>J", "A=12 J=9.1"   => "FA by A"
   "F>F", "F=12"                     => ""
 }

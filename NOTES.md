@@ -8,6 +8,9 @@
   downstream with 3 up each side branch.
 - Is one sensor that claims to work enough to rule a pipe out? Here it is, so one that's stuck at a
   believable level, with nothing to contradict it, gets past rule 1. Catching it would take its history.
+- How far upstream can a spill come from? Rule 4 can only be kept for the pipes that were fetched. A
+  fork beyond `--branch-reach` isn't seen, and nor is a way round the blockage through unfetched
+  manholes. Should the report list every side branch that was cut short? It would be much longer.
 
 ## Rules that must always hold
 1. A stale or faulty sensor never rules out a pipe.
@@ -27,7 +30,8 @@
   other counts as both, and is listed twice. Its length and diameter are those that were sent first.
 - The sensors that are read are those in the manholes that were fetched.
 - The flooded manhole is taken to be overflowing at its cover's height, whatever a sensor says. The
-  blockage is only sought downstream of it.
+  blockage is only sought downstream of it. But a known fork upstream of the suspected pipes is an
+  unexplored branch, since a blockage in its other outlet would send more sewage this way.
 - A manhole is backed up from the top of its smallest outlet (or inlet, if it has no outlet), and a wet
   well from its high-water mark. Free flow as high as the flood is inconclusive.
 - Heights within 0.15 m are level. Of a manhole's trusted sensors, the highest counts.

@@ -8,9 +8,9 @@ import ./sewer { Pipe, Survey }
 import ./signs
 import ./stretches { Stretch }
 
-pub type Obstacle = request_failed(reason: Text) | out_of_reach
+pub type Obstacle = request_failed(reason: Text) | out_of_reach | fork_upstream
 
-// A manhole whose own pipes are unknown.
+// A manhole whose own pipes are unknown, or weren't followed.
 pub data Branch { manhole: Text, obstacle: Obstacle, may_hide_blockage: Bool }
 
 pub data Findings {
@@ -101,7 +101,7 @@ pub fn diagnose(survey: Survey, sensors: [Sensor], freshness: Freshness) -> Find
   suspects = followed.pipes.filter(pipe => not ruled_out.has(pipe))
   Findings {
     stretches: stretches.rank(suspects, followed.pipes, signs.find(survey, water, followed)),
-    unexplored: unexplored_branches(survey, followed),
+    unexplored: unexplored_branches(survey, followed) + forks_upstream(survey, water, followed),
     dead_ends: followed.manholes.keys().filter(id => is_dead_end(survey, water, id)),
     feeding_pumps: feeding_pumps(survey, followed),
     sensors: checked,
@@ -139,6 +139,19 @@ fn unexplored_branches(survey: Survey, followed: Routes) -> List<Branch> {
 
   branches
 }
+
+// A blockage in one outlet of a fork sends its sewage down the other, so it can flood pipes that
+// don't drain to it.
+fn forks_upstream(survey: Survey, water: Levels, followed: Routes) -> List<Branch> {
+  searched = followed.manholes.filter(id => not has_water(water, id, :normal))
+  graph
+    .reachable(searched.keys(), id => survey.next_above(id))
+    .keys()
+    .filter(id => not searched.has(id) and is_fork(survey.outlets(id)))
+    .map(manhole => Branch { manhole, obstacle: :fork_upstream, may_hide_blockage: true })
+}
+
+fn is_fork(outlets: [Pipe]) -> Bool { outlets.any(pipe => pipe.to != outlets[0].to) }
 
 // The pumps whose sewage runs into the routes, and so into manholes that the crew may have open.
 fn feeding_pumps(survey: Survey, followed: Routes) -> List<Pipe> {

@@ -1,4 +1,4 @@
-import ./floods { Flood, Layout }
+import ./floods { Layout }
 import ./samples { freshness, names }
 import ./tangles { Spot, Tangle }
 
@@ -53,21 +53,35 @@ test "water that could have got to a sensor against the flow doesn't rule a pipe
   expect found.ruled_out.is_empty()
 }
 
-// ## Made-up floods
-
-fn is_kept(flood: Flood, found: Findings) -> Bool {
-  found.stretches.any(stretch => stretch.pipes.has(flood.blocked))
-    or found.unexplored.any(branch => branch.may_hide_blockage and flood.way.has(branch.manhole))
+fn unexplored(pipes: Str, heights: Str) -> Text {
+  found = diagnose(samples.survey(pipes), samples.sensors(heights), freshness)
+  found.unexplored
+    .filter(branch => branch.may_hide_blockage)
+    .map(branch => branch.manhole)
+    .join(" ")
 }
+
+// If UK is blocked or its pump has failed, what it used to carry comes down to the flood.
+test unexplored {
+  "U>F U>K F>A", ""              => "U"
+  "U>S U^K S>A F>A", "U=9.1"     => "U"
+  "U>F U>A F>A", ""              => "U"
+  "F>A F>B A>U U>B U>K", "U=9.1" => "U"
+  "U>A U>K F>A", "A=9.1"         => ""
+  "U^F U>K F>A", ""              => ""
+  "U>F F>A F>B", ""              => ""
+}
+
+// ## Made-up floods
 
 test "the blocked pipe is suspected, or lies beyond an unexplored branch" (seed: u64) {
   flood = floods.generate(seed, each(Layout.all))
-  expect is_kept(flood, diagnose(flood.survey, flood.honest + flood.broken, freshness))
+  expect flood.is_covered_by(diagnose(flood.survey, flood.honest + flood.broken, freshness))
 }
 
 test "floods that once lost the blocked pipe to backflow" {
   flood = floods.generate(each(361_458, 584_416), :forked)
-  expect is_kept(flood, diagnose(flood.survey, flood.honest, freshness))
+  expect flood.is_covered_by(diagnose(flood.survey, flood.honest, freshness))
 }
 
 test "where nothing forks, no stretch is likelier than the blocked one" (seed: u64) {

@@ -1,6 +1,7 @@
 // Makes up a sewer, blocks one pipe and works out where the water goes, with none of the program's
 // own reasoning. Manhole 0 is the outfall, and every pipe runs to a manhole with a lower number.
 import random
+import ./findings { Findings }
 import ./readings { Reading, Reference, Sensor }
 import ./samples
 import ./sewer { Height, Manhole, Metres, Pipe, Survey }
@@ -14,7 +15,8 @@ pub data Flood {
   honest: List<Sensor>,  // In some floods these are exact, and in others out by up to 0.15 m.
   broken: List<Sensor>,  // Stale or faulty, and reading anything.
   blocked: Pipe,
-  way: List<Text>,  // The manholes from the flooded one down to the blocked pipe.
+  way: List<Text>,  // The manholes between the flooded one and the blocked pipe.
+  spilling: Text?,  // If the flood is of water that escaped from behind the blockage, where it did.
 }
 
 // Heights are in millimetres.
@@ -28,7 +30,7 @@ data Link { number: Int, from: Int, to: Int, kind: Kind }
 data Town { nodes: List<Node>, links: List<Link> }
 
 // `heights` has the water in each manhole.
-data Water { flooded: Int, heights: List<Int> }
+data Water { flooded: Int, heights: List<Int>, spill: Link? = none }
 
 const flowing_depth = 50
 const max_sensor_error = 150
@@ -43,13 +45,19 @@ pub fn generate(seed: u64, layout: Layout) -> Flood {
   open = town.links.filter(link => link != blocked and link.kind is :gravity | :overflow)
   water = back_up(edit rng, town, blocked, open)
 
-  below_flood = downstream(open, water.flooded)
+  way = if water.spill is some(spill) {
+    between(open, water.flooded, spill.to) + between(open, spill.from, blocked.from)
+  } else {
+    between(open, water.flooded, blocked.from)
+  }
+
   var flood = Flood {
     survey: Survey.new(name(water.flooded)),
     honest: [],
     broken: [],
     blocked: blocked.pipe(),
-    way: upstream(open, blocked.from).filter(n => below_flood.has(n)).map(n => name(n)),
+    way: way.map(n => name(n)),
+    spilling: water.spill.map(spill => name(spill.from)),
   }
 
   failing_percent = [0, 10, 50][rng.below(3)]
@@ -79,6 +87,13 @@ pub fn generate(seed: u64, layout: Layout) -> Flood {
   }
 
   flood
+}
+
+// Rule 4: the blocked pipe is in a stretch, or beyond an unexplored branch.
+pub fn Flood.is_covered_by(self, found: Findings) -> Bool {
+  found.stretches.any(stretch => stretch.pipes.has(@blocked)) or found.unexplored.any(branch => {
+    branch.manhole == @spilling or (branch.may_hide_blockage and @way.has(branch.manhole))
+  })
 }
 
 // ## The sewer
@@ -125,6 +140,11 @@ fn downstream(links: [Link], start: Int) -> List<Int> {
   found
 }
 
+fn between(links: [Link], upper: Int, lower: Int) -> List<Int> {
+  below = downstream(links, upper)
+  upstream(links, lower).filter(n => below.has(n))
+}
+
 // ## The water
 
 // The water rises behind the blockage until it finds the lowest cover. `open` is the links that it
@@ -157,6 +177,10 @@ fn back_up(edit rng: random.Rng, town: Town, blocked: Link, open: [Link]) -> Wat
     lowest = town.lowest_cover(pool)
     height = min(water.heights[spill.from] - [0, 100, 500][rng.below(3)], town.nodes[lowest].cover)
     for n in pool { water.raise(n, height) }
+    if height == town.nodes[lowest].cover {
+      water.flooded = lowest
+      water.spill = spill
+    }
   }
 
   water

@@ -154,6 +154,7 @@ fn branch_line(survey: Survey, branch: Branch) -> Text {
   why = match branch.obstacle {
     :request_failed(reason) => "the map request failed ({reason})"
     :out_of_reach => "the walk stopped here (see --reach)"
+    :fork_upstream => "it's a fork upstream, which may be spilling this way"
   }
 
   risk = if branch.may_hide_blockage { " The blockage may be beyond it." } else { "" }

@@ -42,6 +42,13 @@ test "each way that a route can stop has its own words" {
     """)
 }
 
+test "the crew is told of a fork that may be spilling into the flood" {
+  expect written(samples.survey("U>F U>K F>A")).contains(
+    "\nU, by UF, UK: unexplored, as it's a fork upstream, which may be spilling this way."
+      + " The blockage may be beyond it.\n"
+  )
+}
+
 test "the crew is told if the flooded manhole's own sensor reads low" {
   expect written(samples.survey("F>A"), "F=9.1").contains("Check that this is the right manhole")
 }

@@ -1,5 +1,7 @@
 // The order for opening manholes. Each look halves what's left of a stretch: a full manhole is
 // above the blockage, and a low one is below it.
+part proofs/openings
+
 import ./sewer { Survey }
 import ./stretches { Stretch }
 
@@ -26,36 +28,120 @@ spec fn opens_only_accessible(steps: [Step], survey: Survey) -> Bool {
   }
 }
 
+// Where a crew ends up that's told `start`, and does as the tasks say. Those are numbered from
+// `first_step`, and `full` is the manholes that it would find full.
+spec fn outcome(tasks: [Task], first_step: Int, start: Next, full: [Text]) -> Next {
+  task = tasks.last() else return start
+  next = outcome(tasks[..tasks.size - 1], first_step, start, full)
+  if next is :go_to(step)
+      and step == first_step + tasks.size - 1
+      and task is :look(id, if_low, if_full) {
+    if full.has(id) { if_full } else { if_low }
+  } else {
+    next
+  }
+}
+
+// Whether this is a final answer that agrees with the water, for a run from `upper` to `lower`.
+spec fn is_borne_out(answer: Next, ids: [Text], upper: Str, lower: Str, full: [Text]) -> Bool {
+  match answer {
+    :go_to(_) => false
+    :suspect(top, bottom) => (top == upper or (ids.has(top) and full.has(top)))
+      and (bottom == lower or (ids.has(bottom) and not full.has(bottom)))
+    :look_above_stretch => not full.has(upper)
+    :look_below_stretch => full.has(lower)
+  }
+}
+
+spec fn narrows_down(tasks: [Task], first_step: Int, start: Int, stretch: Stretch) -> Bool {
+  stretch.pipes.first() is some(top)
+    and stretch.pipes.last() is some(bottom)
+    and every full: List<Text> {
+      answer = outcome(tasks, first_step, :go_to(start), full)
+      is_borne_out(
+        answer,
+        [top.from] + stretch.pipes.map(pipe => pipe.to),
+        top.from,
+        bottom.to,
+        full,
+      )
+    }
+}
+
+// Whether, if this is a stretch's first step and it's a look, following it narrows the stretch
+// down.
+spec fn starts_well(steps: [Step], at: Int, stretches: [Stretch]) -> Bool {
+  steps.get(at) is some(step)
+    and stretches.get(step.stretch) is some(stretch)
+    and if step.task is :look(_, _, _) and steps.get(at - 1)?.stretch != step.stretch {
+      narrows_down(steps.map(each => each.task), 0, at, stretch)
+    }
+}
+
 // Takes the stretches in their order.
 pub fn plan(survey: Survey, stretches: [Stretch]) -> List<Step> {
   claim opens_only_accessible(result, survey)
+  claim every number in 0..stretches.size {
+    any step in result { step.stretch == number }
+  }
+
+  claim every at in 0..result.size { starts_well(result, at, stretches) }
 
   var steps = List<Step>()
   for number, stretch in stretches {
-    ids = stretch.manholes()
-    accessible = ids.filter(id => survey.is_accessible(id))
-    worth_a_look = accessible.filter(id => not stretch.knows_water_in(id))
-    if stretch.is_pump() {
-      steps.push(Step { stretch: number, task: :check_pump })
-    } else if not worth_a_look.is_empty() {
-      for task in halve(worth_a_look, ids[0], ids[ids.size - 1], steps.size) {
-        steps.push(Step { stretch: number, task })
-      }
-    } else if accessible.last() is some(lowest) {
-      // A blockage is jetted from below where that's possible.
-      steps.push(Step { stretch: number, task: :clear_from(lowest) })
-    } else {
-      steps.push(Step { stretch: number, task: :get_access })
+    invariant opens_only_accessible(steps, survey)
+    invariant every step in steps { step.stretch < number }
+    invariant every done in 0..number {
+      any step in steps { step.stretch == done }
     }
+
+    invariant every at in 0..steps.size { starts_well(steps, at, stretches) }
+
+    tasks = tasks_for(survey, stretch, steps.size)
+    added = tasks.map(task => Step { stretch: number, task })
+    prove added.map(each => each.task) == tasks
+    proof all_start_well(steps, added, number, stretches)
+    steps.append(added)
   }
 
   steps
+}
+
+fn tasks_for(survey: Survey, stretch: Stretch, first_step: Int) -> List<Task> {
+  claim result.size > 0
+  claim every task in result {
+    if task is :look(id, _, _) | :clear_from(id) { survey.is_accessible(id) }
+  }
+
+  claim if result[0] is :look(_, _, _) { narrows_down(result, first_step, first_step, stretch) }
+
+  ids = stretch.manholes()
+  accessible = ids.filter(id => survey.is_accessible(id))
+  worth_a_look = accessible.filter(id => not stretch.knows_water_in(id))
+  if stretch.is_pump() { return [:check_pump] }
+  if not worth_a_look.is_empty() {
+    return halve(worth_a_look, ids[0], ids[ids.size - 1], first_step)
+  }
+
+  // A blockage is jetted from below where that's possible.
+  if accessible.last() is some(lowest) { [:clear_from(lowest)] } else { [:get_access] }
 }
 
 // Returns a look for each of the candidates, which lie in order from `upper` to `lower`: the middle
 // one, then those above it, and then those below it.
 fn halve(candidates: [Text], upper: Str, lower: Str, first_step: Int) -> List<Task> {
   claim every task in result { task is :look(id, _, _) and candidates.has(id) }
+  claim result.size == candidates.size
+  claim every full: List<Text> {
+    candidates.is_empty()
+      or is_borne_out(
+        outcome(result, first_step, :go_to(first_step), full),
+        candidates,
+        upper,
+        lower,
+        full,
+      )
+  }
 
   if candidates.is_empty() { return [] }
 
@@ -78,8 +164,32 @@ fn halve(candidates: [Text], upper: Str, lower: Str, first_step: Int) -> List<Ta
     :suspect(manhole, lower)
   }
 
-  var tasks: List<Task> = [:look(manhole, if_low, if_full)]
-  tasks.append(halve(above, upper, manhole, first_above))
-  tasks.append(halve(below, manhole, lower, first_below))
-  tasks
+  spec (after_low, after_full) = (if_low, if_full)
+  first: List<Task> = [:look(manhole, if_low, if_full)]
+  tasks_above = halve(above, upper, manhole, first_above)
+  tasks_below = halve(below, manhole, lower, first_below)
+  prove every full: List<Text> {
+    is_borne_out(
+      outcome(first + tasks_above + tasks_below, first_step, :go_to(first_step), full),
+      candidates,
+      upper,
+      lower,
+      full,
+    )
+  } by {
+    outcome_of_both(first + tasks_above, tasks_below, first_step, :go_to(first_step), full)
+    outcome_of_both(first, tasks_above, first_step, :go_to(first_step), full)
+    prove outcome(first, first_step, :go_to(first_step), full)
+      == if full.has(manhole) { after_full } else { after_low }
+    passes_by(tasks_above, first_above, after_low, full)
+    passes_by(tasks_above, first_above, after_full, full)
+    passes_by(
+      tasks_below,
+      first_below,
+      outcome(first + tasks_above, first_step, :go_to(first_step), full),
+      full,
+    )
+  }
+
+  first + tasks_above + tasks_below
 }

@@ -17,6 +17,8 @@ pub fn Stretch.is_pump(self) -> Bool { @pipes[0].is_pumped }
 
 // From its upper end to its lower.
 pub fn Stretch.manholes(self) -> List<Text> {
+  claim @pipes.first() is some(top) and result == [top.from] + @pipes.map(pipe => pipe.to)
+
   var ids: List<Text> = [@pipes[0].from]
   for pipe in @pipes { ids.push(pipe.to) }
   ids

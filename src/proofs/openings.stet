@@ -1,0 +1,57 @@
+part of openings
+
+proof fn outcome_of_both(a: [Task], b: [Task], first_step: Int, start: Next, full: [Text]) {
+  claim outcome(a + b, first_step, start, full)
+    == outcome(b, first_step + a.size, outcome(a, first_step, start, full), full)
+}
+
+proof fn passes_by(tasks: [Task], first_step: Int, start: Next, full: [Text]) {
+  claim (start is :go_to(step) and first_step <= step < first_step + tasks.size)
+    or outcome(tasks, first_step, start, full) == start
+}
+
+proof fn survives_more(a: [Task], b: [Task], start: Int, stretch: Stretch) {
+  require narrows_down(a, 0, start, stretch)
+  claim narrows_down(a + b, 0, start, stretch)
+
+  prove every full: List<Text> {
+    outcome(a + b, 0, :go_to(start), full) == outcome(a, 0, :go_to(start), full)
+  } by {
+    outcome_of_both(a, b, 0, :go_to(start), full)
+    passes_by(b, a.size, outcome(a, 0, :go_to(start), full), full)
+  }
+}
+
+proof fn survives_earlier(a: [Task], b: [Task], start: Int, stretch: Stretch) {
+  require start == a.size, narrows_down(b, start, start, stretch)
+  claim narrows_down(a + b, 0, start, stretch)
+
+  prove every full: List<Text> {
+    outcome(a + b, 0, :go_to(start), full) == outcome(b, start, :go_to(start), full)
+  } by {
+    outcome_of_both(a, b, 0, :go_to(start), full)
+    passes_by(a, 0, :go_to(start), full)
+  }
+}
+
+proof fn all_start_well(steps: [Step], added: [Step], number: Int, stretches: [Stretch]) {
+  require 0 <= number < stretches.size, added.size > 0
+  require every at in 0..steps.size { starts_well(steps, at, stretches) }
+  require every step in added { step.stretch == number }
+  require if added[0].task is :look(_, _, _) {
+    narrows_down(added.map(each => each.task), steps.size, steps.size, stretches[number])
+  }
+
+  claim every at in 0..steps.size + added.size { starts_well(steps + added, at, stretches) }
+
+  a = steps.map(each => each.task)
+  b = added.map(each => each.task)
+  prove (steps + added).map(each => each.task) == a + b
+  prove every at in 0..steps.size { starts_well(steps + added, at, stretches) } by {
+    prove starts_well(steps, at, stretches)
+    stretch = stretches[steps[at].stretch]
+    if narrows_down(a, 0, at, stretch) { survives_more(a, b, at, stretch) }
+  }
+
+  if added[0].task is :look(_, _, _) { survives_earlier(a, b, steps.size, stretches[number]) }
+}

@@ -16,6 +16,7 @@ pub data Flood {
   broken: List<Sensor>,  // Stale or faulty, and reading anything.
   blocked: Pipe,
   way: List<Text>,  // The manholes between the flooded one and the blocked pipe.
+  full: List<Text>,  // The manholes whose water is over the top of the outgoing pipe.
   spilling: Text?,  // If the flood is of water that escaped from behind the blockage, where it did.
 }
 
@@ -57,12 +58,14 @@ pub fn generate(seed: u64, layout: Layout) -> Flood {
     broken: [],
     blocked: blocked.pipe(),
     way: way.map(n => name(n)),
+    full: [],
     spilling: water.spill.map(spill => name(spill.from)),
   }
 
   failing_percent = [0, 10, 50][rng.below(3)]
   error = [0, max_sensor_error][rng.below(2)]
   for n, node in town.nodes {
+    if water.heights[n] >= node.invert + 300 { flood.full.push(name(n)) }
     if rng.below(100) < failing_percent {
       flood.survey.add_failure(name(n), "no answer")
       continue

@@ -54,3 +54,28 @@ test "following the steps leads to the blocked pipe, in as few looks as halving 
     }
   }
 }
+
+test "whichever manholes are buried, the steps close in on the blockage as far as they can" {
+  ids = "F A B C D N".words().list()
+  for pattern in 0..1 << ids.size {
+    buried = ids.filter(id => ((pattern >> (ids.find(id) else 0)) & 1) == 1)
+    tasks = planned("F>A A>B B>C C>D D>N", "N=9.1", buried: buried.join(" "))
+    if ids[1..5].all(id => buried.has(id)) {
+      expect tasks is [:clear_from(_) | :get_access]
+      continue
+    }
+
+    for blocked in 0..5 {
+      (full, low) = (ids[..blocked + 1], ids[blocked + 1..])
+      var next: Next = :go_to(0)
+      while next is :go_to(step) {
+        :look(id, if_low, if_full) = tasks[step] else panic("a look only leads to looks")
+        next = if full.has(id) { if_full } else { if_low }
+      }
+
+      upper = full.last_where(id => not buried.has(id)) else "F"
+      lower = low.first_where(id => not buried.has(id)) else "N"
+      expect next == :suspect(upper, lower)
+    }
+  }
+}

@@ -123,3 +123,46 @@ test "the printed report keeps the rules" (seed: u64) {
     if row is [_, "Stretch", _, "open", id, ..] { expect survey.manholes[id].access == :accessible }
   }
 }
+
+// Does as the printed steps say, from one of them, and returns the words of the last instruction.
+fn follow_steps(rows: [List<Text>], first: Int, full: [Text]) -> List<Text> {
+  [_, "Stretch", stretch, "open", id] = rows[first] else return copy rows[first][3..]
+  water = if full.has(id) { "full" } else { "low" }
+  row = rows[first + 1..first + 3].first_where(row => row[2] == water)
+    else panic("a look says what to do in both cases")
+  ["go", "to", "step", number] = row[3..] else return copy row[3..]
+  next = rows.find_where(other => other[0] == number) else panic("there's such a step")
+  expect next > first and rows[next][2] == stretch
+  follow_steps(rows, next, full)
+}
+
+test "a crew that follows the printed steps closes in on the blocked pipe" (seed: u64) {
+  flood = floods.generate(seed, each(floods.Layout.all))
+  found = findings.diagnose(flood.survey, flood.honest + flood.broken, samples.freshness)
+  rows = rows_under(write(flood.survey, found, Map()), "ORDER FOR OPENING MANHOLES")
+  for number, stretch in found.stretches {
+    first = rows.find_where(row => row[1] == "Stretch" and row[2] == letter(number))
+      else panic("each stretch has a step")
+    answer = follow_steps(rows, first, flood.full)
+    ids = stretch.manholes()
+    if answer is ["look", "upstream", ..] { expect not flood.full.has(ids[0]) }
+    if answer is ["look", "downstream", ..] { expect flood.full.has(ids[ids.size - 1]) }
+
+    blocked = stretch.pipes.find(flood.blocked) else continue
+    (above, below) = (ids[..blocked + 1], ids[blocked + 1..])
+    match answer {
+      ["suspect", upper, "to", lower] => {
+        expect upper == (above.last_where(id => flood.survey.is_accessible(id)) else ids[0])
+        expect lower
+          == (below.first_where(id => flood.survey.is_accessible(id)) else ids[ids.size - 1])
+      }
+      ["check", "that", "the", "pump", ..] => expect flood.blocked.is_pumped
+      ["open", id, "and", "work", ..] => {
+        expect ids.has(id)
+        expect ids[1..ids.size - 1].all(other => not flood.survey.is_accessible(other))
+      }
+      else =>
+        expect answer is ["no", "manhole", ..] and ids.all(id => not flood.survey.is_accessible(id))
+    }
+  }
+}

@@ -14,7 +14,17 @@ const town = "F>A A>B B>C C>D D>E S>C"
 const addresses = [("12 Quay Street", "F"), ("112 Quay Street", "S"), ("Fish & Chips", "F")]
 const depths = [("A", 2950), ("D", 60)]
 
-shared type Servers { broken_manhole: Text = "", breakdown: FakeResponse = FakeResponse {} }
+shared type Servers {
+  sketch: Text = town,
+  reading_age: Duration = 5m,
+  broken_manhole: Text = "",
+  breakdown: FakeResponse = FakeResponse {},
+  asked: List<Text> = [],  // The manhole of each map request.
+}
+
+fn Servers.map_out(edit self, sketch: Str) { @sketch = sketch }
+
+fn Servers.age_readings(edit self, age: Duration) { @reading_age = age }
 
 fn Servers.break_down(edit self, id: Str, take response: FakeResponse) {
   @broken_manhole = id
@@ -23,12 +33,15 @@ fn Servers.break_down(edit self, id: Str, take response: FakeResponse) {
 
 Servers is Peers {
   fn respond(edit self, request: PeerRequest) -> FakeResponse {
+    if request.route is ["GET", "manhole"] { @asked.push(request.query["id"]) }
     match (request.peer, request.route) {
       ("map", ["GET", "addresses"]) => FakeResponse { body: matches_json(request.query["q"]) }
       ("map", ["GET", "manhole"]) if request.query["id"] == @broken_manhole => @breakdown
-      ("map", ["GET", "manhole"]) => FakeResponse { body: manhole_json(request.query["id"]) }
+      ("map", ["GET", "manhole"]) => {
+        FakeResponse { body: manhole_json(request.query["id"], @sketch) }
+      }
       ("sensors", ["GET", "sensors"]) => {
-        FakeResponse { body: sensors_json(request.query["manhole"], request.at - 5m) }
+        FakeResponse { body: sensors_json(request.query["manhole"], request.at - @reading_age) }
       }
       else => panic("no other request is ever made")
     }
@@ -44,8 +57,8 @@ fn matches_json(typed: Str) -> Text {
   json.object().raw_list("matches", matches).finish()
 }
 
-fn manhole_json(id: Str) -> Text {
-  map = samples.survey(town)
+fn manhole_json(id: Str, sketch: Str = town) -> Text {
+  map = samples.survey(sketch)
   pipes = (map.inlets(id) + map.outlets(id)).map(pipe => {
     json.object()
       .put("id", pipe.id)
@@ -158,6 +171,39 @@ test "--max-age decides what's stale" {
   })
 }
 
+test "by default, a reading is stale after 15 minutes" {
+  (age, stretch) = each((15m - 1s, "likely: A to D,"), (15m + 1s, "possible: F to E,"))
+  Peers.age_readings(age)
+  with_servers(() => {
+    expect run_command("--manhole F").stdout.contains("Stretch A, {stretch}")
+  })
+}
+
+// F drains to M1, M1 to M2 and so on, and U1 to U5 lie upstream of it.
+fn long_town() -> Text {
+  "U5>U4 U4>U3 U3>U2 U2>U1 U1>F F>M1 " + List.filled_by(32, n => "M{n + 1}>M{n + 2}").join(" ")
+}
+
+test "by default, the walk goes 30 pipes downstream and 3 up a branch" {
+  (options, last, highest) = each(("", 30, 3), ("--reach 2 --branch-reach 4", 2, 4))
+  Peers.map_out(long_town())
+  with_servers(() => { expect run_command("--manhole F {options}").exit_code == 0 })
+
+  expect Peers.asked
+    == ["F"] + List.filled_by(last, n => "M{n + 1}") + List.filled_by(highest, n => "U{n + 1}")
+}
+
+test "by default, the walk is cut off after 30 seconds" {
+  Peers.map_out(long_town())
+  with_servers(() => {
+    set_peer("map", :slow(4s))
+    start = Clock.now()
+    printed = run_command("--manhole F").stdout
+    expect 30s <= Clock.now() - start < 31s
+    expect printed.contains("\nM7, by M6M7: unexplored, as the map request failed (no answer in")
+  })
+}
+
 test "--reach decides where the walk stops" {
   with_servers(() => {
     run = run_command("--manhole F --reach 1")
@@ -181,6 +227,14 @@ test "however a map request fails, its manhole is unexplored and not a dead end"
     expect run.stdout.contains("\nB, by AB: unexplored, as the map request failed")
     expect not run.stdout.contains("dead end")
   })
+}
+
+test "a request gets a second try if that may help" {
+  (status, tries) = each((each(429, 500, 502, 503, 504), 2), (404, 1))
+  Peers.break_down("B", FakeResponse { status: u16(status) })
+  with_servers(() => { expect run_command("--manhole F").exit_code == 1 })
+
+  expect Peers.asked.count(id => id == "B") == tries
 }
 
 test "with no map, an address gets no report, and a manhole is unexplored" {

@@ -53,6 +53,21 @@ test "the crew is told if the flooded manhole's own sensor reads low" {
   expect written(samples.survey("F>A"), "F=9.1").contains("Check that this is the right manhole")
 }
 
+test "each sensor that isn't used has its reason" {
+  var survey = samples.survey("F>A A>B B>C C>D")
+  survey.add(Manhole { ..samples.manhole("D"), invert: none }, [])
+  sensors = [samples.sensor("F", 9.1, age: 1h)] + samples.sensors("A=9.1 B=12 C=30 D=9.1")
+  expect write(survey, findings.diagnose(survey, sensors, samples.freshness), Map()).ends_with("""
+    SENSORS
+    sF  in F  not used: stale (60 min old)
+    sA  in A  not used: conflicts with the water in B
+    sB  in B  not used: conflicts with the water in A
+    sC  in C  not used: faulty (it puts the water outside the manhole)
+    sD  in D  not used: the map lacks this manhole's heights
+
+    """)
+}
+
 test "a server's text can't add a line or an escape code" {
   var survey = samples.survey("F>A")
   survey.add(Manhole { ..samples.manhole("F"), location: "x\nSENSORS\u{1b}[2J" }, [])

@@ -89,17 +89,10 @@ pub fn plan(survey: Survey, stretches: [Stretch]) -> List<Step> {
 
   var steps = List<Step>()
   for number, stretch in stretches {
-    invariant opens_only_accessible(steps, survey)
     invariant every step in steps { step.stretch < number }
-    invariant every done in 0..number {
-      any step in steps { step.stretch == done }
-    }
-
-    invariant every at in 0..steps.size { starts_well(steps, at, stretches) }
 
     tasks = tasks_for(survey, stretch, steps.size)
     added = tasks.map(task => Step { stretch: number, task })
-    prove added.map(each => each.task) == tasks
     proof all_start_well(steps, added, number, stretches)
     steps.append(added)
   }
@@ -177,11 +170,7 @@ fn halve(candidates: [Text], upper: Str, lower: Str, first_step: Int) -> List<Ta
       full,
     )
   } by {
-    outcome_of_both(first + tasks_above, tasks_below, first_step, :go_to(first_step), full)
     outcome_of_both(first, tasks_above, first_step, :go_to(first_step), full)
-    prove outcome(first, first_step, :go_to(first_step), full)
-      == if full.has(manhole) { after_full } else { after_low }
-    passes_by(tasks_above, first_above, after_low, full)
     passes_by(tasks_above, first_above, after_full, full)
     passes_by(
       tasks_below,

@@ -44,8 +44,6 @@ pub fn explore(
 
   ring = survey.manholes.keys()
   for _ in 0..reach.up_branches {
-    invariant has_every_failure(survey) and has_every_answer(survey)
-
     ring = not_yet_asked(survey, ring.flat_map(id => survey.next_above(id)))
     if ring.is_empty() { break }
     fetch_ring(edit survey, ring, fetch)

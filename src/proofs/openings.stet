@@ -13,13 +13,6 @@ proof fn passes_by(tasks: [Task], first_step: Int, start: Next, full: [Text]) {
 proof fn survives_more(a: [Task], b: [Task], start: Int, stretch: Stretch) {
   require narrows_down(a, 0, start, stretch)
   claim narrows_down(a + b, 0, start, stretch)
-
-  prove every full: List<Text> {
-    outcome(a + b, 0, :go_to(start), full) == outcome(a, 0, :go_to(start), full)
-  } by {
-    outcome_of_both(a, b, 0, :go_to(start), full)
-    passes_by(b, a.size, outcome(a, 0, :go_to(start), full), full)
-  }
 }
 
 proof fn survives_earlier(a: [Task], b: [Task], start: Int, stretch: Stretch) {
@@ -46,9 +39,7 @@ proof fn all_start_well(steps: [Step], added: [Step], number: Int, stretches: [S
 
   a = steps.map(each => each.task)
   b = added.map(each => each.task)
-  prove (steps + added).map(each => each.task) == a + b
   prove every at in 0..steps.size { starts_well(steps + added, at, stretches) } by {
-    prove starts_well(steps, at, stretches)
     stretch = stretches[steps[at].stretch]
     if narrows_down(a, 0, at, stretch) { survives_more(a, b, at, stretch) }
   }

@@ -53,7 +53,7 @@ spec fn is_borne_out(answer: Next, ids: [Text], upper: Str, lower: Str, full: [T
   }
 }
 
-spec fn narrows_down(tasks: [Task], first_step: Int, start: Int, stretch: Stretch) -> Bool {
+spec fn leads_to_answer(tasks: [Task], first_step: Int, start: Int, stretch: Stretch) -> Bool {
   stretch.pipes.first() is some(top)
     and stretch.pipes.last() is some(bottom)
     and every full: List<Text> {
@@ -68,13 +68,12 @@ spec fn narrows_down(tasks: [Task], first_step: Int, start: Int, stretch: Stretc
     }
 }
 
-// Whether, if this is a stretch's first step and it's a look, following it narrows the stretch
-// down.
+// If this is a stretch's first step, and it's a look, it has to lead to an answer for that stretch.
 spec fn starts_well(steps: [Step], at: Int, stretches: [Stretch]) -> Bool {
   steps.get(at) is some(step)
     and stretches.get(step.stretch) is some(stretch)
     and if step.task is :look(_, _, _) and steps.get(at - 1)?.stretch != step.stretch {
-      narrows_down(steps.map(each => each.task), 0, at, stretch)
+      leads_to_answer(steps.map(each => each.task), 0, at, stretch)
     }
 }
 
@@ -85,6 +84,7 @@ pub fn plan(survey: Survey, stretches: [Stretch]) -> List<Step> {
     any step in result { step.stretch == number }
   }
 
+  // Whatever the crew finds, each stretch's looks end in an answer that agrees with the water.
   claim every at in 0..result.size { starts_well(result, at, stretches) }
 
   var steps = List<Step>()
@@ -106,7 +106,7 @@ fn tasks_for(survey: Survey, stretch: Stretch, first_step: Int) -> List<Task> {
     if task is :look(id, _, _) | :clear_from(id) { survey.is_accessible(id) }
   }
 
-  claim if result[0] is :look(_, _, _) { narrows_down(result, first_step, first_step, stretch) }
+  claim if result[0] is :look(_, _, _) { leads_to_answer(result, first_step, first_step, stretch) }
 
   ids = stretch.manholes()
   accessible = ids.filter(id => survey.is_accessible(id))
@@ -157,28 +157,9 @@ fn halve(candidates: [Text], upper: Str, lower: Str, first_step: Int) -> List<Ta
     :suspect(manhole, lower)
   }
 
-  spec (after_low, after_full) = (if_low, if_full)
-  first: List<Task> = [:look(manhole, if_low, if_full)]
+  look: Task = :look(manhole, if_low, if_full)
   tasks_above = halve(above, upper, manhole, first_above)
   tasks_below = halve(below, manhole, lower, first_below)
-  prove every full: List<Text> {
-    is_borne_out(
-      outcome(first + tasks_above + tasks_below, first_step, :go_to(first_step), full),
-      candidates,
-      upper,
-      lower,
-      full,
-    )
-  } by {
-    outcome_of_both(first, tasks_above, first_step, :go_to(first_step), full)
-    passes_by(tasks_above, first_above, after_full, full)
-    passes_by(
-      tasks_below,
-      first_below,
-      outcome(first + tasks_above, first_step, :go_to(first_step), full),
-      full,
-    )
-  }
-
-  first + tasks_above + tasks_below
+  proof one_look_then_halves(look, tasks_above, tasks_below, first_step)
+  [look] + tasks_above + tasks_below
 }

@@ -72,6 +72,12 @@ test unexplored {
   "U>F F>A F>B", ""              => ""
 }
 
+test "parallel pipes upstream aren't a fork, as they spill nowhere new" {
+  var survey = samples.survey("U>F F>A")
+  survey.add(samples.manhole("U"), [Pipe { ..samples.pipe("U>F"), id: "twin" }])
+  expect diagnose(survey, [], freshness).unexplored.is_empty()
+}
+
 // ## Made-up floods
 
 test "the blocked pipe is suspected, or lies beyond an unexplored branch" (seed: u64) {

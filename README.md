@@ -48,27 +48,52 @@ high-water mark. The report goes on to list the pipes from the flood, and what w
 
 ## What's proved
 
-These hold for the findings that the report is written from, whatever was fetched and read. The claims
-are in src/findings.stet and src/openings.stet.
+These hold whatever the servers answer. Each proof stops at the findings and the plan that the report
+is written from, so the printed words are only tested.
 
-- Every known pipe downstream of the flood, as far as the first pump, is in a suggested stretch, unless
-  a trusted sensor shows normal flow above it, or water level with the flood in a manhole that the flood
-  reaches. That every known way to that manhole takes the pipe is only tested. Level water never rules
-  out a pump.
-- A sensor is never trusted if it's marked faulty, or if its reading is too old or dated over two
-  minutes ahead. Catching one that reads an impossible level, or conflicts with another, is only tested.
-- Every pipe of every stretch is listed, and is joined to the flooded manhole by listed pipes, with no
-  pump between.
-- Every map request that was recorded as failed is an unexplored branch. A dead end is always a manhole
-  that was fetched and has no known outlet. Recording the failures is only tested.
-- Every manhole to be opened is marked accessible.
+- **No pipe is lost.** Each pipe in a map answer that could be read is kept, with its id, its ends and
+  its kind (src/map_server.stet, src/walk.stet, src/sewer.stet). Which manholes are asked for is only
+  tested.
+- **Only a trusted sensor rules a pipe out.** Every known pipe downstream of the flood, as far as the
+  first pump, is in a suggested stretch, with two exceptions (src/findings.stet). Each goes by the
+  highest trusted reading in a manhole, converted to a height by that manhole's cover or channel.
+  - The flood could only reach the pipe through normal flow. That's water under the top of every outlet
+    (every inlet, if there's no outlet) or under a wet well's high-water mark, and over 0.15 m below the
+    flood if the flood's height is known.
+  - A manhole that the flood reaches has water within 0.15 m of the flood, and not known to be flowing
+    freely. That never rules out a pump, or one of two parallel gravity pipes. That every known way to
+    that manhole takes the pipe is only tested.
+- **A stale or faulty sensor is never trusted:** one that's marked faulty, or whose reading is too old,
+  is dated over two minutes ahead, or is over 0.15 m outside its manhole. Reading the sensor server's
+  answer, the age limit that's passed in, and catching sensors that conflict are only tested.
+- **Every stretch is connected to the flood.** Each of its pipes is a known one, is listed, and is joined
+  to the flooded manhole by listed pipes, with no pump between.
+- **A map request that fails is an unexplored branch, and never a dead end** (src/main.stet). A request
+  only succeeds with status 200 and an answer about the manhole that was asked for. A dead end is always
+  a manhole that was fetched and has no known outlet, and a route that stops at one that wasn't fetched
+  is marked as unexplored.
+- **Every manhole to be opened is marked accessible,** and an answer only marks it so by saying
+  `accessible` (src/openings.stet, src/map_server.stet).
+- **The steps agree with the water.** Every stretch has a step. Where its first is a look, following the
+  steps always comes to an end. The crew is then sent upstream only if the top manhole is low, and
+  downstream only if the bottom one is full. Otherwise it's given two of the stretch's manholes: one
+  that's full or the top, and one that's low or the bottom. That they're as close together as buried
+  manholes allow is only tested.
 
 ## What's only tested
 
-All the rest: reading the servers' answers, the walk, converting depths, ranking the stretches, that
-the steps lead to the blockage, and the printed text. Some tests block a pipe in a made-up sewer, add
-lying sensors and failed requests, and check that the pipe is never dropped. Others run the whole
-command against servers that fail, stall or garble, and the built one on 10,000 manholes.
+All the rest, including the ranking, that levels aren't compared across a pump, the forks upstream,
+the options' defaults, and that the blocked pipe is never dropped.
 
-It hasn't been tried on a real utility's data. A sensor that says it's working, and gives a fresh,
-believable, wrong level that nothing contradicts, is believed.
+- Made-up floods block a pipe in a sewer with pumps, forks, parallel pipes and overflows. They add failed
+  requests, buried manholes, lying sensors, and honest ones that are out by up to 0.15 m. The pipe has
+  to be in a stretch or beyond an unexplored branch, and the printed steps have to close in on it. That
+  its stretch ranks first is only tried where nothing forks.
+- Small tangled maps compare the routes, what's ruled out and the sensors' conflicts with slow models.
+- The whole command is run against servers that fail, stall or garble, and the built one on 10,000
+  manholes.
+
+It hasn't been tried on a real utility's data, and the made-up floods are a simple model of water. They
+have one blockage, manholes at least 0.6 m deep, and a map that's right. A sensor that says it's working,
+and gives a fresh, believable, wrong level that nothing contradicts, is believed. A spill or a backflow
+through pipes that weren't fetched isn't seen.

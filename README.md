@@ -73,7 +73,7 @@ is written from, so the printed words are only tested.
   a manhole that was fetched and has no known outlet, and a route that stops at one that wasn't fetched
   is marked as unexplored.
 - **Every manhole to be opened is marked accessible,** and an answer only marks it so by saying
-  `accessible` (src/openings.stet, src/map_server.stet).
+  `accessible` (src/openings.stet, src/walk.stet, src/map_server.stet).
 - **The steps agree with the water.** Every stretch has a step. Where its first is a look, following the
   steps always comes to an end. The crew is then sent upstream only if the top manhole is low, and
   downstream only if the bottom one is full. Otherwise it's given two of the stretch's manholes: one

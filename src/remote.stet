@@ -45,6 +45,8 @@ pub fn ask_each<T: Owned>(
   ids: [Text],
   ask: concurrent fn(Str) -> T fails RequestFailed,
 ) -> List<(Text, Answer<T>)> {
+  claim result.map(entry => entry.0) == ids
+
   // No request's outcome is lost, or put down to another manhole.
   claim every request<T>(id, _) failed _ {
     any (asked, answer) in result { asked == id and answer is :failed(_) }
@@ -53,6 +55,12 @@ pub fn ask_each<T: Owned>(
   claim every request<T>(id, _) returned sent {
     any (asked, answer) in result {
       asked == id and answer is :answered(kept) and identical(kept, sent)
+    }
+  }
+
+  claim every (_, answer) in result {
+    if answer is :answered(kept) {
+      any request<T>(_, _) returned sent { identical(kept, sent) }
     }
   }
 

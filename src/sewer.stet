@@ -52,7 +52,10 @@ pub spec fn Survey.knows(self, pipe: Pipe) -> Bool {
 // A pipe counts at both of its ends, even if the map only lists it at one.
 pub fn Survey.add(edit self, take manhole: Manhole, pipes: [Pipe]) {
   claim @manholes.get(manhole.id) == manhole
-  claim every id, _ in old @manholes { @manholes.has(id) }
+  claim every id: Text {
+    id == manhole.id or @manholes.get(id) == (old @manholes).get(id)
+  }
+
   claim @flooded == old @flooded and identical(@failures, old @failures)
 
   // No pipe is lost, and none is made up.

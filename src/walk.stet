@@ -17,6 +17,10 @@ spec fn has_every_answer(survey: Survey) -> Bool {
   every remote.request<Fetched>(_, _) returned fetched { holds(survey, fetched) }
 }
 
+spec fn was_sent(manhole: Manhole) -> Bool {
+  any remote.request<Fetched>(_, _) returned fetched { fetched.0 == manhole }
+}
+
 spec fn holds(survey: Survey, fetched: Fetched) -> Bool {
   survey.manholes.has(fetched.0.id) and every pipe in fetched.1 { survey.knows(pipe) }
 }
@@ -30,6 +34,7 @@ pub fn explore(
 ) -> Survey {
   claim result.flooded == flooded
   claim has_every_failure(result) and has_every_answer(result)
+  claim every id, manhole in result.manholes { manhole.id == id and was_sent(manhole) }
 
   var survey = Survey.new(flooded)
   var ring: List<Text> = [flooded]
@@ -63,6 +68,9 @@ fn fetch_ring(
 ) {
   claim has_every_failure(survey) and has_every_answer(survey)
   claim adds_to(survey, old survey)
+  claim every id, manhole in survey.manholes {
+    (old survey).manholes.get(id) == manhole or (manhole.id == id and was_sent(manhole))
+  }
 
   record(edit survey, remote.ask_each(ring, fetch))
 }
@@ -70,6 +78,11 @@ fn fetch_ring(
 fn record(edit survey: Survey, answers: [(Text, Answer<Fetched>)]) {
   claim every (id, answer) in answers { is_recorded(survey, id, answer) }
   claim adds_to(survey, old survey)
+  claim every id, manhole in survey.manholes {
+    (old survey).manholes.get(id) == manhole
+      or (manhole.id == id
+        and any (_, answer) in answers { answer is :answered(fetched) and fetched.0 == manhole })
+  }
 
   for at, (id, answer) in answers {
     invariant every (asked, earlier) in answers[..at] { is_recorded(survey, asked, earlier) }

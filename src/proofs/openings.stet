@@ -21,6 +21,7 @@ proof fn one_look_then_halves(look: Task, above: [Task], below: [Task], first_st
       == outcome(below, first_step + 1 + above.size, after_above, full)
   } by {
     outcome_of_both([look], above, first_step, :go_to(first_step), full)
+
     // The crew goes through the upper half's tasks, and then the lower half's.
     outcome_of_both([look] + above, below, first_step, :go_to(first_step), full)
   }
@@ -39,6 +40,7 @@ proof fn survives_earlier(a: [Task], b: [Task], start: Int, stretch: Stretch) {
     outcome(a + b, 0, :go_to(start), full) == outcome(b, start, :go_to(start), full)
   } by {
     outcome_of_both(a, b, 0, :go_to(start), full)
+
     // The crew starts after the earlier tasks, so they make no difference.
     passes_by(a, 0, :go_to(start), full)
   }

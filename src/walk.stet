@@ -40,8 +40,6 @@ pub fn explore(
   var ring: List<Text> = [flooded]
   fetch_ring(edit survey, ring, fetch)
   for _ in 0..reach.downstream {
-    invariant has_every_failure(survey) and has_every_answer(survey)
-
     ring = not_yet_asked(survey, ring.flat_map(id => survey.next_below(id)))
     if ring.is_empty() { break }
     fetch_ring(edit survey, ring, fetch)

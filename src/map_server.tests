@@ -25,6 +25,10 @@ test "a manhole is only accessible if the map says so" {
   expect fetched(sample.replace("accessible", "buried")).0.access == :barred("buried")
 }
 
+test "a manhole whose `outfall` is null is an ordinary one" {
+  expect not fetched(`{"id": "A", "outfall": null, "pipes": []}`).0.is_outfall
+}
+
 test "measurements that can't be right count as unknown" {
   manhole = fetched(sample.replace("12.3400001", each("-1", "-9999"))).0
   expect manhole.cover is none and manhole.invert is none

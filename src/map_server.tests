@@ -29,6 +29,34 @@ test "a manhole whose `outfall` is null is an ordinary one" {
   expect not fetched(`{"id": "A", "outfall": null, "pipes": []}`).0.is_outfall
 }
 
+test "each field that isn't needed can be given, null or left out" (given: [Bool?; 6]) {
+  fields = [
+    ("location", `"Dock Road"`),
+    ("access", `"accessible"`),
+    ("cover_m", "12"),
+    ("invert_m", "7"),
+    ("high_water_m", "8.5"),
+    ("outfall", "true"),
+  ]
+
+  var body = `{"id": "A", "pipes": []`
+  for i, (name, value) in fields {
+    if given[i] is some(has_value) {
+      body.add(", \"{name}\": {if has_value { value } else { "null" }}")
+    }
+  }
+
+  expect fetched(body + "}").0 == Manhole {
+    id: "A",
+    location: if given[0] == true { "Dock Road" } else { none },
+    access: if given[1] == true { :accessible } else { :barred("access unknown") },
+    cover: if given[2] == true { 12 } else { none },
+    invert: if given[3] == true { 7 } else { none },
+    high_water: if given[4] == true { 8.5 } else { none },
+    is_outfall: given[5] == true,
+  }
+}
+
 test "measurements that can't be right count as unknown" {
   manhole = fetched(sample.replace("12.3400001", each("-1", "-9999"))).0
   expect manhole.cover is none and manhole.invert is none

@@ -1,7 +1,8 @@
 # What the servers have to answer
 
 Every request is a GET, and its path is added to the server's URL. An answer is JSON with status 200.
-Anything else counts as a failed request. Fields that aren't listed here are ignored.
+Anything else counts as a failed request. Fields that aren't listed here are ignored, and one that
+isn't needed may be null or left out.
 
 ## The map, at MAP_URL
 

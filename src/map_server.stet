@@ -18,7 +18,7 @@ data ManholeJson is Json {
   invert_m: F64?,
   high_water_m: F64?,
   access: Text?,
-  outfall: Bool = false,
+  outfall: Bool?,
   pipes: List<PipeJson>,
 }
 
@@ -73,7 +73,7 @@ fn to_manhole(sent: ManholeJson) -> Manhole {
     invert,
     high_water: to_height(sent.high_water_m),
     access: if access == "accessible" { :accessible } else { :barred(access) },
-    is_outfall: sent.outfall,
+    is_outfall: sent.outfall else false,
   }
 }
 

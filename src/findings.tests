@@ -1,4 +1,5 @@
 import ./floods { Layout }
+import ./readings { Reading, Reference }
 import ./samples { freshness, names }
 import ./tangles { Spot, Tangle }
 
@@ -19,6 +20,15 @@ test "a stale or faulty sensor rules out nothing, whatever it reads" {
     samples.sensor("A", each(2, 30)),
     Sensor { id: "s", manhole: "A", status: :faulty("flat battery") },
   )
+  expect suspected(diagnose(samples.survey("F>A A>B"), [sensor], freshness)) == "FA AB"
+}
+
+// Loggers often send -1 for "no reading". A millimetre under the channel would pass for normal
+// flow, and a millimetre over the cover for water that's level with the flood.
+test "a sensor that reads -1 mm rules out nothing" {
+  reference: Reference = each(:above_invert, :below_cover)
+  reading = Reading { taken: freshness.now, distance: -0.001, reference }
+  sensor = Sensor { id: "s", manhole: "A", status: :working(reading) }
   expect suspected(diagnose(samples.survey("F>A A>B"), [sensor], freshness)) == "FA AB"
 }
 

@@ -26,9 +26,11 @@ pub type Distrust =
 
 pub type Verdict = trusted(Height) | set_aside(Distrust)
 
-// Whether the sensor is neither stale nor faulty, going by what its server says.
+// Whether the sensor is neither stale nor faulty, going by what its server says. A height can be
+// below the datum, but no depth or drop is less than nothing.
 pub spec fn is_sound(sensor: Sensor, freshness: Freshness) -> Bool {
   sensor.status is :working(reading)
+    and (reading.distance >= 0 or reading.reference is :above_datum)
     and freshness.now - reading.taken <= freshness.max_age
     and reading.taken - freshness.now <= 2m
 }

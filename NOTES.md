@@ -35,8 +35,8 @@
 - A manhole is backed up from the top of its smallest outlet (or inlet, if it has no outlet), and a wet
   well from its high-water mark. Free flow as high as the flood is inconclusive.
 - Heights within 0.15 m are level. Of a manhole's trusted sensors, the highest counts.
-- A reading isn't used if it's over 0.15 m under the channel or above the cover, or if the map lacks
-  either height. A cover that isn't above its channel makes both unknown.
+- A reading isn't used if the map lacks its manhole's cover or channel height. A cover that isn't above
+  its channel makes both unknown.
 - If water reads over 0.15 m higher than in the same manhole, or than in one that drains to it by
   gravity, the sensors of both manholes aren't used.
 - Normal flow rules out the pipes that the flood could only reach through it, and they aren't listed.

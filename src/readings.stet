@@ -64,6 +64,10 @@ pub fn judge(sensor: Sensor, manhole: Manhole, freshness: Freshness) -> Verdict 
     return :set_aside(:faulty("its reading is dated in the future"))
   }
 
+  if reading.distance < 0 and reading.reference is not :above_datum {
+    return :set_aside(:faulty("it reads less than nothing"))
+  }
+
   convert(reading, manhole)
 }
 

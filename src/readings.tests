@@ -34,6 +34,13 @@ test "water under the channel or over the cover is a fault" {
   expect judged(each(-10_000, 10_000), each(Reference.all)) is :set_aside(:faulty(_))
 }
 
+test "a depth or a drop can be nothing, and only a height can be less" {
+  low = Manhole { ..samples.manhole("A"), cover: 0, invert: -3 }
+  expect judged(0, each(:above_invert, :below_cover), manhole: low) is :trusted(_)
+  expect judged(-0.001, each(:above_invert, :below_cover), manhole: low) is :set_aside(:faulty(_))
+  expect judged(-1, :above_datum, manhole: low) == :trusted(-1)
+}
+
 test "a reading can't be used where the map lacks the manhole's heights" {
   whole = samples.manhole("A")
   manhole = each(Manhole { ..whole, cover: none }, Manhole { ..whole, invert: none })

@@ -1,6 +1,7 @@
 import ./floods { Layout }
 import ./readings { Reading, Reference }
 import ./samples { freshness, names }
+import ./sewer { Manhole }
 import ./tangles { Spot, Tangle }
 
 fn suspected(found: Findings) -> Text {
@@ -30,6 +31,14 @@ test "a sensor that reads -1 mm rules out nothing" {
   reading = Reading { taken: freshness.now, distance: -0.001, reference }
   sensor = Sensor { id: "s", manhole: "A", status: :working(reading) }
   expect suspected(diagnose(samples.survey("F>A A>B"), [sensor], freshness)) == "FA AB"
+}
+
+// BC is blocked, and the flood stands 0.2 m deep in the street. A's sensor is stuck.
+test "a sensor that's stuck low isn't believed because the water below it is over the flood" {
+  var survey = samples.survey("F>A A>B B>C")
+  survey.add(Manhole { ..samples.manhole("B"), cover: 13 }, [])
+  found = diagnose(survey, samples.sensors("A=9.1 B=12.2 C=9.1"), freshness)
+  expect suspected(found) == "FA AB BC"
 }
 
 test "a failed request is an unexplored branch, and a manhole with no outlet is a dead end" {

@@ -69,9 +69,13 @@ fn undisputed(pipes: [Pipe], all: [WaterMark], witnesses: [WaterMark]) -> List<W
   all.filter(mark => disputed.all(other => other.manhole != mark.manhole))
 }
 
+// Every reading counts against the others, unless it says that the flood isn't happening.
 test "just the sensors that conflict with the flood or another are set aside" (tangle: Tangle) {
-  all = tangle.gauges.map(((spot, depth)) => WaterMark { manhole: spot.id(), height: depth.height })
-  believable = undisputed(tangle.pipes(), all, [WaterMark { manhole: "F", height: 12 }])
+  flood = WaterMark { manhole: "F", height: 12 }
+  all = tangle.gauges
+    .map(((spot, depth)) => WaterMark { manhole: spot.id(), height: depth.height })
+    .filter(mark => mark.manhole != "F" or mark.height <= 12.15)
+  witnesses = all.filter(mark => not runs_uphill(tangle.pipes(), mark, flood)) + [flood]
   expect marks(check(tangle.survey(), tangle.sensors(), samples.freshness))
-    == undisputed(tangle.pipes(), believable, believable)
+    == undisputed(tangle.pipes(), all, witnesses)
 }

@@ -1,7 +1,7 @@
 // Maps of five manholes that are joined in any way at all, with sensors that read anything.
 import ./readings { Sensor }
 import ./samples
-import ./sewer { Height, Pipe, Survey }
+import ./sewer { Height, Manhole, Pipe, Survey }
 
 pub type Spot = f | a | b | c | d
 
@@ -16,6 +16,7 @@ pub table Depth | height: Height {
   nearly_level  | 11.85
   level         | 12
   over_flood    | 12.15
+  too_high      | 12.16
 }
 
 pub data Tangle { links: List<Link>, gauges: List<(Spot, Depth)> }
@@ -37,7 +38,8 @@ pub fn Tangle.survey(self) -> Survey {
   var survey = Survey.new("F")
   for spot in Spot.all {
     id = spot.id()
-    survey.add(samples.manhole(id), @pipes().filter(pipe => pipe.from == id or pipe.to == id))
+    manhole = Manhole { ..samples.manhole(id), cover: if spot is :f { 12 } else { 13 } }
+    survey.add(manhole, @pipes().filter(pipe => pipe.from == id or pipe.to == id))
   }
 
   survey

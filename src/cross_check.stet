@@ -1,5 +1,6 @@
 // Catches sensors that are wrong but don't say so. Water runs downhill, so without a pump it can't
 // stand higher in one manhole than in another that drains into it.
+import graph
 import ./readings { Freshness, Sensor, Verdict, is_sound, reads, tolerance }
 import ./sewer { Height, Survey }
 
@@ -30,15 +31,19 @@ pub fn check(survey: Survey, sensors: [Sensor], freshness: Freshness) -> List<Ch
     all.push(Checked { sensor, verdict })
   }
 
-  // The overflow is certain, so a sensor that contradicts it goes before it can discredit others.
+  var witnesses = marks(all)
   if survey.flood_height() is some(height) {
-    set_aside(edit all, disputes(survey, marks(all), [
-      WaterMark { manhole: survey.flooded, height },
-    ]))
+    flood = WaterMark { manhole: survey.flooded, height }
+    set_aside(edit all, disputes(survey, witnesses, [flood]))
+
+    // The overflow is certain, so a sensor that denies it discredits no other. One that reads too
+    // high still does, since the flood may stand deep over its cover.
+    starts: List<Text> = [survey.flooded]
+    upstream = graph.reachable(starts, id => survey.next_above(id))
+    witnesses.retain(mark => not upstream.has(mark.manhole) or height - mark.height <= tolerance)
   }
 
-  remaining = marks(all)
-  set_aside(edit all, disputes(survey, remaining, remaining))
+  set_aside(edit all, disputes(survey, marks(all), witnesses))
   all
 }
 

@@ -72,6 +72,23 @@ test "water that could have got to a sensor against the flow doesn't rule a pipe
   expect found.ruled_out.is_empty()
 }
 
+// F is a shallow chamber. A has 3 cm of water, and its sensor is out by 0.15 m.
+test "water that may be flowing freely doesn't rule a pipe out" {
+  var survey = Survey.new("F")
+  pipes = ["F>A", "A>B"].map(sketch => Pipe { ..samples.pipe(sketch), diameter: 0.15 })
+  survey.add(Manhole { ..samples.manhole("F"), invert: 11.7 }, pipes)
+  survey.add(Manhole { ..samples.manhole("A"), invert: 11.68 }, [])
+  expect diagnose(survey, samples.sensors("A=11.86"), freshness).ruled_out.is_empty()
+}
+
+// A side branch climbs through the flood's height. S has 5 cm of water, in a pipe of unknown size.
+test "a trickle at the flood's height doesn't send the crew past the blockage" {
+  var survey = samples.survey("F>J J>N")
+  side = Pipe { ..samples.pipe("S>J"), diameter: none }
+  survey.add(Manhole { ..samples.manhole("S"), cover: 14, invert: 11.9 }, [side])
+  expect suspected(diagnose(survey, samples.sensors("S=11.95 N=9.1"), freshness)) == "FJ JN"
+}
+
 fn unexplored(pipes: Str, heights: Str) -> Text {
   found = diagnose(samples.survey(pipes), samples.sensors(heights), freshness)
   found.unexplored

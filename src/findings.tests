@@ -127,11 +127,18 @@ test "floods that once lost the blocked pipe to backflow" {
 }
 
 test "where nothing forks, no stretch is likelier than the blocked one" (seed: u64) {
-  flood = floods.generate(seed, :tree)
+  flood = floods.generate(seed, each(:tree, :uneven))
   found = diagnose(flood.survey, flood.honest + flood.broken, freshness)
   if found.stretches.first_where(stretch => stretch.pipes.has(flood.blocked)) is some(stretch) {
     expect stretch.likelihood != :unlikely
     expect found.stretches.all(other => other == stretch or other.likelihood != :likely)
+  }
+}
+
+test "a manhole that isn't full is never said to be backed up" (seed: u64) {
+  flood = floods.generate(seed, :uneven)
+  for id, level in diagnose(flood.survey, flood.honest, freshness).levels {
+    if level.water is :backed_up | :at_flood_height { expect flood.full.has(id) }
   }
 }
 

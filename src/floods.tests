@@ -4,10 +4,11 @@ import random
 import ./findings { Findings }
 import ./readings { Reading, Reference, Sensor }
 import ./samples
-import ./sewer { Height, Manhole, Metres, Pipe, Survey }
+import ./sewer { Height, Length, Manhole, Metres, Pipe, Survey }
 
 pub type Layout =
   | tree    // Each manhole has one outlet.
+  | uneven  // Like a tree, but with shallow manholes, other sizes of pipe and gaps in the map.
   | forked  // Some have a second: a fork, a parallel pipe or an overflow.
 
 pub data Flood {
@@ -26,7 +27,8 @@ data Node { invert: Int, cover: Int }
 // An overflow is a small pipe that leaves high in its manhole. A dry one is never reached.
 type Kind = gravity | pumped | overflow | dry_overflow
 
-data Link { number: Int, from: Int, to: Int, kind: Kind }
+// The map has no diameter for a pipe that isn't measured.
+data Link { number: Int, from: Int, to: Int, kind: Kind, diameter: Int, is_measured: Bool = true }
 
 data Town { nodes: List<Node>, links: List<Link> }
 
@@ -41,7 +43,8 @@ const full_depth = 650
 
 pub fn generate(seed: u64, layout: Layout) -> Flood {
   var rng = random.new(seed)
-  town = lay_out(edit rng, layout)
+  var town = lay_out(edit rng, layout)
+  if layout is :uneven { town.roughen(edit rng) }
   blocked = town.links[rng.below(town.links.size)]
   open = town.links.filter(link => link != blocked and link.kind is :gravity | :overflow)
   water = back_up(edit rng, town, blocked, open)
@@ -65,7 +68,7 @@ pub fn generate(seed: u64, layout: Layout) -> Flood {
   failing_percent = [0, 10, 50][rng.below(3)]
   error = [0, max_sensor_error][rng.below(2)]
   for n, node in town.nodes {
-    if water.heights[n] >= node.invert + 300 { flood.full.push(name(n)) }
+    if water.heights[n] >= town.top_of_outlet(n) { flood.full.push(name(n)) }
     if rng.below(100) < failing_percent {
       flood.survey.add_failure(name(n), "no answer")
       continue
@@ -121,7 +124,26 @@ fn lay_out(edit rng: random.Rng, layout: Layout) -> Town {
 }
 
 fn Town.add_link(edit self, from: Int, to: Int, kind: Kind) {
-  @links.push(Link { number: @links.size, from, to, kind })
+  diameter = if kind is :overflow | :dry_overflow { 150 } else { 300 }
+  @links.push(Link { number: @links.size, from, to, kind, diameter })
+}
+
+fn Town.roughen(edit self, edit rng: random.Rng) {
+  diameter = [100, 150, 300][rng.below(3)]
+  for edit link in @links {
+    link.diameter = diameter
+    link.is_measured = rng.below(4) > 0
+    if rng.below(3) == 0 {
+      edit node = @nodes[link.from]
+      node.cover = node.invert + link.diameter + 200
+    }
+  }
+}
+
+// A manhole's first link is its main outlet, and the outfall goes by its inlet.
+fn Town.top_of_outlet(self, n: Int) -> Int {
+  link = @links.first_where(link => link.from == n) else @links[0]
+  @nodes[n].invert + link.diameter
 }
 
 // Both of these count the start, and rely on the links being in order of their upper manholes.
@@ -208,7 +230,7 @@ fn Link.pipe(self) -> Pipe {
     to: name(@to),
     is_pumped: @kind is :pumped,
     length: 50,
-    diameter: if @kind is :overflow | :dry_overflow { 0.15 } else { 0.3 },
+    diameter: if @is_measured { Length(Metres.units(@diameter)) } else { none },
   }
 }
 

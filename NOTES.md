@@ -4,8 +4,8 @@
 - SPEC.md gives neither server's API, so this project made them up (API.md). What do the
   utility's real ones look like, and do they need a token? None is sent.
 - SPEC.md doesn't say when a sensor is stale, how close two heights must be to count as level, or
-  how far "nearby" is. A drainage engineer should confirm 15 minutes, 0.15 m, and 30 pipes
-  downstream with 3 up each side branch.
+  how far "nearby" is. A drainage engineer should confirm 15 minutes, 0.15 m, 30 pipes
+  downstream with 3 up each side branch, and the 0.6 m of water that it takes to be level with the flood.
 - Is one sensor that claims to work enough to rule a pipe out? Here it is, so one that's stuck at a
   believable level, with nothing to contradict it, gets past rule 1. Catching it would take its history.
 - How far upstream can a spill come from? Rule 4 can only be kept for the pipes that were fetched. A
@@ -32,8 +32,9 @@
 - The flooded manhole is taken to be overflowing at its cover's height, whatever a sensor says. The
   blockage is only sought downstream of it. But a known fork upstream of the suspected pipes is an
   unexplored branch, since a blockage in its other outlet would send more sewage this way.
-- A manhole is backed up from the top of its smallest outlet (or inlet, if it has no outlet), and a wet
-  well from its high-water mark. Free flow as high as the flood is inconclusive.
+- A manhole flows freely under the top of its smallest outlet (or inlet, if it has no outlet), and a wet
+  well under its high-water mark. It's backed up from 0.15 m over that, and inconclusive in between. So
+  is free flow as high as the flood. Water is only level with the flood if it's at least 0.6 m deep.
 - Heights within 0.15 m are level. Of a manhole's trusted sensors, the highest counts.
 - A reading isn't used if the map lacks its manhole's cover or channel height. A cover that isn't above
   its channel makes both unknown.

@@ -60,8 +60,8 @@ is written from, so the printed words are only tested.
   - The flood could only reach the pipe through normal flow. That's water under the top of every outlet
     (every inlet, if there's no outlet) or under a wet well's high-water mark, and over 0.15 m below the
     flood if the flood's height is known.
-  - A manhole that the flood reaches has water within 0.15 m of the flood, and not known to be flowing
-    freely. That never rules out a pump, or one of two parallel gravity pipes. That every known way to
+  - A manhole that the flood reaches has water within 0.15 m of the flood. It's at least 0.6 m deep,
+    and at least 0.15 m too high for free flow, if the map says how high that is. That never rules out a pump, or one of two parallel gravity pipes. That every known way to
     that manhole takes the pipe is only tested.
 - **A stale or faulty sensor is never trusted:** one that's marked faulty, or whose reading is too old,
   is dated over two minutes ahead, is a negative depth or drop, or is over 0.15 m outside its manhole.

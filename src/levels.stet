@@ -3,10 +3,14 @@ import ./cross_check { Checked }
 import ./readings { tolerance }
 import ./sewer { Height, Metres, Survey }
 
+// Water has to be this deep to count as level with the flood. A sewer whose channel lies near the
+// flood's height has its ordinary flow there too, and the map may not say how big that sewer is.
+const min_flood_depth: Metres = 0.6
+
 pub type Water =
   | normal           // It flows freely, lower than the flood.
   | at_flood_height  // It's backed up, and level with the flood.
-  | backed_up        // It's backed up, to some other height.
+  | backed_up        // It's backed up, but isn't known to be level with the flood.
   | inconclusive
 
 pub data Level { height: Height, water: Water }
@@ -20,7 +24,7 @@ pub fn has_water(levels: Levels, id: Str, water: Water) -> Bool {
 
 // Whether water at this height is under a wet well's high-water mark, or else under the top of each
 // of the manhole's outlets. With no outlet, it goes by the inlets.
-spec fn flows_freely(survey: Survey, id: Str, height: Height) -> Bool {
+spec fn flows_freely(survey: Survey, id: Str, height: Metres) -> Bool {
   manhole = survey.manholes.get(id) else return false
   if any pipe in survey.outlets(id) { pipe.is_pumped } {
     return manhole.high_water is some(mark) and height < mark
@@ -40,7 +44,9 @@ pub spec fn is_normal(survey: Survey, id: Str, height: Height) -> Bool {
 }
 
 pub spec fn is_level_with_flood(survey: Survey, id: Str, height: Height) -> Bool {
-  not flows_freely(survey, id, height)
+  not flows_freely(survey, id, height - 0.15)
+    and survey.manholes.get(id)?.invert is some(invert)
+    and height - invert >= 0.6
     and flooded_cover(survey) is some(flood)
     and flood - 0.15 <= height <= flood + 0.15
 }
@@ -73,16 +79,23 @@ pub fn measure(survey: Survey, sensors: [Checked]) -> Levels {
     :trusted(height) = checked.verdict else continue
     id = checked.sensor.manhole
     if levels.get(id) is some(level) and level.height >= height { continue }
-    water = classify(height, normal_limit(survey, id), survey.flood_height())
-    levels[id] = Level { height, water }
+    levels[id] = Level { height, water: water_in(survey, id, height) }
   }
 
   levels
 }
 
+fn water_in(survey: Survey, id: Str, height: Height) -> Water {
+  claim is_labelled_rightly(survey, id, Level { height, water: result })
+
+  invert = survey.manholes[id].invert
+  is_deep = invert is some(bottom) and height - bottom >= min_flood_depth
+  classify(height, is_deep, normal_limit(survey, id), survey.flood_height())
+}
+
 // The height at which a manhole begins to count as backed up.
 fn normal_limit(survey: Survey, id: Str) -> Metres? {
-  claim every height: Height {
+  claim every height: Metres {
     (result is some(top) and height < top) == flows_freely(survey, id, height)
   }
 
@@ -95,7 +108,7 @@ fn normal_limit(survey: Survey, id: Str) -> Metres? {
   (try manhole.invert) + (try pipes.filter_map(pipe => pipe.diameter).min())
 }
 
-fn classify(height: Height, limit: Metres?, flood_height: Height?) -> Water {
+fn classify(height: Height, is_deep: Bool, limit: Metres?, flood_height: Height?) -> Water {
   claim if result is :normal { limit is some(top) and height < top }
   claim if result is :at_flood_height {
     flood_height is some(flood) and flood - 0.15 <= height <= flood + 0.15
@@ -107,6 +120,10 @@ fn classify(height: Height, limit: Metres?, flood_height: Height?) -> Water {
     return if is_out_of_reach { :inconclusive } else { :normal }
   }
 
-  if flood_height is some(flood) and (height - flood).abs() <= tolerance { return :at_flood_height }
+  // The sensor may be reading high, so this could still be free flow.
+  if limit is some(top) and height - tolerance < top { return :inconclusive }
+
+  is_level = flood_height is some(flood) and (height - flood).abs() <= tolerance
+  if is_level and is_deep { return :at_flood_height }
   if limit is none { :inconclusive } else { :backed_up }
 }

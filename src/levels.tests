@@ -2,18 +2,29 @@ import ./samples
 import ./sewer { Manhole, Pipe }
 
 test classify {
-  9.299, 9.3, 12  => :normal
-  9.3, 9.3, 12    => :backed_up
-  11.849, 9.3, 12 => :backed_up
-  11.85, 9.3, 12  => :at_flood_height
-  12.15, 9.3, 12  => :at_flood_height
-  12.151, 9.3, 12 => :backed_up
-  12, 12.2, 12    => :inconclusive
-  14, 14.2, 12    => :inconclusive
-  9.1, none, 12   => :inconclusive
-  12, none, 12    => :at_flood_height
-  9.1, 9.3, none  => :normal
-  12, 9.3, none   => :backed_up
+  9.299, false, 9.3, 12 => :normal
+  9.3, false, 9.3, 12   => :inconclusive
+  9.449, false, 9.3, 12 => :inconclusive
+  9.45, false, 9.3, 12  => :backed_up
+  11.849, true, 9.3, 12 => :backed_up
+  11.85, true, 9.3, 12  => :at_flood_height
+  12.15, true, 9.3, 12  => :at_flood_height
+  12.151, true, 9.3, 12 => :backed_up
+  12, false, 11.7, 12   => :backed_up
+  12, true, 12.2, 12    => :inconclusive
+  14, false, 14.2, 12   => :inconclusive
+  9.1, false, none, 12  => :inconclusive
+  12, true, none, 12    => :at_flood_height
+  12, false, none, 12   => :inconclusive
+  9.1, false, 9.3, none => :normal
+  12, true, 9.3, none   => :backed_up
+}
+
+test "water has to be 0.6 m deep to be level with the flood" {
+  (invert, water): (Height, Water) = each((11.4, :at_flood_height), (11.401, :backed_up))
+  var survey = samples.survey("F>A")
+  survey.add(Manhole { ..samples.manhole("A"), invert }, [])
+  expect water_in(survey, "A", 12) == water
 }
 
 test "a manhole is backed up from the top of its smallest outlet" {
@@ -37,8 +48,8 @@ test "a wet well goes by its high-water mark, and not by its pipes" {
 
 test "a manhole's level is that of its highest trusted sensor" {
   survey = samples.survey("F>A A>B")
-  sensors = samples.sensors(each("A=9.25 A=9.35", "A=9.35 A=9.25"))
+  sensors = samples.sensors(each("A=9.35 A=9.45", "A=9.45 A=9.35"))
     + [samples.sensor("A", 12, age: 1h), samples.sensor("B", 9.1, age: 1h)]
   expect measure(survey, cross_check.check(survey, sensors, samples.freshness))
-    == Map.of_pairs([("A", Level { height: 9.35, water: :backed_up })])
+    == Map.of_pairs([("A", Level { height: 9.45, water: :backed_up })])
 }

@@ -89,6 +89,15 @@ test "a trickle at the flood's height doesn't send the crew past the blockage" {
   expect suspected(diagnose(survey, samples.sensors("S=11.95 N=9.1"), freshness)) == "FJ JN"
 }
 
+// AB is blocked. The flood stands at 12 m in it, which is under the top of so big a pipe.
+test "a sensor rules out nothing if the flood's height is unknown" {
+  var survey = Survey.new("F")
+  trunk = Pipe { ..samples.pipe("A>B"), diameter: 1.2 }
+  survey.add(Manhole { ..samples.manhole("F"), cover: none, invert: 11.4 }, [samples.pipe("F>A")])
+  survey.add(Manhole { ..samples.manhole("A"), cover: 14, invert: 11 }, [trunk])
+  expect suspected(diagnose(survey, samples.sensors("A=12"), freshness)) == "FA, AB"
+}
+
 fn unexplored(pipes: Str, heights: Str) -> Text {
   found = diagnose(samples.survey(pipes), samples.sensors(heights), freshness)
   found.unexplored

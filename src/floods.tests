@@ -17,12 +17,12 @@ pub data Flood {
   broken: List<Sensor>,  // Stale or faulty, and reading anything.
   blocked: Pipe,
   way: List<Text>,  // The manholes between the flooded one and the blocked pipe.
-  full: List<Text>,  // The manholes whose water is over the top of the outgoing pipe.
+  full: List<Text>,  // The manholes that a crew would find full.
   spilling: Text?,  // If the flood is of water that escaped from behind the blockage, where it did.
 }
 
 // Heights are in millimetres.
-data Node { invert: Int, cover: Int }
+data Node { invert: Int, cover: Int, has_mapped_cover: Bool = true }
 
 // An overflow is a small pipe that leaves high in its manhole. A dry one is never reached.
 type Kind = gravity | pumped | overflow | dry_overflow
@@ -68,7 +68,7 @@ pub fn generate(seed: u64, layout: Layout) -> Flood {
   failing_percent = [0, 10, 50][rng.below(3)]
   error = [0, max_sensor_error][rng.below(2)]
   for n, node in town.nodes {
-    if water.heights[n] >= town.top_of_outlet(n) { flood.full.push(name(n)) }
+    if water.heights[n] >= town.full_from(n) { flood.full.push(name(n)) }
     if rng.below(100) < failing_percent {
       flood.survey.add_failure(name(n), "no answer")
       continue
@@ -129,21 +129,22 @@ fn Town.add_link(edit self, from: Int, to: Int, kind: Kind) {
 }
 
 fn Town.roughen(edit self, edit rng: random.Rng) {
-  diameter = [100, 150, 300][rng.below(3)]
   for edit link in @links {
-    link.diameter = diameter
+    link.diameter = [100, 150, 300, 1200][rng.below(4)]
     link.is_measured = rng.below(4) > 0
-    if rng.below(3) == 0 {
-      edit node = @nodes[link.from]
-      node.cover = node.invert + link.diameter + 200
-    }
+
+    edit node = @nodes[link.from]
+    shallowest = node.invert + link.diameter + 200
+    node.cover = if rng.below(3) == 0 { shallowest } else { max(node.cover, shallowest) }
+    node.has_mapped_cover = rng.below(5) > 0
   }
 }
 
-// A manhole's first link is its main outlet, and the outfall goes by its inlet.
-fn Town.top_of_outlet(self, n: Int) -> Int {
+// A manhole's first link is its main outlet, and the outfall goes by its inlet. A flood may not
+// fill a big pipe, but a crew can see that the water is standing in it.
+fn Town.full_from(self, n: Int) -> Int {
   link = @links.first_where(link => link.from == n) else @links[0]
-  @nodes[n].invert + link.diameter
+  @nodes[n].invert + min(link.diameter, 300)
 }
 
 // Both of these count the start, and rely on the links being in order of their upper manholes.
@@ -237,7 +238,7 @@ fn Link.pipe(self) -> Pipe {
 fn add_manhole(edit survey: Survey, town: Town, n: Int, is_buried: Bool) {
   manhole = Manhole {
     id: name(n),
-    cover: height(town.nodes[n].cover),
+    cover: if town.nodes[n].has_mapped_cover { height(town.nodes[n].cover) } else { none },
     invert: height(town.nodes[n].invert),
     high_water: height(town.nodes[n].invert + 500),
     access: if is_buried { :barred("buried") } else { :accessible },

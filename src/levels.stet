@@ -40,7 +40,8 @@ spec fn flooded_cover(survey: Survey) -> Height? { survey.manholes.get(survey.fl
 
 pub spec fn is_normal(survey: Survey, id: Str, height: Height) -> Bool {
   flows_freely(survey, id, height)
-    and if flooded_cover(survey) is some(flood) { height < flood - 0.15 }
+    and flooded_cover(survey) is some(flood)
+    and height < flood - 0.15
 }
 
 pub spec fn is_level_with_flood(survey: Survey, id: Str, height: Height) -> Bool {

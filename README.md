@@ -28,8 +28,9 @@ This is part of the demo's report:
     UNEXPLORED BRANCHES
     MH21, by P21: unexplored, as the map request failed (the server answered 503).
 
-A manhole is *full* if its water is over the top of the outgoing pipe, and a wet well if it's over the
-high-water mark. The report goes on to list the pipes from the flood, and what was made of each sensor.
+A manhole is *full* if its water is over the top of the outgoing pipe, or is standing in a pipe that's
+too big for the flood to fill. A wet well is full if it's over the high-water mark. The report goes on
+to list the pipes from the flood, and what was made of each sensor.
 
 | Option | What it sets | Default |
 |-|-|-|
@@ -59,7 +60,7 @@ is written from, so the printed words are only tested.
   highest trusted reading in a manhole, converted to a height by that manhole's cover or channel.
   - The flood could only reach the pipe through normal flow. That's water under the top of every outlet
     (every inlet, if there's no outlet) or under a wet well's high-water mark, and over 0.15 m below the
-    flood if the flood's height is known.
+    flood. If the flood's height is unknown, nothing is ruled out.
   - A manhole that the flood reaches has water within 0.15 m of the flood. It's at least 0.6 m deep,
     and at least 0.15 m too high for free flow, if the map says how high that is. That never rules out a pump, or one of two parallel gravity pipes. That every known way to
     that manhole takes the pipe is only tested.

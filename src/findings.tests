@@ -138,6 +138,13 @@ test "floods that once lost the blocked pipe to backflow" {
 test "where nothing forks, no stretch is likelier than the blocked one" (seed: u64) {
   flood = floods.generate(seed, each(:tree, :uneven))
   found = diagnose(flood.survey, flood.honest + flood.broken, freshness)
+
+  // Without the flood's height, nothing tells its water in a big pipe from free flow.
+  if flood.full.any(id => has_water(found.levels, id, :seemingly_normal)) {
+    expect flood.survey.flood_height() is none and flood.is_covered_by(found)
+    return
+  }
+
   if found.stretches.first_where(stretch => stretch.pipes.has(flood.blocked)) is some(stretch) {
     expect stretch.likelihood != :unlikely
     expect found.stretches.all(other => other == stretch or other.likelihood != :likely)

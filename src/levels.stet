@@ -8,9 +8,10 @@ import ./sewer { Height, Metres, Survey }
 const min_flood_depth: Metres = 0.6
 
 pub type Water =
-  | normal           // It flows freely, lower than the flood.
-  | at_flood_height  // It's backed up, and level with the flood.
-  | backed_up        // It's backed up, but isn't known to be level with the flood.
+  | normal            // It flows freely, lower than the flood.
+  | seemingly_normal  // It's low in its pipe, but the flood's height is unknown, and may be this.
+  | at_flood_height   // It's backed up, and level with the flood.
+  | backed_up         // It's backed up, but isn't known to be level with the flood.
   | inconclusive
 
 pub data Level { height: Height, water: Water }
@@ -116,9 +117,10 @@ fn classify(height: Height, is_deep: Bool, limit: Metres?, flood_height: Height?
   }
 
   if limit is some(top) and height < top {
+    flood = flood_height else return :seemingly_normal
+
     // The flood can't rise into a pipe that lies higher, so that would be low whatever is blocked.
-    is_out_of_reach = flood_height is some(flood) and height >= flood - tolerance
-    return if is_out_of_reach { :inconclusive } else { :normal }
+    return if height >= flood - tolerance { :inconclusive } else { :normal }
   }
 
   // The sensor may be reading high, so this could still be free flow.

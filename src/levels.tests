@@ -16,7 +16,7 @@ test classify {
   9.1, false, none, 12  => :inconclusive
   12, true, none, 12    => :at_flood_height
   12, false, none, 12   => :inconclusive
-  9.1, false, 9.3, none => :normal
+  9.1, false, 9.3, none => :seemingly_normal
   12, true, 9.3, none   => :backed_up
 }
 

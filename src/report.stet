@@ -44,7 +44,7 @@ fn summary(survey: Survey, found: Findings, unread: Map<Text, Text>) -> List<Tex
     if survey.flood_height() is some(flood) {
       "The water stands at its cover, at a height of {height(flood)}."
     } else {
-      "The height of its cover is unknown, so no sensor can be compared with the flood."
+      "The height of its cover is unknown, so sensors rank the stretches but rule none out."
     }
   )
 
@@ -204,10 +204,11 @@ fn sensor_row(found: Findings, checked: Checked) -> List<Text> {
 }
 
 table water_words(water: Water) -> Str {
-  :normal          => "flowing normally"
-  :at_flood_height => "backed up level with the flood"
-  :backed_up       => "backed up"
-  :inconclusive    => "inconclusive"
+  :normal           => "flowing normally"
+  :seemingly_normal => "seems to be flowing normally"
+  :at_flood_height  => "backed up level with the flood"
+  :backed_up        => "backed up"
+  :inconclusive     => "inconclusive"
 }
 
 fn distrust_words(distrust: Distrust) -> Text {

@@ -53,6 +53,16 @@ test "the crew is told if the flooded manhole's own sensor reads low" {
   expect written(samples.survey("F>A"), "F=9.1").contains("Check that this is the right manhole")
 }
 
+test "with no height for the flood, normal flow only ranks the stretches" {
+  var survey = samples.survey("F>A A>B")
+  survey.add(Manhole { ..samples.manhole("F"), cover: none }, [])
+  text = written(survey, "A=9.1")
+  expect text.contains("unknown, so sensors rank the stretches but rule none out.\n")
+  expect text.contains("Stretch A, likely: F to A,")
+  expect text.contains("Stretch B, unlikely: A to B,")
+  expect text.contains("sA  in A  9.100 m, seems to be flowing normally\n")
+}
+
 test "each sensor that isn't used has its reason" {
   var survey = samples.survey("F>A A>B B>C C>D")
   survey.add(Manhole { ..samples.manhole("D"), invert: none }, [])

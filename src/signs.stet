@@ -34,7 +34,7 @@ fn own_sign(survey: Survey, levels: Levels, id: Str) -> Sign? {
   if id == survey.flooded { return :overflowing }
 
   match (try levels.get(id)).water {
-    :normal => :normal
+    :normal | :seemingly_normal => :normal
     :at_flood_height => :at_flood_height
     :backed_up => :backed_up
     :inconclusive => none

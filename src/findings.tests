@@ -41,6 +41,12 @@ test "a sensor that's stuck low isn't believed because the water below it is ove
   expect suspected(found) == "FA AB BC"
 }
 
+// JB is blocked, and the water has backed up the side branch to S. A's sensor is stuck.
+test "a sensor that's stuck low isn't believed if the flood has filled a side branch beyond it" {
+  survey = samples.survey("F>A A>J J>B S>J")
+  expect suspected(diagnose(survey, samples.sensors("A=9.1 S=12 B=9.1"), freshness)) == "FA AJ JB"
+}
+
 test "a failed request is an unexplored branch, and a manhole with no outlet is a dead end" {
   survey = samples.survey("U>F F>A F>B F>C", failed: ["U", "A"], unfetched: ["B"])
   found = diagnose(survey, [], freshness)

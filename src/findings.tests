@@ -164,6 +164,33 @@ test "a manhole that isn't full is never said to be backed up" (seed: u64) {
   }
 }
 
+// Where water could get to from the flood, with or against the flow, without passing `avoided`.
+fn joined_to_flood(survey: Survey, avoided: Str?) -> Set<Text> {
+  starts: List<Text> = [survey.flooded]
+  graph.reachable(starts, id => {
+    (survey.next_below(id) + survey.next_above(id)).filter(other => other != avoided)
+  })
+}
+
+test "a stuck sensor drops no blocked pipe if another sees the flood beyond it" (seed: u64) {
+  flood = floods.generate(seed, each(:tree, :uneven))
+  survey = flood.survey
+  joined = joined_to_flood(survey, none)
+  honest = diagnose(survey, flood.honest, freshness).levels
+  for stuck in flood.way {
+    invert = survey.manholes.get(stuck)?.invert else continue
+    before = joined_to_flood(survey, stuck)
+    is_exposed = honest.any((id, level) => {
+      joined.has(id) and not before.has(id) and level.water is :at_flood_height
+    })
+
+    sensors = flood.honest + [samples.sensor(stuck, invert)]
+    if is_exposed {
+      expect flood.is_covered_by(diagnose(survey, sensors, freshness))
+    }
+  }
+}
+
 test "stale and faulty sensors change nothing but the list of sensors" (seed: u64) {
   flood = floods.generate(seed, each(Layout.all))
   without = diagnose(flood.survey, flood.honest, freshness)

@@ -40,7 +40,8 @@
   its channel makes both unknown.
 - If water reads over 0.15 m higher than in the same manhole, or than in one that drains to it by
   gravity, the sensors of both manholes aren't used. The flood counts as a reading too, and one that's
-  too low for the flood to be happening discredits no other manhole's.
+  too low for the flood to be happening discredits no other manhole's. A side branch that's level with
+  the flood also counts as a reading at its junction, if it has no other way to drain.
 - Normal flow rules out the pipes that the flood could only reach through it, and they aren't listed.
   Water that's level with the flood rules out only pipes that every known way to it passes through,
   counting ways that back up against the flow. Where routes meet, it rules out no inlet.

@@ -1,12 +1,14 @@
 // Catches sensors that are wrong but don't say so. Water runs downhill, so without a pump it can't
 // stand higher in one manhole than in another that drains into it.
 import graph
-import ./readings { Freshness, Sensor, Verdict, is_sound, reads, tolerance }
+import ./levels
+import ./readings { Checked, Freshness, Sensor, Verdict, is_sound, reads, tolerance }
 import ./sewer { Height, Survey }
 
-pub data Checked { sensor: Sensor, verdict: Verdict }
+// `manhole` is where the height was read. With a `junction`, it's taken to be the height there.
+data WaterMark { manhole: Text, height: Height, junction: Text? = none }
 
-data WaterMark { manhole: Text, height: Height }
+fn WaterMark.place(self) -> Text { @junction else @manhole }
 
 // Whether each trusted sensor is neither stale nor faulty, and has the height that it read.
 pub spec fn trusts_only_sound(all: [Checked], survey: Survey, freshness: Freshness) -> Bool {
@@ -43,8 +45,24 @@ pub fn check(survey: Survey, sensors: [Sensor], freshness: Freshness) -> List<Ch
     witnesses.retain(mark => not upstream.has(mark.manhole) or height - mark.height <= tolerance)
   }
 
-  set_aside(edit all, disputes(survey, marks(all), witnesses))
+  implied = at_junctions(survey, marks(all))
+  set_aside(edit all, disputes(survey, marks(all) + implied, witnesses + implied))
   all
+}
+
+// If the flood has filled a side branch, it stands as high where that branch joins its way down.
+fn at_junctions(survey: Survey, read: [WaterMark]) -> List<WaterMark> {
+  starts: List<Text> = [survey.flooded]
+  downstream = graph.reachable(starts, id => survey.next_below(id))
+  var junctions = Map<Text, Text>()
+  for junction in downstream {
+    for id in survey.side_branches(downstream, junction) { junctions[id] = junction }
+  }
+
+  read.filter_map(mark => {
+    if levels.water_in(survey, mark.manhole, mark.height) is not :at_flood_height { return none }
+    WaterMark { ..mark, junction: try junctions.get(mark.manhole) }
+  })
 }
 
 fn marks(all: [Checked]) -> List<WaterMark> {
@@ -71,9 +89,9 @@ fn disputes(survey: Survey, questioned: [WaterMark], witnesses: [WaterMark]) -> 
 
   var disputed = Map<Text, Text>()
   for mark in questioned {
-    if highest_below.get(mark.manhole) is some(high) and high.height - mark.height > tolerance {
+    if highest_below.get(mark.place()) is some(high) and high.height - mark.height > tolerance {
       disputed[mark.manhole] = high.manhole
-    } else if lowest_above.get(mark.manhole) is some(low) and mark.height - low.height > tolerance {
+    } else if lowest_above.get(mark.place()) is some(low) and mark.height - low.height > tolerance {
       disputed[mark.manhole] = low.manhole
     }
   }
@@ -85,7 +103,7 @@ fn disputes(survey: Survey, questioned: [WaterMark], witnesses: [WaterMark]) -> 
 fn spread(sources: [WaterMark], neighbours: fn(Str) -> List<Text>) -> Map<Text, WaterMark> {
   var reached = Map<Text, WaterMark>()
   for mark in sources {
-    var waiting: List<Text> = [mark.manhole]
+    var waiting: List<Text> = [mark.place()]
     while waiting.pop() is some(id) {
       if reached.has(id) { continue }
       reached[id] = mark

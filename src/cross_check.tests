@@ -17,6 +17,14 @@ test "a sensor that's stuck low above backed-up water goes, along with its accus
   expect trusted("F>A A>B B>C", "A=9.1 B=9.1 C=12") == ""
 }
 
+test "a side branch that's level with the flood conflicts with lower water above its junction" {
+  town = "F>A A>J J>B T>S S>J"
+  expect trusted(town, "A=9.1 T=12 B=9.1") == "B"
+  expect trusted(town, "A=12 T=12 B=9.1") == "A T B"
+  expect trusted(town, "A=9.1 T=11") == "A T"
+  expect trusted(town + " S>Z", "A=9.1 T=12") == "A T"
+}
+
 test "a sensor that denies the overflow goes, and takes no other with it" {
   expect trusted("U>F F>A", each("F=9.1 A=12", "U=9.1 A=12")) == "A"
 }
@@ -58,7 +66,7 @@ fn drains_to(pipes: [Pipe], upper: Str, lower: Str) -> Bool {
 }
 
 fn runs_uphill(pipes: [Pipe], upper: WaterMark, lower: WaterMark) -> Bool {
-  lower.height > upper.height + 0.15 and drains_to(pipes, upper.manhole, lower.manhole)
+  lower.height > upper.height + 0.15 and drains_to(pipes, upper.place(), lower.place())
 }
 
 fn undisputed(pipes: [Pipe], all: [WaterMark], witnesses: [WaterMark]) -> List<WaterMark> {
@@ -69,6 +77,19 @@ fn undisputed(pipes: [Pipe], all: [WaterMark], witnesses: [WaterMark]) -> List<W
   all.filter(mark => disputed.all(other => other.manhole != mark.manhole))
 }
 
+// Where this manhole's only way down meets the flood's.
+fn junction_of(pipes: [Pipe], id: Str) -> Text? {
+  var at = copy id
+  for _ in Spot.all {
+    [outlet] = pipes.filter(pipe => pipe.from == at) else return none
+    if outlet.is_pumped or drains_to(pipes, "F", at) { return none }
+    at = outlet.to
+    if drains_to(pipes, "F", at) { return at }
+  }
+
+  none
+}
+
 // Every reading counts against the others, unless it says that the flood isn't happening.
 test "just the sensors that conflict with the flood or another are set aside" (tangle: Tangle) {
   flood = WaterMark { manhole: "F", height: 12 }
@@ -76,6 +97,12 @@ test "just the sensors that conflict with the flood or another are set aside" (t
     .map(((spot, depth)) => WaterMark { manhole: spot.id(), height: depth.height })
     .filter(mark => mark.manhole != "F" or mark.height <= 12.15)
   witnesses = all.filter(mark => not runs_uphill(tangle.pipes(), mark, flood)) + [flood]
+  believable = undisputed(tangle.pipes(), all, [flood])
+  implied = believable.filter(mark => 11.85 <= mark.height <= 12.15).filter_map(mark => WaterMark {
+    ..mark,
+    junction: try junction_of(tangle.pipes(), mark.manhole),
+  })
+
   expect marks(check(tangle.survey(), tangle.sensors(), samples.freshness))
-    == undisputed(tangle.pipes(), all, witnesses)
+    == undisputed(tangle.pipes(), all + implied, witnesses + implied).filter(mark => all.has(mark))
 }

@@ -1,8 +1,8 @@
 // Joins the map to the sensors, and says where the blockage can be.
 import graph
-import ./cross_check { Checked, trusts_only_sound }
+import ./cross_check { trusts_only_sound }
 import ./levels { Levels, has_water, is_highest, is_level_with_flood, is_normal }
-import ./readings { Freshness, Sensor }
+import ./readings { Checked, Freshness, Sensor }
 import ./routes { Routes, is_only_way_in, lead_from }
 import ./sewer { Pipe, Survey }
 import ./signs

@@ -1,6 +1,5 @@
 // What the trusted heights say about the water in each manhole.
-import ./cross_check { Checked }
-import ./readings { tolerance }
+import ./readings { Checked, tolerance }
 import ./sewer { Height, Metres, Survey }
 
 // Water has to be this deep to count as level with the flood. A sewer whose channel lies near the
@@ -87,7 +86,7 @@ pub fn measure(survey: Survey, sensors: [Checked]) -> Levels {
   levels
 }
 
-fn water_in(survey: Survey, id: Str, height: Height) -> Water {
+pub fn water_in(survey: Survey, id: Str, height: Height) -> Water {
   claim is_labelled_rightly(survey, id, Level { height, water: result })
 
   invert = survey.manholes[id].invert

@@ -1,3 +1,4 @@
+import ./cross_check
 import ./samples
 import ./sewer { Manhole, Pipe }
 

@@ -85,3 +85,5 @@ fn convert(reading: Reading, manhole: Manhole) -> Verdict {
     :set_aside(:faulty("it puts the water outside the manhole"))
   }
 }
+
+pub data Checked { sensor: Sensor, verdict: Verdict }

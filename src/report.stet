@@ -1,11 +1,10 @@
 // Words the findings for the crew, with what to do first and the evidence after it.
 import printf
 import unicode
-import ./cross_check { Checked }
 import ./findings { Branch, Findings }
 import ./levels { Water }
 import ./openings { Next, Step }
-import ./readings { Distrust }
+import ./readings { Checked, Distrust }
 import ./sewer { Metres, Pipe, Survey }
 import ./signs { Clue, Sign }
 import ./stretches { Stretch }

@@ -1,4 +1,5 @@
 // The part of the utility's map that has been fetched so far.
+import graph
 
 pub type Metres = Decimal(3)
 
@@ -144,6 +145,15 @@ pub fn Survey.next_above(self, id: Str) -> List<Text> {
   }
 
   @inlets(id).filter(pipe => not pipe.is_pumped).map(pipe => pipe.from)
+}
+
+// The manholes off `main` that have no way to drain but by gravity to this junction, nearest first.
+pub fn Survey.side_branches(self, main: Set<Text>, junction: Str) -> Set<Text> {
+  graph.reachable(@feeders(main, junction), id => @feeders(main, id))
+}
+
+fn Survey.feeders(self, main: Set<Text>, id: Str) -> List<Text> {
+  @next_above(id).filter(above => not main.has(above) and @outlets(above).size == 1)
 }
 
 // The flooded manhole is overflowing, so its water stands at its cover.

@@ -1,5 +1,4 @@
 // The manholes on the flood's routes where something shows whether the water is backed up.
-import graph
 import ./levels { Levels }
 import ./readings { tolerance }
 import ./routes { Routes }
@@ -56,7 +55,7 @@ fn lowest_backup(survey: Survey, levels: Levels, routes: Routes) -> Height? {
 // Water that's backed up at a junction runs up its side branches until it's level. So a branch that
 // lies lower and still flows normally shows that its junction is clear.
 fn infer(survey: Survey, levels: Levels, routes: Routes, junction: Str, backup: Height) -> Clue? {
-  for id in side_branches(survey, routes, junction) {
+  for id in survey.side_branches(routes.manholes, junction) {
     level = levels.get(id) else continue
     if level.water is :at_flood_height {
       return Clue { manhole: junction, sign: :at_flood_height, inferred_from: id }
@@ -68,16 +67,4 @@ fn infer(survey: Survey, levels: Levels, routes: Routes, junction: Str, backup: 
   }
 
   none
-}
-
-// The manholes off the routes that have no way to drain but by gravity to this junction, nearest
-// first.
-fn side_branches(survey: Survey, routes: Routes, junction: Str) -> Set<Text> {
-  graph.reachable(feeders(survey, routes, junction), id => feeders(survey, routes, id))
-}
-
-fn feeders(survey: Survey, routes: Routes, id: Str) -> List<Text> {
-  survey.next_above(id).filter(above => {
-    not routes.manholes.has(above) and survey.outlets(above).size == 1
-  })
 }

@@ -78,6 +78,12 @@ test "water that could have got to a sensor against the flow doesn't rule a pipe
   expect found.ruled_out.is_empty()
 }
 
+// The same sewer, but the pipe between T and X is unknown, as the requests for both failed.
+test "a failed request isn't taken for a dead end in ruling a pipe out" {
+  survey = samples.survey("F>V V>N V>D F>T T>X D>X", failed: ["T", "X"])
+  expect diagnose(survey, samples.sensors("D=12"), freshness).ruled_out.is_empty()
+}
+
 // F is a shallow chamber. A has 3 cm of water, and its sensor is out by 0.15 m.
 test "water that may be flowing freely doesn't rule a pipe out" {
   var survey = Survey.new("F")

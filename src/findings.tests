@@ -2,7 +2,7 @@ import ./floods { Layout }
 import ./readings { Reading, Reference }
 import ./samples { freshness, names }
 import ./sewer { Manhole }
-import ./tangles { Spot, Tangle }
+import ./tangles { Link, Spot, Tangle }
 
 fn suspected(found: Findings) -> Text {
   found.stretches.map(stretch => names(stretch.pipes)).join(", ")
@@ -243,6 +243,21 @@ test "a pipe is ruled out if it's the flood's only way to level water" (tangle: 
     } else if found.pipes.count(other => other.to == pipe.to and not other.is_pumped) <= 1 {
       expect witnesses.is_empty()
     }
+  }
+}
+
+// Whether level water in `witness` can only have come through this pipe, in a sewer of these pipes.
+fn is_needed(pipe: Pipe, witness: Str, pipes: [Pipe]) -> Bool {
+  wetted(both_ways(pipes), Map()).has(witness)
+    and not wetted(both_ways(pipes.filter(other => other != pipe)), Map()).has(witness)
+}
+
+test "whatever a failed request hid, a pipe that's ruled out is the only way" (tangle: Tangle) {
+  (failed, unfetched): (Spot, Spot) = each((:c, :d), (:d, :c))
+  hidden = Tangle { ..tangle, links: tangle.links + [Link { from: :c, to: :d, is_pumped: false }] }
+  sensors = samples.sensors(each("A=12", "B=12"))
+  for pipe, witness in diagnose(hidden.survey(failed, unfetched), sensors, freshness).ruled_out {
+    expect is_needed(pipe, witness, hidden.pipes())
   }
 }
 

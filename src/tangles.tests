@@ -34,10 +34,13 @@ pub fn Tangle.pipes(self) -> List<Pipe> {
   pipes
 }
 
-pub fn Tangle.survey(self) -> Survey {
+pub fn Tangle.survey(self, failed: Spot? = none, unfetched: Spot? = none) -> Survey {
   var survey = Survey.new("F")
   for spot in Spot.all {
     id = spot.id()
+    if spot == failed { survey.add_failure(id, "no answer") }
+    if spot == failed or spot == unfetched { continue }
+
     manhole = Manhole { ..samples.manhole(id), cover: if spot is :f { 12 } else { 13 } }
     survey.add(manhole, @pipes().filter(pipe => pipe.from == id or pipe.to == id))
   }

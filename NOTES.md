@@ -9,8 +9,8 @@
 - Is one sensor that claims to work enough to rule a pipe out? Here it is, so one that's stuck at a
   believable level, with nothing to contradict it, gets past rule 1. Catching it would take its history.
 - How far upstream can a spill come from? Rule 4 can only be kept for the pipes that were fetched. A
-  fork beyond `--branch-reach` isn't seen, and nor is a way round the blockage through unfetched
-  manholes. Should the report list every side branch that was cut short? It would be much longer.
+  fork beyond `--branch-reach` isn't seen, and nor is a way round the blockage between two
+  branches that were cut short. Should the report list every side branch that was cut short? It would be much longer.
 
 ## Rules that must always hold
 1. A stale or faulty sensor never rules out a pipe.
@@ -44,7 +44,8 @@
   the flood also counts as a reading at its junction, if it has no other way to drain.
 - Normal flow rules out the pipes that the flood could only reach through it, and they aren't listed.
   Water that's level with the flood rules out only pipes that every known way to it passes through,
-  counting ways that back up against the flow. Where routes meet, it rules out no inlet.
+  counting ways that back up against the flow. Where routes meet, it rules out no inlet. If a request
+  failed for a manhole that the flood could fill, all such unfetched manholes count as joined.
 - A sensor on a side branch ranks stretches, and never rules one out.
 - A stretch is *likely* between backed-up water and normal flow, as is a pump whose wet well is backed
   up. It's *unlikely* below normal flow, or above water that's level with the flood. Otherwise it's

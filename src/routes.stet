@@ -114,7 +114,18 @@ type Basin { manholes: Set<Text>, ways: graph.Graph }
 fn Basin.around_flood(survey: Survey, levels: Levels) -> Basin {
   starts: List<Text> = [survey.flooded]
   manholes = graph.reachable(starts, id => neighbours(survey, levels, id))
-  ways = manholes.map(id => neighbours(survey, levels, id).map(other => number(manholes, other)))
+  var ways =
+    manholes.map(id => neighbours(survey, levels, id).map(other => number(manholes, other)))
+
+  // A failed request may hide a way to any other manhole that wasn't fetched. One more node, which
+  // is joined to them all, stands for those ways.
+  if manholes.any(id => survey.failures.has(id)) {
+    unknown =
+      manholes.keys().filter(id => not survey.manholes.has(id)).map(id => number(manholes, id))
+    for at in unknown { ways[at].push(manholes.size) }
+    ways.push(unknown)
+  }
+
   Basin { manholes, ways: graph.Graph.of_lists(ways) }
 }
 

@@ -70,6 +70,11 @@ test "a pump isn't ruled out because its wet well took it for a gravity pipe" {
   expect names(found.pipes).ends_with("AB")
 }
 
+test "water beyond what may be a pump rules out nothing before it" {
+  found = diagnose(samples.survey("F>W W>A W^A A>B"), samples.sensors("A=12"), freshness)
+  expect found.ruled_out.is_empty()
+}
+
 // V's overflow into the tank D is dry. The tank has filled by another way, and so says nothing of
 // FV.
 test "water that could have got to a sensor against the flow doesn't rule a pipe out" {

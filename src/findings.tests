@@ -266,6 +266,19 @@ test "whatever a failed request hid, a pipe that's ruled out is the only way" (t
   }
 }
 
+test "whichever end is right about a pump, a pipe that's ruled out is the only way" (
+  tangle: Tangle,
+) {
+  pipes = tangle.pipes()
+  at = each(0..min(pipes.size, 4))
+  var survey = tangle.survey(), pumped = copy pipes
+  pumped[at].is_pumped = true
+  survey.add(survey.manholes[pipes[at].to], [pumped[at]])
+  for pipe, witness in diagnose(survey, samples.sensors("B=12"), freshness).ruled_out {
+    expect is_needed(pipe, witness, pipes) and is_needed(pipe, witness, pumped)
+  }
+}
+
 test "level water rules out neither of two parallel pipes" {
   var survey = samples.survey("F>A A>B B>C")
   survey.add(samples.manhole("A"), [Pipe { ..samples.pipe("A>B"), id: "twin" }])

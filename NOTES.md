@@ -17,7 +17,7 @@
 2. Every suggested stretch is connected to the flooded manhole by pipes listed in the report.
 3. A map request that failed is shown as an unexplored branch, and never as a dead end.
 4. The blocked pipe is never dropped: it's in a suggested stretch, or beyond an unexplored branch.
-5. Water levels are never compared across a pump.
+5. Water levels are never compared across a pipe that the map only calls pumped.
 6. The crew is only sent to open a manhole that the map says is accessible.
 
 ## Other rules
@@ -27,7 +27,8 @@
 - The walk never crosses a pump. A 404 for a manhole is a failed request, like any answer that can't be
   read or that the time limit cuts off.
 - A pipe is known by its id, its ends and its kind. So one that's gravity at one end and pumped at the
-  other counts as both, and is listed twice. Its length and diameter are those that were sent first.
+  other counts as both, and is listed twice. Water beyond it rules out nothing before it, but can still
+  rank stretches and discredit sensors. A pipe's length and diameter are those that were sent first.
 - The sensors that are read are those in the manholes that were fetched.
 - The flooded manhole is taken to be overflowing at its cover's height, whatever a sensor says. The
   blockage is only sought downstream of it. But a known fork upstream of the suspected pipes is an

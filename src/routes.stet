@@ -87,12 +87,13 @@ pub fn Routes.passed_through(self, survey: Survey, levels: Levels) -> Map<Pipe, 
   claim every pipe, _ in result { is_only_way_in(pipe, @pipes) }
 
   inlets = @pipes.group_by(pipe => pipe.to)
+  unpumped = @surely_unpumped(survey)
   basin = Basin.around_flood(survey, levels)
   dominators = basin.ways.dominators(0)
 
   var witnesses = Map<Pipe, Text>(), visited = Set<Int>()
   for witness in @manholes {
-    if not has_water(levels, witness, :at_flood_height) { continue }
+    if not has_water(levels, witness, :at_flood_height) or not unpumped.has(witness) { continue }
 
     var at = number(basin.manholes, witness)
     while at != 0 and visited.add(at) {
@@ -105,6 +106,18 @@ pub fn Routes.passed_through(self, survey: Survey, levels: Levels) -> Map<Pipe, 
   }
 
   witnesses
+}
+
+// The manholes that the flood reaches without a pipe that either of its ends calls pumped.
+fn Routes.surely_unpumped(self, survey: Survey) -> Set<Text> {
+  pumps = Set.of(@pipes.filter(pipe => pipe.is_pumped).map(pipe => (pipe.id, pipe.from, pipe.to)))
+  outlets =
+    @pipes.filter(pipe => not pumps.has((pipe.id, pipe.from, pipe.to))).group_by(pipe => pipe.from)
+  starts: List<Text> = [survey.flooded]
+  graph.reachable(starts, id => {
+    pipes = outlets.get(id) else return []
+    pipes.map(pipe => pipe.to)
+  })
 }
 
 // All that the flood could fill, going either way along gravity pipes as far as normal flow. The

@@ -66,7 +66,8 @@ is written from, so the printed words are only tested.
     that manhole takes the pipe is only tested.
 - **A stale or faulty sensor is never trusted:** one that's marked faulty, or whose reading is too old,
   is dated over two minutes ahead, is a negative depth or drop, or is over 0.15 m outside its manhole.
-  Reading the sensor server's answer, the age limit that's passed in, and catching sensors that conflict are only tested.
+  Too old means older than `--max-age`, and a sensor only counts as working if its status is `ok`.
+  Reading its time and value, reading the clock, and catching sensors that conflict are only tested.
 - **Every stretch is connected to the flood.** Each of its pipes is a known one, is listed, and is joined
   to the flooded manhole by listed pipes, with no pump between.
 - **A map request that fails is an unexplored branch, and never a dead end** (src/main.stet). A request

@@ -72,6 +72,9 @@ fn run(options: Options) -> u8 {
     }
   }
 
+  // A reading is stale at the age that the user chose.
+  claim before findings.diagnose(_, _, freshness) { freshness.max_age == options.max_age }
+
   map = connect("MAP_URL", settings.url("MAP_URL"))
   sensors = connect("SENSORS_URL", settings.url("SENSORS_URL"))
   flooded = if options.manhole is some(id) {

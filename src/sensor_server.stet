@@ -44,6 +44,10 @@ fn fetch_sensors(server: Server, manhole: Str) -> List<Sensor> {
 }
 
 fn to_status(entry: json.RawJson) -> Status {
+  claim if result is :working(_) {
+    any json.RawJson.decode<StatusJson>(_) returned reported { reported.status == "ok" }
+  }
+
   reported = entry.decode<StatusJson>() catch e { return :faulty("unreadable: {e}") }
   if reported.status != "ok" { return :faulty(reported.status) }
 

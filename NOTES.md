@@ -8,9 +8,12 @@
   downstream with 3 up each side branch, and the 0.6 m of water that it takes to be level with the flood.
 - Is one sensor that claims to work enough to rule a pipe out? Here it is, so one that's stuck at a
   believable level, with nothing to contradict it, gets past rule 1. Catching it would take its history.
+  The alternative is for a lone sensor only to rank stretches, and for two to rule a pipe out.
 - How far upstream can a spill come from? Rule 4 can only be kept for the pipes that were fetched. A
   fork beyond `--branch-reach` isn't seen, and nor is a way round the blockage between two
   branches that were cut short. Should the report list every side branch that was cut short? It would be much longer.
+- Should an address that only matches loosely be refused? If the map's one match for "2 Quay Street" is
+  "12 Quay Street", the report is for that, and only its first line says so.
 
 ## Rules that must always hold
 1. A stale or faulty sensor never rules out a pipe.
@@ -24,6 +27,7 @@
 - An address that matches exactly, apart from case, wins over looser matches. If the matches drain to
   different manholes, they're listed and none is chosen.
 - A server gets at most four requests at a time. Each has 5 seconds, and a second try if that may help.
+  If the server asks for a wait that ends within the time limit, the whole walk waits.
 - The walk never crosses a pump. A 404 for a manhole is a failed request, like any answer that can't be
   read or that the time limit cuts off.
 - A pipe is known by its id, its ends and its kind. So one that's gravity at one end and pumped at the
@@ -50,7 +54,8 @@
 - A sensor on a side branch ranks stretches, and never rules one out.
 - A stretch is *likely* between backed-up water and normal flow, as is a pump whose wet well is backed
   up. It's *unlikely* below normal flow, or above water that's level with the flood. Otherwise it's
-  *possible*. Among equals, the one that's fewest pipes from the flood comes first.
+  *possible*. Among equals, the one that's fewest pipes from the flood comes first. If the flood's
+  height is unknown, any free flow ranks as normal flow.
 - Each stretch has its own steps, so a manhole that two share can be in the order twice.
 - A manhole isn't accessible if the map doesn't say, or if it wasn't fetched.
 - The report warns of each known pump that feeds the flood's pipes.

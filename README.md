@@ -54,7 +54,7 @@ is written from, so the printed words are only tested.
 
 - **No pipe is lost.** Each pipe in a map answer that could be read is kept, with its id, its ends and
   its kind (src/map_server.stet, src/walk.stet, src/sewer.stet). Which manholes are asked for is only
-  tested.
+  tested, and so is reading their heights and their pipes' sizes.
 - **Only a trusted sensor rules a pipe out.** Every known pipe downstream of the flood, as far as the
   first pump, is in a suggested stretch, with two exceptions (src/findings.stet). Each goes by the
   highest trusted reading in a manhole, converted to a height by that manhole's cover or channel.
@@ -62,8 +62,9 @@ is written from, so the printed words are only tested.
     (every inlet, if there's no outlet) or under a wet well's high-water mark, and over 0.15 m below the
     flood. If the flood's height is unknown, nothing is ruled out.
   - A manhole that the flood reaches has water within 0.15 m of the flood. It's at least 0.6 m deep,
-    and at least 0.15 m too high for free flow, if the map says how high that is. That never rules out a pump, or one of two parallel gravity pipes. That every known way to
-    that manhole takes the pipe is only tested.
+    and at least 0.15 m too high for free flow, if the map says how high that is. That never rules out a
+    pump, or one of two parallel gravity pipes. That every way to that manhole takes the pipe, even one
+    that a failed request hid, is only tested.
 - **A stale or faulty sensor is never trusted:** one that's marked faulty, or whose reading is too old,
   is dated over two minutes ahead, is a negative depth or drop, or is over 0.15 m outside its manhole.
   Too old means older than `--max-age`, and a sensor only counts as working if its status is `ok`.
@@ -87,15 +88,18 @@ is written from, so the printed words are only tested.
 All the rest, including the ranking, that levels aren't compared across a pump, the forks upstream,
 the options' defaults, and that the blocked pipe is never dropped.
 
-- Made-up floods block a pipe in a sewer with pumps, forks, parallel pipes and overflows. They add failed
-  requests, buried manholes, lying sensors, and honest ones that are out by up to 0.15 m. The pipe has
-  to be in a stretch or beyond an unexplored branch, and the printed steps have to close in on it. That
-  its stretch ranks first is only tried where nothing forks.
-- Small tangled maps compare the routes, what's ruled out and the sensors' conflicts with slow models.
+- Made-up floods block a pipe in a sewer with pumps, forks, parallel pipes and overflows, or in one with
+  shallow manholes, pipes of many sizes and gaps in its map. They add failed requests, buried manholes,
+  lying and stuck sensors, and honest ones that are out by up to 0.15 m. The pipe has to be in a stretch
+  or beyond an unexplored branch, and the printed steps have to close in on it. That its stretch ranks
+  first is only tried where nothing forks. It doesn't always where the sewer forks, and may not where a
+  flood of unknown height stands in a big pipe.
+- Small tangled maps compare the routes, what's ruled out and the sensors' conflicts with slow models,
+  also where a request failed or a pipe's ends disagree about a pump.
 - The whole command is run against servers that fail, stall or garble, and the built one on 10,000
   manholes.
 
 It hasn't been tried on a real utility's data, and the made-up floods are a simple model of water. They
-have one blockage, manholes at least 0.6 m deep, and a map that's right. A sensor that says it's working,
-and gives a fresh, believable, wrong level that nothing contradicts, is believed. A spill or a backflow
-through pipes that weren't fetched isn't seen.
+have one blockage, 5 cm of ordinary flow, and a map that's right as far as it goes. A sensor that says
+it's working, and gives a fresh, believable, wrong level that nothing contradicts, is believed. A spill
+or a backflow through pipes beyond the walk's reach isn't seen.

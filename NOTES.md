@@ -10,8 +10,8 @@
   believable level, with nothing to contradict it, gets past rule 1. Catching it would take its history.
   The alternative is for a lone sensor only to rank stretches, and for two to rule a pipe out.
 - How far upstream can a spill come from? Rule 4 can only be kept for the pipes that were fetched. A
-  fork beyond `--branch-reach` isn't seen, and nor is a way round the blockage between two
-  branches that were cut short. Should the report list every side branch that was cut short? It would be much longer.
+  fork beyond `--branch-reach` isn't seen, and nor is a way round the blockage between two branches that
+  were cut short. Should the report list every such side branch? It would be much longer.
 - Should an address that only matches loosely be refused? If the map's one match for "2 Quay Street" is
   "12 Quay Street", the report is for that, and only its first line says so.
 

@@ -97,7 +97,8 @@ the options' defaults, and that the blocked pipe is never dropped.
 - Small tangled maps compare the routes, what's ruled out and the sensors' conflicts with slow models,
   also where a request failed or a pipe's ends disagree about a pump.
 - The whole command is run against servers that fail, stall or garble, and the built one on 10,000
-  manholes.
+  manholes. A sewer that size with a fork at every manhole and no sensors takes far longer, as ranking
+  it is quadratic.
 
 It hasn't been tried on a real utility's data, and the made-up floods are a simple model of water. They
 have one blockage, 5 cm of ordinary flow, and a map that's right as far as it goes. A sensor that says

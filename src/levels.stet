@@ -8,7 +8,7 @@ const min_flood_depth: Metres = 0.6
 
 pub type Water =
   | normal            // It flows freely, lower than the flood.
-  | seemingly_normal  // It's low in its pipe, but the flood's height is unknown, and may be this.
+  | seemingly_normal  // It isn't full, but may be the flood's water, whose height is unknown.
   | at_flood_height   // It's backed up, and level with the flood.
   | backed_up         // It's backed up, but isn't known to be level with the flood.
   | inconclusive
@@ -94,7 +94,7 @@ pub fn water_in(survey: Survey, id: Str, height: Height) -> Water {
   classify(height, is_deep, normal_limit(survey, id), survey.flood_height())
 }
 
-// The height at which a manhole begins to count as backed up.
+// The height at which a manhole stops flowing freely.
 fn normal_limit(survey: Survey, id: Str) -> Metres? {
   claim every height: Metres {
     (result is some(top) and height < top) == flows_freely(survey, id, height)

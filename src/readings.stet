@@ -26,6 +26,8 @@ pub type Distrust =
 
 pub type Verdict = trusted(Height) | set_aside(Distrust)
 
+pub data Checked { sensor: Sensor, verdict: Verdict }
+
 // Whether the sensor is neither stale nor faulty, going by what its server says. A height can be
 // below the datum, but no depth or drop is less than nothing.
 pub spec fn is_sound(sensor: Sensor, freshness: Freshness) -> Bool {
@@ -85,5 +87,3 @@ fn convert(reading: Reading, manhole: Manhole) -> Verdict {
     :set_aside(:faulty("it puts the water outside the manhole"))
   }
 }
-
-pub data Checked { sensor: Sensor, verdict: Verdict }

@@ -16,6 +16,7 @@ const depths = [("A", 2950), ("D", 60)]
 
 shared type Servers {
   sketch: Text = town,
+  offered: List<Address>? = none,  // The map's matches, whatever is typed.
   reading_age: Duration = 5m,
   broken_manhole: Text = "",
   breakdown: FakeResponse = FakeResponse {},
@@ -23,6 +24,10 @@ shared type Servers {
 }
 
 fn Servers.map_out(edit self, sketch: Str) { @sketch = sketch }
+
+fn Servers.offer(edit self, matches: [(Str, Str)]) {
+  @offered = matches.map(((address, manhole)) => Address { address, manhole })
+}
 
 fn Servers.age_readings(edit self, age: Duration) { @reading_age = age }
 
@@ -35,6 +40,9 @@ Servers is Peers {
   fn respond(edit self, request: PeerRequest) -> FakeResponse {
     if request.route is ["GET", "manhole"] { @asked.push(request.query["id"]) }
     match (request.peer, request.route) {
+      ("map", ["GET", "addresses"]) if @offered is some(matches) => {
+        FakeResponse { body: "\{\"matches\": {json.encode(matches)}\}" }
+      }
       ("map", ["GET", "addresses"]) => FakeResponse { body: matches_json(request.query["q"]) }
       ("map", ["GET", "manhole"]) if request.query["id"] == @broken_manhole => @breakdown
       ("map", ["GET", "manhole"]) => {
@@ -208,6 +216,52 @@ test "--reach decides where the walk stops" {
   with_servers(() => {
     run = run_command("--manhole F --reach 1")
     expect run.exit_code == 0 and run.stdout.contains("B, by AB: unexplored, as the walk stopped")
+  })
+}
+
+// ## Addresses that resemble each other
+
+const inexact = "no address matches exactly"
+const ambiguous = "several manholes match"
+
+fn refusal(why: Str, choices: [(Str, Str)]) -> CommandResult {
+  lines = choices.map(((address, id)) => "  --manhole {id}  ({address})\n")
+  CommandResult { exit_code: 2, stderr: "which-manhole: {why}, so choose one:\n{lines.join("")}" }
+}
+
+test "another house gets no report, even if it's the map's only match" {
+  matches = [("12 Quay Street", "F"), ("22 Quay Street", "F")]
+  offered = matches[..each(1, 2)]
+  Peers.offer(offered)
+  with_servers(() => {
+    expect run_command("2 Quay Street") == refusal(inexact, offered)
+  })
+}
+
+test "a street with a longer name gets no report" {
+  offered = [("12 Quay Street North", "A")]
+  Peers.offer(offered)
+  with_servers(() => {
+    expect run_command("12 Quay Street") == refusal(inexact, offered)
+  })
+}
+
+test "case, extra spaces and the town can be left to the map" {
+  Peers.offer([("112 Quay Street, Eastport", "A"), ("12 Quay Street, Eastport", "F")])
+  with_servers(() => {
+    printed = run_command("'12  quay STREET'").stdout
+    expect printed.starts_with("12 Quay Street, Eastport drains to F.\n")
+  })
+}
+
+test "an address in two towns is refused, unless a third match is just what was typed" {
+  towns = [("12 Quay Street, Eastport", "F"), ("12 Quay Street, Westport", "A")]
+  with_servers(() => {
+    Peers.offer(towns)
+    expect run_command("12 Quay Street") == refusal(ambiguous, towns)
+
+    Peers.offer([towns[0], towns[1], ("12 Quay Street", "B")])
+    expect run_command("12 Quay Street").stdout.starts_with("12 Quay Street drains to B.\n")
   })
 }
 

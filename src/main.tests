@@ -265,6 +265,57 @@ test "an address in two towns is refused, unless a third match is just what was 
   })
 }
 
+// What comes between an address's commas. No two are the same place, and each has two spellings.
+table Part   | plain: Str             | untidy: Str {
+  two        | "2 Quay Street"        | "2  QUAY street"
+  twelve     | "12 Quay Street"       | " 12 quay\u{a0}Street "
+  north      | "12 Quay Street North" | "12 Quay Street   NORTH"
+  town       | "Écluse"               | "éCLUSE"
+  other_town | "Écluses"              | "écluses "
+}
+
+type Parts = List<Part> where 1 <= it.size <= 3
+
+data Listing { parts: Parts, is_untidy: Bool, drains_to_a: Bool }
+
+fn spelled(parts: [Part], is_untidy: Bool) -> Text {
+  parts.map(part => if is_untidy { part.untidy } else { part.plain }).join(", ")
+}
+
+fn Listing.address(self) -> Address {
+  Address { address: spelled(@parts, @is_untidy), manhole: if @drains_to_a { "A" } else { "F" } }
+}
+
+fn pairs(matches: [Address]) -> List<(Str, Str)> {
+  matches.map(found => (found.address[..], found.manhole[..]))
+}
+
+test "a report is only for the place that was typed, however it's spelled" (
+  others: List<Listing>,
+  last: Listing,
+  stray: Part,
+  is_untidy: Bool,
+) {
+  listings = others + [last]
+  typed: List<Part> = each([stray], copy last.parts[..each(1..=last.parts.size)])
+  same = listings.filter(listing => listing.parts == typed)
+  within = listings.filter(listing => listing.parts.first_items(typed.size) == typed)
+  meant = (if same.is_empty() { within } else { same }).map(listing => listing.address())
+  offered = listings.map(listing => listing.address())
+  Peers.offer(pairs(offered))
+  with_servers(() => {
+    run = run_command("'{spelled(typed, is_untidy)}' --reach 0")
+    if meant.is_empty() {
+      expect run == refusal(inexact, pairs(offered))
+    } else if meant.any(other => other.manhole != meant[0].manhole) {
+      expect run == refusal(ambiguous, pairs(meant))
+    } else {
+      id = meant[0].manhole
+      expect run.stdout.starts_with("{meant[0].address} drains to {id}.\nFlood at {id}.\n")
+    }
+  })
+}
+
 // ## Servers that fail
 
 test "however a map request fails, its manhole is unexplored and not a dead end" {

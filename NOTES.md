@@ -12,8 +12,6 @@
 - How far upstream can a spill come from? Rule 4 can only be kept for the pipes that were fetched. A
   fork beyond `--branch-reach` isn't seen, and nor is a way round the blockage between two branches that
   were cut short. Should the report list every such side branch? It would be much longer.
-- Should an address that only matches loosely be refused? If the map's one match for "2 Quay Street" is
-  "12 Quay Street", the report is for that, and only its first line says so.
 
 ## Rules that must always hold
 1. A stale or faulty sensor never rules out a pipe.
@@ -22,10 +20,11 @@
 4. The blocked pipe is never dropped: it's in a suggested stretch, or beyond an unexplored branch.
 5. Water levels are never compared across a pipe that the map only calls pumped.
 6. The crew is only sent to open a manhole that the map says is accessible.
+7. There's never a report for an address that only resembles the one typed.
 
 ## Other rules
-- An address that matches exactly, apart from case, wins over looser matches. If the matches drain to
-  different manholes, they're listed and none is chosen.
+- An address's extra spaces are those at its ends or before a comma, and all but one in a run. The map
+  is asked for the address as it was typed.
 - A server gets at most four requests at a time. Each has 5 seconds, and a second try if that may help.
   If the server asks for a wait that ends within the time limit, the whole walk waits.
 - The walk never crosses a pump. A 404 for a manhole is a failed request, like any answer that can't be

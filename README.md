@@ -32,6 +32,11 @@ A manhole is *full* if its water is over the top of the outgoing pipe, or is sta
 too big for the flood to fill. A wet well is full if it's over the high-water mark. The report goes on
 to list the pipes from the flood, and what was made of each sensor.
 
+The address has to be one of the map's matches, ignoring case and extra spaces. Failing that, it can be
+all that comes before one of a match's commas, so "12 Quay Street" finds "12 Quay Street, Eastport".
+If no match is that close, or those that are drain to different manholes, they're listed for you to
+choose one with `--manhole`.
+
 | Option | What it sets | Default |
 |-|-|-|
 | `--manhole ID` | The flooded manhole, in place of an address | |
@@ -44,7 +49,7 @@ to list the pipes from the flood, and what was made of each sensor.
 |-|-|
 | 0 | There's a report, and every request was answered |
 | 1 | There's a report, but some requests failed, as one does in the demo |
-| 2 | An option or a setting is wrong, or the address doesn't lead to just one manhole |
+| 2 | An option or a setting is wrong, or the address has no exact match, or leads to several manholes |
 | 3 | The address couldn't be looked up |
 
 ## What's proved

@@ -51,16 +51,24 @@ fn locate(map: Server, typed: Str) -> Address {
     fail Stopped { exit_code: no_map_code, lines: ["can't look up the address: {e.reason}"] }
   }
 
-  first = matches.first()
-    else fail Stopped { exit_code: usage_code, lines: ["the map has no address like {typed}"] }
-  if matches.all(other => other.manhole == first.manhole) { return first }
+  if matches.is_empty() {
+    fail Stopped { exit_code: usage_code, lines: ["the map has no address like {typed}"] }
+  }
 
-  var lines: List<Text> = ["several manholes match, so choose one:"]
-  for choice in matches {
+  exact = map_server.exact_matches(matches, typed)
+  first = exact.first() else fail ask_to_choose("no address matches exactly", matches)
+  if exact.all(other => other.manhole == first.manhole) { return first }
+
+  fail ask_to_choose("several manholes match", exact)
+}
+
+fn ask_to_choose(why: Str, choices: [Address]) -> Stopped {
+  var lines: List<Text> = ["{why}, so choose one:"]
+  for choice in choices {
     lines.push("  --manhole {choice.manhole}  ({choice.address})")
   }
 
-  fail Stopped { exit_code: usage_code, lines }
+  Stopped { exit_code: usage_code, lines }
 }
 
 fn run(options: Options) -> u8 {

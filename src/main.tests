@@ -144,7 +144,8 @@ test "a report, from the address to the order for opening" {
 
 test "an address has to lead to one manhole" {
   with_servers(() => {
-    expect run_command("'fish & c'").stdout.starts_with("Fish & Chips drains to F.\n")
+    expect run_command("'fish & chips'").stdout.starts_with("Fish & Chips drains to F.\n")
+    expect run_command("'fish & c'") == refusal(inexact, [("Fish & Chips", "F")])
     expect run_command("Mill Lane") == CommandResult {
       exit_code: 2,
       stderr: "which-manhole: the map has no address like Mill Lane\n",
@@ -251,6 +252,13 @@ test "case, extra spaces and the town can be left to the map" {
   with_servers(() => {
     printed = run_command("'12  quay STREET'").stdout
     expect printed.starts_with("12 Quay Street, Eastport drains to F.\n")
+  })
+}
+
+test "a space before a comma is an extra one" {
+  Peers.offer([("12 Quay Street, Eastport", "F")])
+  with_servers(() => {
+    expect run_command("12 Quay Street , Eastport").exit_code == 0
   })
 }
 

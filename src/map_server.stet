@@ -26,11 +26,23 @@ type PipeKind = gravity | pumped
 
 data PipeJson { id: Id, from: Id, to: Id, kind: PipeKind, length_m: F64, diameter_mm: F64? }
 
-// The server may match loosely, so an address that's just what was typed wins over the others.
+// The server may match loosely, so these can be other houses.
 pub fn find_address(map: Server, address: Str) -> List<Address> {
-  matches = map.get<Addresses>("/addresses?q={address}").matches
-  exact = matches.filter(found => unicode.name_key(found.address) == unicode.name_key(address))
-  if exact.is_empty() { matches } else { exact }
+  map.get<Addresses>("/addresses?q={address}").matches
+}
+
+// The matches that are just what was typed, or else those that only add to it after a comma.
+pub fn exact_matches(matches: [Address], typed: Str) -> List<Address> {
+  wanted = address_key(typed)
+  whole = matches.filter(found => address_key(found.address) == wanted)
+  if not whole.is_empty() { return whole }
+
+  matches.filter(found => address_key(found.address).starts_with("{wanted},"))
+}
+
+// Ignores case and extra spaces.
+fn address_key(address: Str) -> Text {
+  unicode.name_key(unicode.words(address).join(" ").replace(" ,", ","))
 }
 
 spec fn is_as_sent(manhole: Manhole, pipes: [Pipe], sent: ManholeJson) -> Bool {

@@ -42,6 +42,11 @@ test "heights aren't compared across a pump" {
   expect trusted("P^F F>A A^B", "P=9.1 A=9.1 B=12") == "P A B"
 }
 
+// X is at the top of the rising main, and drains back to the flood.
+test "nor across what may be a pump, if its far end is joined to the flood in another way" {
+  expect trusted("F>A A>W W>X W^X X>F", "A=9.1 X=12") == "A X"
+}
+
 test "a loop in the map doesn't keep the check going" {
   expect trusted("F>A A>B B>A", "A=12 B=12") == "A B"
 }

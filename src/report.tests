@@ -1,6 +1,7 @@
 import ./floods
+import ./readings { Sensor }
 import ./samples
-import ./sewer { Manhole }
+import ./sewer { Height, Manhole }
 
 fn written(survey: Survey, heights: Str = "") -> Text {
   write(survey, findings.diagnose(survey, samples.sensors(heights), samples.freshness), Map())
@@ -105,6 +106,72 @@ test "the crew is warned of each pump that feeds the flood's routes" {
 
     PIPES FROM THE FLOOD
     """)
+}
+
+// ## A street of five manholes, flooded at M1
+
+fn chamber(id: Str, cover: Height, invert: Height) -> Manhole {
+  Manhole { ..samples.manhole(id), cover, invert }
+}
+
+fn named(id: Str, sketch: Str) -> Pipe { Pipe { ..samples.pipe(sketch), id } }
+
+fn gauge(id: Str, at: Str, water: Height, age: Duration = 0s) -> Sensor {
+  Sensor { ..samples.sensor(at, water, age), id }
+}
+
+fn street() -> Survey {
+  var survey = Survey.new("M1")
+  survey.add(chamber("M1", 12, 10), [])
+  survey.add(chamber("M2", 12.5, 9.8), [named("P1", "M1>M2")])
+  survey.add(chamber("M3", 12.5, 9.6), [named("P2", "M2>M3")])
+  survey.add(chamber("M4", 12.5, 9.4), [named("P3", "M3>M4")])
+  survey.add(chamber("M5", 12.5, 9.2), [named("P4", "M4>M5")])
+  survey
+}
+
+fn reported(survey: Survey, sensors: [Sensor]) -> Text {
+  write(survey, findings.diagnose(survey, sensors, samples.freshness), Map())
+}
+
+test "ordinary flow at the top of what may be a rising main discredits no sensor below it" {
+  var survey = street()
+  survey.add(Manhole { ..survey.manholes["M5"], high_water: 10 }, [named("R", "M5>X")])
+  survey.add(chamber("X", 22, 20), [named("R", "M5^X")])
+  survey.add(Manhole { ..chamber("Y", 22, 19.8), is_outfall: true }, [named("Q", "X>Y")])
+  text = reported(survey, [gauge("a", "M2", 12), gauge("b", "M3", 9.65), gauge("x", "X", 20.05)])
+  expect text == """
+    Flood at M1.
+    The water stands at its cover, at a height of 12.000 m.
+
+    WHERE TO LOOK
+    Stretch A, likely: M2 to M3, 50 m along P2
+       Above: M2 is backed up level with the flood.
+       Below: M3 is flowing normally.
+
+    ORDER FOR OPENING MANHOLES
+    1. Stretch A: open M3, and work from there.
+
+    PIPES FROM THE FLOOD
+    P1  M1 to M2  gravity  50 m  ruled out: M2 is level with the flood
+    P2  M2 to M3  gravity  50 m  stretch A
+
+    SENSORS
+    a  in M2  12.000 m, backed up level with the flood
+    b  in M3  9.650 m, flowing normally
+    x  in X   not used: across a pipe that may be pumped
+
+    """
+}
+
+test "a low wet well that may pump into the flood doesn't cast doubt on it" {
+  var survey = street()
+  survey.add(survey.manholes["M1"], [named("R", "W>M1")])
+  survey.add(Manhole { ..chamber("W", 9, 5), high_water: 6.5 }, [named("R", "W^M1")])
+  text = reported(survey, [gauge("w", "W", 5.8)])
+  expect not text.contains("A sensor conflicts with a flood here")
+  expect text.contains("\nw  in W  not used: across a pipe that may be pumped\n")
+  expect text.contains("\nW pumps into M1 by R, and can start without warning.\n")
 }
 
 // ## The rules, read back from the printed report

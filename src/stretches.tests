@@ -33,6 +33,12 @@ test "a pump is a stretch of its own, and the water beyond it says nothing" {
   expect ranked("F^A", "") == "likely FA"
 }
 
+// X's sensor is trusted, as X and the flood both drain to Y.
+test "no stretch is ranked by the water on both sides of what may be a pump" {
+  expect ranked("F>W W>X W^X X>Y F>Y", each("X=9.1", "X=12"))
+    .starts_with("possible FW, possible FY, possible WX, possible WX")
+}
+
 test "a loop in the map is cut where it closes" {
   expect ranked("F>A A>B B>C C>A", "") == "possible FA, possible AB BC CA"
 }

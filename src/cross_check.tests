@@ -1,6 +1,6 @@
 import ./samples
 import ./sewer { Pipe }
-import ./tangles { Spot, Tangle }
+import ./tangles { Dispute, Spot, Tangle, both_ways, drains_to }
 
 // The manholes of the sensors that are still trusted. The flood at F stands at 12 m.
 fn trusted(pipes: Str, heights: Str) -> Text {
@@ -59,17 +59,6 @@ test "a stale sensor discredits no other" {
 
 // ## A slow model, which compares every pair
 
-fn drains_to(pipes: [Pipe], upper: Str, lower: Str) -> Bool {
-  var below: List<Text> = [upper]
-  for _ in Spot.all {
-    for pipe in pipes {
-      if not pipe.is_pumped and below.has(pipe.from) { below.push_unique(pipe.to) }
-    }
-  }
-
-  below.has(lower)
-}
-
 fn runs_uphill(pipes: [Pipe], upper: WaterMark, lower: WaterMark) -> Bool {
   lower.height > upper.height + 0.15 and drains_to(pipes, upper.place(), lower.place())
 }
@@ -82,32 +71,46 @@ fn undisputed(pipes: [Pipe], all: [WaterMark], witnesses: [WaterMark]) -> List<W
   all.filter(mark => disputed.all(other => other.manhole != mark.manhole))
 }
 
-// Where this manhole's only way down meets the flood's.
-fn junction_of(pipes: [Pipe], id: Str) -> Text? {
+// Where this manhole's only way down meets one that the flood may take.
+fn junction_of(listed: [Pipe], gravity: [Pipe], id: Str) -> Text? {
   var at = copy id
   for _ in Spot.all {
-    [outlet] = pipes.filter(pipe => pipe.from == at) else return none
-    if outlet.is_pumped or drains_to(pipes, "F", at) { return none }
+    [outlet] = listed.filter(pipe => pipe.from == at) else return none
+    if not gravity.has(outlet) or drains_to(listed, "F", at) { return none }
     at = outlet.to
-    if drains_to(pipes, "F", at) { return at }
+    if drains_to(listed, "F", at) { return at }
   }
 
   none
 }
 
-// Every reading counts against the others, unless it says that the flood isn't happening.
-test "just the sensors that conflict with the flood or another are set aside" (tangle: Tangle) {
+// Every reading counts against the others, unless it says that the flood isn't happening, or only
+// a pump joins it to the flood.
+fn believed(tangle: Tangle, listed: [Pipe], gravity: [Pipe]) -> List<WaterMark> {
   flood = WaterMark { manhole: "F", height: 12 }
   all = tangle.gauges
     .map(((spot, depth)) => WaterMark { manhole: spot.id(), height: depth.height })
     .filter(mark => mark.manhole != "F" or mark.height <= 12.15)
-  witnesses = all.filter(mark => not runs_uphill(tangle.pipes(), mark, flood)) + [flood]
-  believable = undisputed(tangle.pipes(), all, [flood])
+    .filter(mark => drains_to(both_ways(gravity), "F", mark.manhole))
+  witnesses = all.filter(mark => not runs_uphill(gravity, mark, flood)) + [flood]
+  believable = undisputed(gravity, all, [flood])
   implied = believable.filter(mark => 11.85 <= mark.height <= 12.15).filter_map(mark => WaterMark {
     ..mark,
-    junction: try junction_of(tangle.pipes(), mark.manhole),
+    junction: try junction_of(listed, gravity, mark.manhole),
   })
 
+  undisputed(gravity, all + implied, witnesses + implied).filter(mark => all.has(mark))
+}
+
+test "just the sensors that conflict, or are across a pump, are set aside" (tangle: Tangle) {
+  pipes = tangle.pipes()
   expect marks(check(tangle.survey(), tangle.sensors(), samples.freshness))
-    == undisputed(tangle.pipes(), all + implied, witnesses + implied).filter(mark => all.has(mark))
+    == believed(tangle, pipes, pipes.filter(pipe => not pipe.is_pumped))
+}
+
+test "that holds too where only one end of a pipe calls it pumped" (tangle: Tangle) {
+  Dispute { survey, listed, gravity } =
+    tangle.dispute(each(0..min(tangle.pipes().size, 4)), each(false, true))
+  expect marks(check(survey, tangle.sensors(), samples.freshness))
+    == believed(tangle, listed, gravity)
 }

@@ -2,7 +2,7 @@ import ./floods { Layout }
 import ./readings { Reading, Reference }
 import ./samples { freshness, names }
 import ./sewer { Manhole }
-import ./tangles { Link, Spot, Tangle }
+import ./tangles { Dispute, Link, Spot, Tangle, both_ways, drains_to }
 
 fn suspected(found: Findings) -> Text {
   found.stretches.map(stretch => names(stretch.pipes)).join(", ")
@@ -224,10 +224,6 @@ fn wetted(pipes: [Pipe], water: Levels) -> List<Text> {
   ids
 }
 
-fn both_ways(pipes: [Pipe]) -> List<Pipe> {
-  pipes + pipes.map(pipe => Pipe { ..pipe, from: pipe.to, to: pipe.from })
-}
-
 test "a pipe is ruled out if it's the flood's only way to level water" (tangle: Tangle) {
   // Many sensors tend to discredit each other, so each manhole is also tried as the only witness.
   sensors = each(tangle.sensors(), samples.sensors("{each(Spot.all).id()}=12"))
@@ -315,4 +311,36 @@ test "sensors that only a pump joins to the flood change no stretch" (tangle: Ta
   near = tangle.sensors().filter(sensor => joined.has(sensor.manhole))
   expect diagnose(tangle.survey(), tangle.sensors(), freshness).stretches
     == diagnose(tangle.survey(), near, freshness).stretches
+}
+
+test "sensors beyond what may be a pump change nothing but the list of sensors" (tangle: Tangle) {
+  Dispute { survey, gravity, .. } =
+    tangle.dispute(each(0..min(tangle.pipes().size, 4)), each(false, true))
+  near = tangle.sensors().filter(sensor => drains_to(both_ways(gravity), "F", sensor.manhole))
+  without = diagnose(survey, near, freshness)
+  found = diagnose(survey, tangle.sensors(), freshness)
+  expect Findings { ..found, sensors: without.sensors } == without
+}
+
+test "no end calls a pipe pumped between two levels that rank a stretch" (tangle: Tangle) {
+  Dispute { survey, gravity, .. } =
+    tangle.dispute(each(0..min(tangle.pipes().size, 4)), each(false, true))
+  sensors = each(tangle.sensors(), [samples.sensor(each("A", "B"), each(9.1, 12))])
+  for stretch in diagnose(survey, sensors, freshness).stretches {
+    for clue in [stretch.above, stretch.below else stretch.above] {
+      side = clue.inferred_from else continue
+      expect drains_to(gravity, "F", clue.manhole) and drains_to(gravity, side, clue.manhole)
+    }
+
+    // These ranks go by the water above the stretch alone.
+    if stretch.is_pump() or stretch.likelihood is :possible or stretch.above.sign is :normal {
+      continue
+    }
+
+    below = stretch.below else panic("any other rank takes two signs")
+    ids = stretch.manholes()
+    expect drains_to(gravity, stretch.above.manhole, ids[0])
+    expect stretch.pipes.all(pipe => gravity.has(pipe))
+    expect drains_to(gravity, ids[ids.size - 1], below.manhole)
+  }
 }

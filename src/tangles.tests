@@ -51,3 +51,35 @@ pub fn Tangle.survey(self, failed: Spot? = none, unfetched: Spot? = none) -> Sur
 pub fn Tangle.sensors(self) -> List<Sensor> {
   @gauges.map(((spot, depth)) => samples.sensor(spot.id(), depth.height))
 }
+
+// `listed` has a pipe for each kind that it's given, and `gravity` those that no end calls pumped.
+pub data Dispute { survey: Survey, listed: List<Pipe>, gravity: List<Pipe> }
+
+// The lower end of one pipe calls it pumped, and may also say that it runs the other way.
+pub fn Tangle.dispute(self, at: Int, is_reversed: Bool) -> Dispute {
+  pipes = @pipes()
+  pipe = pipes[at]
+  var survey = @survey(), pump = Pipe { ..pipe, is_pumped: true }
+  if is_reversed { swap(edit pump.from, edit pump.to) }
+  survey.add(survey.manholes[pipe.to], [pump])
+  Dispute {
+    survey,
+    listed: pipes.filter(other => other != pump) + [pump],
+    gravity: pipes.filter(other => other != pipe and not other.is_pumped),
+  }
+}
+
+pub fn drains_to(pipes: [Pipe], upper: Str, lower: Str) -> Bool {
+  var below: List<Text> = [upper]
+  for _ in Spot.all {
+    for pipe in pipes {
+      if not pipe.is_pumped and below.has(pipe.from) { below.push_unique(pipe.to) }
+    }
+  }
+
+  below.has(lower)
+}
+
+pub fn both_ways(pipes: [Pipe]) -> List<Pipe> {
+  pipes + pipes.map(pipe => Pipe { ..pipe, from: pipe.to, to: pipe.from })
+}

@@ -18,7 +18,8 @@
 2. Every suggested stretch is connected to the flooded manhole by pipes listed in the report.
 3. A map request that failed is shown as an unexplored branch, and never as a dead end.
 4. The blocked pipe is never dropped: it's in a suggested stretch, or beyond an unexplored branch.
-5. Water levels are never compared across a pipe that the map only calls pumped.
+5. Water levels are never compared across a pipe that either end calls pumped, whether to rule out,
+   rank or discredit.
 6. The crew is only sent to open a manhole that the map says is accessible.
 7. There's never a report for an address that only resembles the one typed.
 
@@ -30,8 +31,11 @@
 - The walk never crosses a pump. A 404 for a manhole is a failed request, like any answer that can't be
   read or that the time limit cuts off.
 - A pipe is known by its id, its ends and its kind. So one that's gravity at one end and pumped at the
-  other counts as both, and is listed twice. Water beyond it rules out nothing before it, but can still
-  rank stretches and discredit sensors. A pipe's length and diameter are those that were sent first.
+  other counts as both, and is listed twice. It may be pumped even if its ends also disagree on which
+  way it runs. A pipe's length and diameter are those that were sent first.
+- A sensor beyond a pipe that may be pumped is still used if other pipes join it to the flood, with or
+  against the flow, and its normal flow still ends a route. But a stretch with that pipe between the
+  water above and below it is ranked as if nothing were known below.
 - The sensors that are read are those in the manholes that were fetched.
 - The flooded manhole is taken to be overflowing at its cover's height, whatever a sensor says. The
   blockage is only sought downstream of it. But a known fork upstream of the suspected pipes is an

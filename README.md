@@ -32,6 +32,10 @@ A manhole is *full* if its water is over the top of the outgoing pipe, or is sta
 too big for the flood to fill. A wet well is full if it's over the high-water mark. The report goes on
 to list the pipes from the flood, and what was made of each sensor.
 
+A pipe that only one of its ends calls pumped is listed as both kinds, and counts as a way that the
+flood may take. Levels are never compared across it, and a sensor that only such pipes join to the
+flood reads `not used: across a pipe that may be pumped`.
+
 The address has to be one of the map's matches, ignoring case and extra spaces. Failing that, it can be
 all that comes before one of a match's commas, so "12 Quay Street" finds "12 Quay Street, Eastport".
 If no match is that close, or those that are drain to different manholes, they're listed for you to

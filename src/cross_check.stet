@@ -27,9 +27,15 @@ pub fn check(survey: Survey, sensors: [Sensor], freshness: Freshness) -> List<Ch
   claim every i, checked in result { checked.sensor == sensors[i] }
   claim trusts_only_sound(result, survey, freshness)
 
+  starts: List<Text> = [survey.flooded]
+  joined = graph.reachable(starts, id => survey.surely_below(id) + survey.surely_above(id))
   var all = List<Checked>()
   for sensor in sensors {
-    verdict = readings.judge(sensor, survey.manholes[sensor.manhole], freshness)
+    var verdict = readings.judge(sensor, survey.manholes[sensor.manhole], freshness)
+    if verdict is :trusted(_) and not joined.has(sensor.manhole) {
+      verdict = :set_aside(:across_pump)
+    }
+
     all.push(Checked { sensor, verdict })
   }
 
@@ -40,8 +46,7 @@ pub fn check(survey: Survey, sensors: [Sensor], freshness: Freshness) -> List<Ch
 
     // The overflow is certain, so a sensor that denies it discredits no other. One that reads too
     // high still does, since the flood may stand deep over its cover.
-    starts: List<Text> = [survey.flooded]
-    upstream = graph.reachable(starts, id => survey.next_above(id))
+    upstream = graph.reachable(starts, id => survey.surely_above(id))
     witnesses.retain(mark => not upstream.has(mark.manhole) or height - mark.height <= tolerance)
   }
 
@@ -84,8 +89,8 @@ fn set_aside(edit all: List<Checked>, disputed: Map<Text, Text>) {
 // Maps the manhole of each mark that a witness contradicts to that witness's manhole.
 fn disputes(survey: Survey, questioned: [WaterMark], witnesses: [WaterMark]) -> Map<Text, Text> {
   rising = witnesses.sorted_by(mark => mark.height)
-  lowest_above = spread(rising, id => survey.next_below(id))
-  highest_below = spread(rising.reversed(), id => survey.next_above(id))
+  lowest_above = spread(rising, id => survey.surely_below(id))
+  highest_below = spread(rising.reversed(), id => survey.surely_above(id))
 
   var disputed = Map<Text, Text>()
   for mark in questioned {

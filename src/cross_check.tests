@@ -39,7 +39,10 @@ test "a dispute over one sensor takes the others in its manhole" {
 }
 
 test "heights aren't compared across a pump" {
-  expect trusted("P^F F>A A^B", "P=9.1 A=9.1 B=12") == "P A B"
+  sensors = samples.sensors("P=9.1 A=9.1 B=12") + [samples.sensor("B", 12, age: 1h)]
+  all = check(samples.survey("P^F F>A A^B {each("", "P>F A>B")}"), sensors, samples.freshness)
+  expect all.map(checked => checked.verdict)
+    == [:set_aside(:across_pump), :trusted(9.1), :set_aside(:across_pump), :set_aside(:stale(1h))]
 }
 
 // X is at the top of the rising main, and drains back to the flood.

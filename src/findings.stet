@@ -99,8 +99,9 @@ pub fn diagnose(survey: Survey, sensors: [Sensor], freshness: Freshness) -> Find
   followed = routes.follow(survey, water)
   ruled_out = followed.passed_through(survey, water)
   suspects = followed.pipes.filter(pipe => not ruled_out.has(pipe))
+  clues = signs.find(survey, water, followed)
   Findings {
-    stretches: stretches.rank(suspects, followed.pipes, signs.find(survey, water, followed)),
+    stretches: stretches.rank(survey, suspects, followed.pipes, clues),
     unexplored: unexplored_branches(survey, followed) + forks_upstream(survey, water, followed),
     dead_ends: followed.manholes.keys().filter(id => is_dead_end(survey, water, id)),
     feeding_pumps: feeding_pumps(survey, followed),

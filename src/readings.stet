@@ -22,6 +22,7 @@ pub type Distrust =
   | faulty(reason: Text)
   | stale(age: Duration)
   | unsurveyed
+  | across_pump
   | contradicted(manhole: Text)
 
 pub type Verdict = trusted(Height) | set_aside(Distrust)

@@ -109,10 +109,8 @@ pub fn Routes.passed_through(self, survey: Survey, levels: Levels) -> Map<Pipe, 
 }
 
 // The manholes that the flood reaches without a pipe that either of its ends calls pumped.
-fn Routes.surely_unpumped(self, survey: Survey) -> Set<Text> {
-  pumps = Set.of(@pipes.filter(pipe => pipe.is_pumped).map(pipe => (pipe.id, pipe.from, pipe.to)))
-  outlets =
-    @pipes.filter(pipe => not pumps.has((pipe.id, pipe.from, pipe.to))).group_by(pipe => pipe.from)
+pub fn Routes.surely_unpumped(self, survey: Survey) -> Set<Text> {
+  outlets = @pipes.filter(pipe => not survey.may_be_pumped(pipe)).group_by(pipe => pipe.from)
   starts: List<Text> = [survey.flooded]
   graph.reachable(starts, id => {
     pipes = outlets.get(id) else return []

@@ -129,7 +129,7 @@ pub fn Survey.inlets(self, id: Str) -> List<Pipe> {
   pipes.filter(pipe => pipe.to == id)
 }
 
-// The manholes that this one drains straight into, with no pump between.
+// The manholes that this one may drain straight into, as some end of the pipe calls it gravity.
 pub fn Survey.next_below(self, id: Str) -> List<Text> {
   claim every below: Text {
     result.has(below) == any pipe in @outlets(id) { pipe.to == below and not pipe.is_pumped }
@@ -138,7 +138,7 @@ pub fn Survey.next_below(self, id: Str) -> List<Text> {
   @outlets(id).filter(pipe => not pipe.is_pumped).map(pipe => pipe.to)
 }
 
-// The manholes that drain straight into this one, with no pump between.
+// The manholes that may drain straight into this one.
 pub fn Survey.next_above(self, id: Str) -> List<Text> {
   claim every above: Text {
     result.has(above) == any pipe in @inlets(id) { pipe.from == above and not pipe.is_pumped }
@@ -147,13 +147,30 @@ pub fn Survey.next_above(self, id: Str) -> List<Text> {
   @inlets(id).filter(pipe => not pipe.is_pumped).map(pipe => pipe.from)
 }
 
+// Whether either of its ends calls this pipe pumped, whichever way that end says that it runs.
+pub fn Survey.may_be_pumped(self, pipe: Pipe) -> Bool {
+  pipes = @pipes_at.get(pipe.from) else return false
+  pipes.any(other => {
+    other.is_pumped and other.id == pipe.id and (other.to == pipe.to or other.from == pipe.to)
+  })
+}
+
+// Like `next_below`, but with no doubt about a pump, so that their levels can be compared.
+pub fn Survey.surely_below(self, id: Str) -> List<Text> {
+  @outlets(id).filter(pipe => not @may_be_pumped(pipe)).map(pipe => pipe.to)
+}
+
+pub fn Survey.surely_above(self, id: Str) -> List<Text> {
+  @inlets(id).filter(pipe => not @may_be_pumped(pipe)).map(pipe => pipe.from)
+}
+
 // The manholes off `main` that have no way to drain but by gravity to this junction, nearest first.
 pub fn Survey.side_branches(self, main: Set<Text>, junction: Str) -> Set<Text> {
   graph.reachable(@feeders(main, junction), id => @feeders(main, id))
 }
 
 fn Survey.feeders(self, main: Set<Text>, id: Str) -> List<Text> {
-  @next_above(id).filter(above => not main.has(above) and @outlets(above).size == 1)
+  @surely_above(id).filter(above => not main.has(above) and @outlets(above).size == 1)
 }
 
 // The flooded manhole is overflowing, so its water stands at its cover.

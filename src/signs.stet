@@ -16,12 +16,16 @@ pub fn Clue.was_seen_in(self, id: Str) -> Bool { @manhole == id and @inferred_fr
 pub type Signs = Map<Text, Clue>
 
 pub fn find(survey: Survey, levels: Levels, routes: Routes) -> Signs {
-  backup = lowest_backup(survey, levels, routes)
+  // A side branch is compared with the backed-up water along the routes, so not across a pump.
+  unpumped = routes.surely_unpumped(survey)
+  backup = lowest_backup(survey, levels, unpumped)
   var signs = Map<Text, Clue>()
   for id in routes.manholes {
     if own_sign(survey, levels, id) is some(sign) {
       signs[id] = Clue { manhole: id, sign }
-    } else if backup is some(height) and infer(survey, levels, routes, id, height) is some(clue) {
+    } else if unpumped.has(id)
+        and backup is some(height)
+        and infer(survey, levels, routes, id, height) is some(clue) {
       signs[id] = clue
     }
   }
@@ -40,11 +44,11 @@ fn own_sign(survey: Survey, levels: Levels, id: Str) -> Sign? {
   }
 }
 
-// The lowest that water is known to stand where it's backed up on the routes.
-fn lowest_backup(survey: Survey, levels: Levels, routes: Routes) -> Height? {
+// The lowest that water is known to stand where it's backed up in these manholes.
+fn lowest_backup(survey: Survey, levels: Levels, manholes: Set<Text>) -> Height? {
   var lowest = try survey.flood_height()
   for id, level in levels {
-    if routes.manholes.has(id) and level.water is :backed_up and level.height < lowest {
+    if manholes.has(id) and level.water is :backed_up and level.height < lowest {
       lowest = level.height
     }
   }

@@ -1,6 +1,6 @@
 // Joins the pipes that are still suspected into stretches, and ranks those.
 import graph
-import ./sewer { Pipe }
+import ./sewer { Pipe, Survey }
 import ./signs { Clue, Sign, Signs }
 
 pub type Likelihood = likely | possible | unlikely
@@ -31,7 +31,7 @@ pub fn Stretch.knows_water_in(self, id: Str) -> Bool {
 
 // Returns the likeliest first, and among equals the nearest to the flood. `suspects` are some of
 // `route_pipes`, in the same order.
-pub fn rank(suspects: [Pipe], route_pipes: [Pipe], signs: Signs) -> List<Stretch> {
+pub fn rank(survey: Survey, suspects: [Pipe], route_pipes: [Pipe], signs: Signs) -> List<Stretch> {
   claim every pipe in suspects {
     any stretch in result { stretch.pipes.has(pipe) }
   }
@@ -40,18 +40,22 @@ pub fn rank(suspects: [Pipe], route_pipes: [Pipe], signs: Signs) -> List<Stretch
     every pipe in stretch.pipes { suspects.has(pipe) }
   }
 
-  links = Links {
-    inlets: route_pipes.filter(pipe => not pipe.is_pumped).group_by(pipe => pipe.to),
-    outlets: route_pipes.group_by(pipe => pipe.from),
-  }
-
+  links = Links.of(route_pipes)
+  unpumped = Links.of(route_pipes.filter(pipe => not survey.may_be_pumped(pipe)))
   join(suspects, links, signs)
-    .map(pipes => assess(pipes, links, signs))
+    .map(pipes => assess(survey, pipes, links, unpumped, signs))
     .sorted_by(stretch => Int(stretch.likelihood))
 }
 
 // The routes' pipes, by manhole. A pump ends its route, so it's no manhole's inlet.
 type Links { inlets: Map<Text, List<Pipe>>, outlets: Map<Text, List<Pipe>> }
+
+fn Links.of(pipes: [Pipe]) -> Links {
+  Links {
+    inlets: pipes.filter(pipe => not pipe.is_pumped).group_by(pipe => pipe.to),
+    outlets: pipes.group_by(pipe => pipe.from),
+  }
+}
 
 fn Links.above(self, id: Str) -> List<Text> {
   pipes = @inlets.get(id) else return []
@@ -88,18 +92,26 @@ fn join(suspects: [Pipe], links: Links, signs: Signs) -> List<List<Pipe>> {
   runs
 }
 
-fn assess(pipes: [Pipe], links: Links, signs: Signs) -> Stretch {
+// `unpumped` leaves out the links that may be pumped.
+fn assess(survey: Survey, pipes: [Pipe], links: Links, unpumped: Links, signs: Signs) -> Stretch {
   claim result.pipes == pipes
 
   first = pipes[0]
-  above = nearest(signs, first.from, id => links.above(id)) else panic("the flood is a sign")
+  joined_above = nearest(signs, first.from, id => unpumped.above(id))
+  above = joined_above
+    else nearest(signs, first.from, id => links.above(id))
+    else panic("the flood is a sign")
   if first.is_pumped {
     likelihood = pump_likelihood(above.sign, above.manhole == first.from)
     return Stretch { pipes, above, below: none, likelihood }
   }
 
-  below = nearest(signs, pipes[pipes.size - 1].to, id => links.below(id))
-  Stretch { pipes, above, below, likelihood: gravity_likelihood(above.sign, below?.sign) }
+  below = nearest(signs, pipes[pipes.size - 1].to, id => unpumped.below(id))
+
+  // If there may be a pump between the two signs, they aren't compared.
+  is_parted = joined_above is none or pipes.any(pipe => survey.may_be_pumped(pipe))
+  compared = if is_parted { none } else { below?.sign }
+  Stretch { pipes, above, below, likelihood: gravity_likelihood(above.sign, compared) }
 }
 
 fn nearest(signs: Signs, start: Str, neighbours: fn(Str) -> List<Text>) -> Clue? {

@@ -7,7 +7,7 @@ fn ranked(pipes: Str, heights: Str) -> Text {
   survey = samples.survey(pipes)
   levels = samples.measured(survey, heights)
   followed = routes.follow(survey, levels)
-  rank(followed.pipes, followed.pipes, signs.find(survey, levels, followed))
+  rank(survey, followed.pipes, followed.pipes, signs.find(survey, levels, followed))
     .map(stretch => "{stretch.likelihood.name} {names(stretch.pipes)}")
     .join(", ")
 }
@@ -60,4 +60,11 @@ test "a side branch says nothing if it lies higher than the backed-up water" {
   (heights, is_telling) = each(("A=12 S=11.1", true), ("A=10.5 S=11.1", false))
   levels = samples.measured(survey, heights)
   expect signs.find(survey, levels, routes.follow(survey, levels)).has("J") == is_telling
+}
+
+test "a side branch isn't compared with water that's backed up beyond what may be a pump" {
+  var survey = samples.survey("F>J J>W W>X W^X X>Y F>Y S>J")
+  survey.add(Manhole { ..samples.manhole("S"), invert: 11 }, [])
+  levels = samples.measured(survey, "X=10.5 S=11.1")
+  expect signs.find(survey, levels, routes.follow(survey, levels))["J"].sign == :normal
 }

@@ -19,6 +19,8 @@ This is part of the demo's report:
        Above: MH3 seems to be backed up level with the flood, going by MH20 on a side branch.
        Below: MH7 is flowing normally.
        MH4 can't be opened: under market stalls.
+    Only sensor L2 says that MH2 is level with the flood. If MH2 is low, look upstream of it.
+    Only sensor L7 says that MH7 is flowing normally. If MH7 is full, look downstream of it.
 
     ORDER FOR OPENING MANHOLES
     1. Stretch A: open MH5 (Rope Walk, north end).

@@ -112,6 +112,57 @@ pub fn diagnose(survey: Survey, sensors: [Sensor], freshness: Freshness) -> Find
   }
 }
 
+// Whether normal flow in this manhole ends a listed route, or its level water rules a pipe out.
+spec fn Findings.rest_on(self, id: Str) -> Bool {
+  (has_water(@levels, id, :normal) and any pipe in @pipes { not pipe.is_pumped and pipe.to == id })
+    or any _, witness in @ruled_out { witness == id }
+}
+
+spec fn trusted_in(sensors: [Checked], id: Str) -> Int {
+  sensors.count(checked => checked.sensor.manhole == id and checked.verdict is :trusted(_))
+}
+
+// The sensors that rule pipes out with no other in their manhole to bear them out, in their order.
+pub fn Findings.lone_witnesses(self) -> List<Checked> {
+  claim every checked: Checked {
+    result.has(checked)
+      == (@sensors.has(checked)
+        and checked.verdict is :trusted(_)
+        and @rest_on(checked.sensor.manhole)
+        and trusted_in(@sensors, checked.sensor.manhole) == 1)
+  }
+
+  deciding = @deciding_manholes()
+  counts = count_trusted(@sensors)
+  @sensors.filter(checked => {
+    id = checked.sensor.manhole
+    checked.verdict is :trusted(_) and deciding.has(id) and counts.get(id) == 1
+  })
+}
+
+fn Findings.deciding_manholes(self) -> Set<Text> {
+  claim every id: Text { result.has(id) == @rest_on(id) }
+
+  var ids = Set<Text>()
+  for _, witness in @ruled_out { ids.add(witness) }
+  for pipe in @pipes {
+    if not pipe.is_pumped and has_water(@levels, pipe.to, :normal) { ids.add(pipe.to) }
+  }
+
+  ids
+}
+
+fn count_trusted(sensors: [Checked]) -> Map<Text, Int> {
+  claim every id: Text { (result.get(id) else 0) == trusted_in(sensors, id) }
+
+  var counts = Map<Text, Int>()
+  for checked in sensors {
+    if checked.verdict is :trusted(_) { counts.increment(checked.sensor.manhole) }
+  }
+
+  counts
+}
+
 fn unexplored_branches(survey: Survey, followed: Routes) -> List<Branch> {
   claim every id, _ in survey.failures {
     any branch in result { branch.manhole == id }

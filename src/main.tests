@@ -120,6 +120,8 @@ test "a report, from the address to the order for opening" {
        Above: A is backed up level with the flood.
        Below: D is flowing normally.
        C can't be opened: buried.
+    Only sensor sA says that A is level with the flood. If A is low, look upstream of it.
+    Only sensor sD says that D is flowing normally. If D is full, look downstream of it.
 
     ORDER FOR OPENING MANHOLES
     1. Stretch A: open B.

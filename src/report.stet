@@ -2,7 +2,7 @@
 import printf
 import unicode
 import ./findings { Branch, Findings }
-import ./levels { Water }
+import ./levels { Water, has_water }
 import ./openings { Next, Step }
 import ./readings { Checked, Distrust }
 import ./sewer { Metres, Pipe, Survey }
@@ -12,7 +12,7 @@ import ./stretches { Stretch }
 // `unread` says why each of its manholes' sensors couldn't be read.
 pub fn write(survey: Survey, found: Findings, unread: Map<Text, Text>) -> Text {
   paragraph(summary(survey, found, unread))
-    + section("WHERE TO LOOK", stretch_lines(survey, found.stretches))
+    + section("WHERE TO LOOK", stretch_lines(survey, found.stretches) + lone_sensor_lines(found))
     + section(
       "ORDER FOR OPENING MANHOLES",
       step_lines(survey, openings.plan(survey, found.stretches)),
@@ -108,6 +108,18 @@ table sign_words(sign: Sign) -> Str {
   :at_flood_height => "backed up level with the flood"
   :backed_up       => "backed up"
   :normal          => "flowing normally"
+}
+
+fn lone_sensor_lines(found: Findings) -> List<Text> {
+  found.lone_witnesses().map(checked => {
+    id = checked.sensor.manhole
+    start = "Only sensor {checked.sensor.id} says that {id} is"
+    if has_water(found.levels, id, :normal) {
+      "{start} flowing normally. If {id} is full, look downstream of it."
+    } else {
+      "{start} level with the flood. If {id} is low, look upstream of it."
+    }
+  })
 }
 
 // ## The order for opening

@@ -15,6 +15,7 @@ test "a failed pump" {
     WHERE TO LOOK
     Stretch A, likely: the pump at W, or its rising main WA
        Above: W is backed up level with the flood.
+    Only sensor sW says that W is level with the flood. If W is low, look upstream of it.
 
     ORDER FOR OPENING MANHOLES
     1. Stretch A: check that the pump is running and delivering.
@@ -148,6 +149,8 @@ test "ordinary flow at the top of what may be a rising main discredits no sensor
     Stretch A, likely: M2 to M3, 50 m along P2
        Above: M2 is backed up level with the flood.
        Below: M3 is flowing normally.
+    Only sensor a says that M2 is level with the flood. If M2 is low, look upstream of it.
+    Only sensor b says that M3 is flowing normally. If M3 is full, look downstream of it.
 
     ORDER FOR OPENING MANHOLES
     1. Stretch A: open M3, and work from there.
@@ -172,6 +175,44 @@ test "a low wet well that may pump into the flood doesn't cast doubt on it" {
   expect not text.contains("A sensor conflicts with a flood here")
   expect text.contains("\nw  in W  not used: across a pipe that may be pumped\n")
   expect text.contains("\nW pumps into M1 by R, and can start without warning.\n")
+}
+
+const only_b =
+  "Only sensor b says that M3 is flowing normally. If M3 is full, look downstream of it."
+
+test "the crew is told of a lone sensor that ends a route" {
+  text = reported(street(), [gauge("b", "M3", 9.65)])
+  expect text.contains("\nStretch A, likely: M1 to M3, 100 m along P1, P2\n")
+  expect text.contains("\n{only_b}\n\nORDER FOR OPENING MANHOLES\n")
+}
+
+test "a second sensor only bears the first out if it's trusted" {
+  b = gauge("b", "M3", 9.65)
+  expect not reported(street(), [b, gauge("c", "M3", 9.66)]).contains("Only sensor")
+  expect reported(street(), [b, gauge("c", "M3", 9.66, age: 1h)]).contains("\n{only_b}\n\n")
+}
+
+test "a lone sensor that rules out two pipes is named once" {
+  text = reported(street(), [gauge("a", "M3", 12)])
+  expect text.count("ruled out: M3 is level with the flood\n") == 2
+  expect text.lines().filter(line => line.starts_with("Only sensor"))
+    == ["Only sensor a says that M3 is level with the flood. If M3 is low, look upstream of it."]
+}
+
+test "a lone sensor is named even if it leaves no stretch" {
+  expect reported(street(), [gauge("a", "M5", 12)]).contains("""
+    No stretch of known pipe is suspected.
+
+    WHERE TO LOOK
+    Only sensor a says that M5 is level with the flood. If M5 is low, look upstream of it.
+
+    WHERE THE MAP ENDS
+    """)
+}
+
+test "a lone sensor that rules nothing out isn't named" {
+  text = written(samples.survey("F>J J>N S>J"), each("F=12", "J=11", "S=12", "S=9.1"))
+  expect not text.contains("Only sensor")
 }
 
 // ## The rules, read back from the printed report
@@ -213,6 +254,26 @@ test "the printed report keeps the rules" (seed: u64) {
 
   for row in rows_under(text, "ORDER FOR OPENING MANHOLES") {
     if row is [_, "Stretch", _, "open", id, ..] { expect survey.manholes[id].access == :accessible }
+  }
+}
+
+// It's the only sensor, so nothing but the flood can contradict it.
+test "if a stuck sensor hides the blocked pipe, the report says which way to look" (seed: u64) {
+  flood = floods.generate(seed, each(:tree, :uneven))
+  survey = flood.survey
+  for id, manhole in survey.manholes {
+    (water, advice) = if flood.full.has(id) {
+      (manhole.invert, "flowing normally. If {id} is full, look downstream")
+    } else {
+      (survey.flood_height(), "level with the flood. If {id} is low, look upstream")
+    }
+
+    stuck_at = water else continue
+    found = findings.diagnose(survey, [gauge("s", id, stuck_at)], samples.freshness)
+    if not flood.is_covered_by(found) {
+      text = write(survey, found, Map())
+      expect text.contains("\nOnly sensor s says that {id} is {advice} of it.\n")
+    }
   }
 }
 

@@ -23,6 +23,8 @@ This is part of the demo's report:
     Only sensor L7 says that MH7 is flowing normally. If MH7 is full, look downstream of it.
 
     ORDER FOR OPENING MANHOLES
+    Full means water over the top of the outgoing pipe, or standing deep and still in it.
+    A wet well is full over its high-water mark. Anything less is low.
     1. Stretch A: open MH5 (Rope Walk, north end).
        If it's low, go to step 2.
        If it's full, go to step 3.
@@ -30,9 +32,7 @@ This is part of the demo's report:
     UNEXPLORED BRANCHES
     MH21, by P21: unexplored, as the map request failed (the server answered 503).
 
-A manhole is *full* if its water is over the top of the outgoing pipe, or is standing in a pipe that's
-too big for the flood to fill. A wet well is full if it's over the high-water mark. The report goes on
-to list the pipes from the flood, and what was made of each sensor.
+The report goes on to list the pipes from the flood, and what was made of each sensor.
 
 A pipe that only one of its ends calls pumped is listed as both kinds, and counts as a way that the
 flood may take. Levels are never compared across it, and a sensor that only such pipes join to the

@@ -124,6 +124,8 @@ test "a report, from the address to the order for opening" {
     Only sensor sD says that D is flowing normally. If D is full, look downstream of it.
 
     ORDER FOR OPENING MANHOLES
+    Full means water over the top of the outgoing pipe, or standing deep and still in it.
+    A wet well is full over its high-water mark. Anything less is low.
     1. Stretch A: open B.
        If it's low, suspect A to B.
        If it's full, suspect B to D.

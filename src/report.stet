@@ -126,6 +126,13 @@ fn lone_sensor_lines(found: Findings) -> List<Text> {
 
 fn step_lines(survey: Survey, steps: [Step]) -> List<Text> {
   var lines = List<Text>()
+  if steps.any(step => step.task is :look(_, _, _)) {
+    lines.push(
+      "Full means water over the top of the outgoing pipe, or standing deep and still in it."
+    )
+    lines.push("A wet well is full over its high-water mark. Anything less is low.")
+  }
+
   for number, step in steps {
     start = "{number + 1}. Stretch {letter(step.stretch)}:"
     match step.task {

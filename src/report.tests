@@ -215,6 +215,18 @@ test "a lone sensor that rules nothing out isn't named" {
   expect not text.contains("Only sensor")
 }
 
+test "the steps begin by saying what full and low mean, once, if any of them asks" {
+  (sensors, first): (List<Sensor>, Str) = each(([gauge("b", "M3", 9.65)], "M2"), ([], "M4"))
+  text = reported(street(), sensors)
+  expect text.count("Full means") == 1
+  expect text.contains("""
+    ORDER FOR OPENING MANHOLES
+    Full means water over the top of the outgoing pipe, or standing deep and still in it.
+    A wet well is full over its high-water mark. Anything less is low.
+    1. Stretch A: open {first}.
+    """)
+}
+
 // ## The rules, read back from the printed report
 
 // The words of each line under a title.
@@ -255,6 +267,8 @@ test "the printed report keeps the rules" (seed: u64) {
   for row in rows_under(text, "ORDER FOR OPENING MANHOLES") {
     if row is [_, "Stretch", _, "open", id, ..] { expect survey.manholes[id].access == :accessible }
   }
+
+  expect text.contains("\nFull means") == text.contains("If it's full")
 }
 
 // It's the only sensor, so nothing but the flood can contradict it.

@@ -63,6 +63,9 @@ choose one with `--manhole`.
 These hold whatever the servers answer. Each proof stops at the findings and the plan that the report
 is written from, so the printed words are only tested.
 
+- **The address that's chosen is the one typed,** or only adds to it after a comma, once case and extra
+  spaces are taken out of both (src/main.stet). Taking them out is only tested, and so are that a good
+  match is accepted, which of several wins, and that the report is for its manhole.
 - **No pipe is lost.** Each pipe in a map answer that could be read is kept, with its id, its ends and
   its kind (src/map_server.stet, src/walk.stet, src/sewer.stet). Which manholes are asked for is only
   tested, and so is reading their heights and their pipes' sizes.
@@ -80,6 +83,12 @@ is written from, so the printed words are only tested.
   is dated over two minutes ahead, is a negative depth or drop, or is over 0.15 m outside its manhole.
   Too old means older than `--max-age`, and a sensor only counts as working if its status is `ok`.
   Reading its time and value, reading the clock, and catching sensors that conflict are only tested.
+- **No sensor is trusted across a pump:** one that's joined to the flood only through pipes that either
+  end calls pumped (src/cross_check.stet). That the other sensors aren't compared across such a pipe is
+  only tested, and so is a pipe whose ends also disagree on which way it runs.
+- **The sensors that rule pipes out alone are all found,** and no others (src/findings.stet). Each is
+  the only trusted one in a manhole where normal flow ends a listed route, or whose level water rules
+  out a pipe.
 - **Every stretch is connected to the flood.** Each of its pipes is a known one, is listed, and is joined
   to the flooded manhole by listed pipes, with no pump between.
 - **A map request that fails is an unexplored branch, and never a dead end** (src/main.stet). A request
@@ -96,17 +105,19 @@ is written from, so the printed words are only tested.
 
 ## What's only tested
 
-All the rest, including the ranking, that levels aren't compared across a pump, the forks upstream,
-the options' defaults, and that the blocked pipe is never dropped.
+All the rest, including the ranking, the forks upstream, the options' defaults, and that the blocked
+pipe is never dropped.
 
 - Made-up floods block a pipe in a sewer with pumps, forks, parallel pipes and overflows, or in one with
   shallow manholes, pipes of many sizes and gaps in its map. They add failed requests, buried manholes,
   lying and stuck sensors, and honest ones that are out by up to 0.15 m. The pipe has to be in a stretch
   or beyond an unexplored branch, and the printed steps have to close in on it. That its stretch ranks
   first is only tried where nothing forks. It doesn't always where the sewer forks, and may not where a
-  flood of unknown height stands in a big pipe.
+  flood of unknown height stands in a big pipe. Where nothing forks and a lone stuck sensor hides the
+  pipe, the report has to name that sensor and say which way to look.
 - Small tangled maps compare the routes, what's ruled out and the sensors' conflicts with slow models,
   also where a request failed or a pipe's ends disagree about a pump.
+- Addresses are drawn from parts that resemble each other, and spelled tidily or not.
 - The whole command is run against servers that fail, stall or garble, and the built one on 10,000
   manholes. A sewer that size with a fork at every manhole and no sensors takes far longer, as ranking
   it is quadratic.

@@ -1,9 +1,11 @@
 // Catches sensors that are wrong but don't say so. Water runs downhill, so without a pump it can't
 // stand higher in one manhole than in another that drains into it.
+part proofs/cross_check
+
 import graph
 import ./levels
 import ./readings { Checked, Freshness, Sensor, Verdict, is_sound, reads, tolerance }
-import ./sewer { Height, Survey }
+import ./sewer { Height, Pipe, Survey }
 
 // `manhole` is where the height was read. With a `junction`, it's taken to be the height there.
 data WaterMark { manhole: Text, height: Height, junction: Text? = none }
@@ -21,14 +23,38 @@ pub spec fn trusts_only_sound(all: [Checked], survey: Survey, freshness: Freshne
   }
 }
 
+// Whether these manholes leave out the flooded one, and some end calls each pipe that enters or
+// leaves them pumped.
+spec fn is_beyond_pumps(district: [Text], survey: Survey) -> Bool {
+  not district.has(survey.flooded) and every id: Text {
+    district.has(id)
+      or (every pipe in survey.outlets(id) {
+        not district.has(pipe.to) or survey.is_called_pumped(pipe)
+      }
+        and every pipe in survey.inlets(id) {
+          not district.has(pipe.from) or survey.is_called_pumped(pipe)
+        })
+  }
+}
+
+pub spec fn trusts_none_beyond_pumps(all: [Checked], survey: Survey) -> Bool {
+  every district: List<Text> {
+    if is_beyond_pumps(district, survey) {
+      every checked in all {
+        if checked.verdict is :trusted(_) { not district.has(checked.sensor.manhole) }
+      }
+    }
+  }
+}
+
 // Gives each sensor its verdict. Their manholes have to be in the survey.
 pub fn check(survey: Survey, sensors: [Sensor], freshness: Freshness) -> List<Checked> {
   claim result.size == sensors.size
   claim every i, checked in result { checked.sensor == sensors[i] }
   claim trusts_only_sound(result, survey, freshness)
+  claim trusts_none_beyond_pumps(result, survey)
 
-  starts: List<Text> = [survey.flooded]
-  joined = graph.reachable(starts, id => survey.surely_below(id) + survey.surely_above(id))
+  joined = joined_by_gravity(survey)
   var all = List<Checked>()
   for sensor in sensors {
     var verdict = readings.judge(sensor, survey.manholes[sensor.manhole], freshness)
@@ -46,6 +72,7 @@ pub fn check(survey: Survey, sensors: [Sensor], freshness: Freshness) -> List<Ch
 
     // The overflow is certain, so a sensor that denies it discredits no other. One that reads too
     // high still does, since the flood may stand deep over its cover.
+    starts: List<Text> = [survey.flooded]
     upstream = graph.reachable(starts, id => survey.surely_above(id))
     witnesses.retain(mark => not upstream.has(mark.manhole) or height - mark.height <= tolerance)
   }
@@ -53,6 +80,20 @@ pub fn check(survey: Survey, sensors: [Sensor], freshness: Freshness) -> List<Ch
   implied = at_junctions(survey, marks(all))
   set_aside(edit all, disputes(survey, marks(all) + implied, witnesses + implied))
   all
+}
+
+// The manholes that are joined to the flood, with or against the flow, and surely with no pump.
+fn joined_by_gravity(survey: Survey) -> Set<Text> {
+  claim every district: List<Text> {
+    if is_beyond_pumps(district, survey) {
+      every id in result { not district.has(id) }
+    }
+  } by {
+    stays_out(result.keys(), result.size, district, survey)
+  }
+
+  starts: List<Text> = [survey.flooded]
+  graph.reachable(starts, id => survey.surely_below(id) + survey.surely_above(id))
 }
 
 // If the flood has filled a side branch, it stands as high where that branch joins its way down.

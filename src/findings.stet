@@ -1,6 +1,6 @@
 // Joins the map to the sensors, and says where the blockage can be.
 import graph
-import ./cross_check { trusts_only_sound }
+import ./cross_check { trusts_none_beyond_pumps, trusts_only_sound }
 import ./levels { Levels, has_water, is_highest, is_level_with_flood, is_normal }
 import ./readings { Checked, Freshness, Sensor }
 import ./routes { Routes, is_only_way_in, lead_from }
@@ -69,6 +69,9 @@ pub fn diagnose(survey: Survey, sensors: [Sensor], freshness: Freshness) -> Find
   }
 
   claim every pipe, _ in result.ruled_out { is_only_way_in(pipe, result.pipes) }
+
+  // **No sensor is trusted across a pipe that either end calls pumped.**
+  claim trusts_none_beyond_pumps(result.sensors, survey)
 
   // **Every stretch is connected to the flooded manhole by listed pipes.**
   claim every stretch in result.stretches {

@@ -47,6 +47,9 @@ fn connect(name: Str, url: Url?) -> Server {
 }
 
 fn locate(map: Server, typed: Str) -> Address {
+  // **There's never a report for an address that only resembles the one typed.**
+  claim if succeeds { result.is_named_by(typed) }
+
   matches = map_server.find_address(map, typed) catch e {
     fail Stopped { exit_code: no_map_code, lines: ["can't look up the address: {e.reason}"] }
   }

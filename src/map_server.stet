@@ -40,6 +40,12 @@ pub fn exact_matches(matches: [Address], typed: Str) -> List<Address> {
   matches.filter(found => address_key(found.address).starts_with("{wanted},"))
 }
 
+// Whether this is what was typed, or only adds to it after a comma.
+pub spec fn Address.is_named_by(self, typed: Str) -> Bool {
+  (key, wanted) = (address_key(@address), address_key(typed))
+  key == wanted or (key.starts_with(wanted) and key.get(wanted.size) == ',')
+}
+
 // Ignores case and extra spaces.
 fn address_key(address: Str) -> Text {
   unicode.name_key(unicode.words(address).join(" ").replace(" ,", ","))

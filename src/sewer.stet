@@ -147,8 +147,17 @@ pub fn Survey.next_above(self, id: Str) -> List<Text> {
   @inlets(id).filter(pipe => not pipe.is_pumped).map(pipe => pipe.from)
 }
 
+// This is written apart from `Survey.may_be_pumped`, which it checks.
+pub spec fn Survey.is_called_pumped(self, pipe: Pipe) -> Bool {
+  any other in @outlets(pipe.from) {
+    other.is_pumped and other.id == pipe.id and other.to == pipe.to
+  }
+}
+
 // Whether either of its ends calls this pipe pumped, whichever way that end says that it runs.
 pub fn Survey.may_be_pumped(self, pipe: Pipe) -> Bool {
+  claim if @is_called_pumped(pipe) { result }
+
   pipes = @pipes_at.get(pipe.from) else return false
   pipes.any(other => {
     other.is_pumped and other.id == pipe.id and (other.to == pipe.to or other.from == pipe.to)
@@ -157,10 +166,18 @@ pub fn Survey.may_be_pumped(self, pipe: Pipe) -> Bool {
 
 // Like `next_below`, but with no doubt about a pump, so that their levels can be compared.
 pub fn Survey.surely_below(self, id: Str) -> List<Text> {
+  claim every below in result {
+    any pipe in @outlets(id) { pipe.to == below and not @is_called_pumped(pipe) }
+  }
+
   @outlets(id).filter(pipe => not @may_be_pumped(pipe)).map(pipe => pipe.to)
 }
 
 pub fn Survey.surely_above(self, id: Str) -> List<Text> {
+  claim every above in result {
+    any pipe in @inlets(id) { pipe.from == above and not @is_called_pumped(pipe) }
+  }
+
   @inlets(id).filter(pipe => not @may_be_pumped(pipe)).map(pipe => pipe.from)
 }
 

@@ -5,7 +5,7 @@ part proofs/cross_check
 import graph
 import ./levels
 import ./readings { Checked, Freshness, Sensor, Verdict, is_sound, reads, tolerance }
-import ./sewer { Height, Pipe, Survey }
+import ./sewer { Height, Survey }
 
 // `manhole` is where the height was read. With a `junction`, it's taken to be the height there.
 data WaterMark { manhole: Text, height: Height, junction: Text? = none }

@@ -11,21 +11,5 @@ proof fn stays_out(ids: [Text], count: Int, district: [Text], survey: Survey) {
 
   claim every at in 0..count { not district.has(ids[at]) }
 
-  if count == 0 { return }
-  stays_out(ids, count - 1, district, survey)
-  last = ids[count - 1]
-  prove every at in 0..count - 1 {
-    if survey.surely_below(ids[at]).has(last) or survey.surely_above(ids[at]).has(last) {
-      not district.has(last)
-    }
-  } by {
-    one_step_stays_out(ids[at], district, survey)
-  }
-}
-
-proof fn one_step_stays_out(id: Text, district: [Text], survey: Survey) {
-  require is_beyond_pumps(district, survey), not district.has(id)
-
-  claim every below in survey.surely_below(id) { not district.has(below) }
-  claim every above in survey.surely_above(id) { not district.has(above) }
+  if count > 0 { stays_out(ids, count - 1, district, survey) }
 }

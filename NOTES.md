@@ -1,21 +1,13 @@
 # Notes
 
-## Open questions
-- SPEC.md gives neither server's API, so this project made them up (API.md). What do the
-  utility's real ones look like, and do they need a token? None is sent.
-- SPEC.md doesn't say when a sensor is stale, how close two heights must be to count as level, or
-  how far "nearby" is. A drainage engineer should confirm 15 minutes, 0.15 m, 30 pipes
-  downstream with 3 up each side branch, and the 0.6 m of water that it takes to be level with the flood.
-- How far upstream can a spill come from? Rule 4 can only be kept for the pipes that were fetched. A
-  fork beyond `--branch-reach` isn't seen, and nor is a way round the blockage between two branches that
-  were cut short. Should the report list every such side branch? It would be much longer.
-
 ## Rules that must always hold
 1. A stale or faulty sensor never rules out a pipe. One that's stuck at a believable level, with nothing
    to contradict it, can't be told from a good one, and comes under rule 8.
 2. Every suggested stretch is connected to the flooded manhole by pipes listed in the report.
 3. A map request that failed is shown as an unexplored branch, and never as a dead end.
-4. The blocked pipe is never dropped: it's in a suggested stretch, or beyond an unexplored branch.
+4. The blocked pipe is never dropped: it's in a suggested stretch, or beyond an unexplored branch. This
+   covers the pipes that were fetched, and not a fork or a way round beyond side branches that were cut
+   short.
 5. Water levels are never compared across a pipe that either end calls pumped, whether to rule out,
    rank or discredit.
 6. The crew is only sent to open a manhole that the map says is accessible.

@@ -12,7 +12,7 @@ stretches, likeliest first, and an order for opening their manholes.
 
 The demo runs it against stand-in servers for a small town. For real ones, set `MAP_URL` and
 `SENSORS_URL`, and run `out/which-manhole` itself. [API.md](API.md) says what they have to answer.
-This is part of the demo's report:
+No token is sent. This is part of the demo's report:
 
     WHERE TO LOOK
     Stretch A, likely: MH3 to MH7, 214 m along P3, P4, P5, P6
@@ -122,7 +122,15 @@ pipe is never dropped.
   manholes. A sewer that size with a fork at every manhole and no sensors takes far longer, as ranking
   it is quadratic.
 
-It hasn't been tried on a real utility's data, and the made-up floods are a simple model of water. They
-have one blockage, 5 cm of ordinary flow, and a map that's right as far as it goes. A sensor that says
-it's working, and gives a fresh, believable, wrong level that nothing contradicts, is believed. A spill
-or a backflow through pipes beyond the walk's reach isn't seen.
+## Limits
+
+- By default, a reading is stale after 15 minutes, and the walk goes 30 pipes downstream and 3 up each
+  side branch.
+- Heights within 0.15 m count as level, and water has to be 0.6 m deep to be level with the flood.
+- A sensor that says it's working, and is stuck at a fresh, believable level that nothing contradicts, is
+  believed. If it rules pipes out alone, an `Only sensor` line says where to look if it's wrong.
+- Only the pipes that were fetched are considered. The report doesn't list side branches that were cut
+  short, so it misses a spill from a fork beyond them. Nor does it allow for a way round between two of
+  them, which can have the blocked pipe ruled out.
+- It hasn't been tried on a real utility's data, and the made-up floods are a simple model of water. They
+  have one blockage, 5 cm of ordinary flow, and a map that's right as far as it goes.

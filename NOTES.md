@@ -13,6 +13,11 @@
 6. The crew is only sent to open a manhole that the map says is accessible.
 7. There's never a report for an address that only resembles the one typed.
 8. Whenever one sensor alone rules pipes out, the report names it and says where to look if it's wrong.
+   Level water isn't alone if other manholes' sensors or looks would rule out all the same pipes.
+9. With one blockage, a true look never rules out the blocked pipe. This covers the same pipes as rule 4.
+10. No sensor outweighs a look that's used.
+11. The crew is never asked again about a manhole that they've looked in, or sent to one that they
+    couldn't open.
 
 ## Other rules
 - An address's extra spaces are those at its ends or before a comma, and all but one in a run. The map
@@ -53,3 +58,13 @@
 - Each stretch has its own steps, so a manhole that two share can be in the order twice.
 - A manhole isn't accessible if the map doesn't say, or if it wasn't fetched.
 - The report warns of each known pump that feeds the flood's pipes.
+- If several manholes are given as both full and low, the refusal names the first such `--low`. It
+  comes before any request.
+- If the flood's height is unknown, a full look sets aside any free flow that drains to it, as that
+  would rank as normal flow.
+- A look goes by each sensor's own reading, so it can set aside just one of another manhole's two. A low
+  look sets aside no sensor up a side branch, even one that counts as a reading at its junction.
+- A look that isn't used sets no sensor aside, so one in its manhole can still get an `Only sensor` line.
+- A pipe that several manholes rule out names the one that's fewest pipes away, be it a look or a sensor.
+- If both the map and the crew say that a manhole can't be opened, the crew's reason is printed. A pump
+  is still to be checked if its wet well can't be opened.

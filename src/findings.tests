@@ -275,6 +275,17 @@ test "whichever end is right about a pump, a pipe that's ruled out is the only w
   }
 }
 
+test "level water only rules pipes out if the flood surely drains to it" (tangle: Tangle) {
+  // C drains to both A and B, so that B's sensor is trusted even if AB may be pumped.
+  links =
+    [(Spot.a, Spot.b), (:c, :a), (:c, :b)].map(((from, to)) => Link { from, to, is_pumped: false })
+  joined = Tangle { ..tangle, links: links + tangle.links }
+  Dispute { survey, gravity, .. } = joined.dispute(1, each(false, true))
+  found = diagnose(survey, samples.sensors("B=12"), freshness)
+  expect has_water(found.levels, "B", :at_flood_height)
+  expect found.ruled_out.is_empty() or drains_to(gravity, "F", "B")
+}
+
 test "level water rules out neither of two parallel pipes" {
   var survey = samples.survey("F>A A>B B>C")
   survey.add(samples.manhole("A"), [Pipe { ..samples.pipe("A>B"), id: "twin" }])

@@ -136,10 +136,7 @@ fn reported(survey: Survey, sensors: [Sensor]) -> Text {
 }
 
 test "ordinary flow at the top of what may be a rising main discredits no sensor below it" {
-  var survey = street()
-  survey.add(Manhole { ..survey.manholes["M5"], high_water: 10 }, [named("R", "M5>X")])
-  survey.add(chamber("X", 22, 20), [named("R", "M5^X")])
-  survey.add(Manhole { ..chamber("Y", 22, 19.8), is_outfall: true }, [named("Q", "X>Y")])
+  survey = street_with_disputed_pump(22, 20)
   text = reported(survey, [gauge("a", "M2", 12), gauge("b", "M3", 9.65), gauge("x", "X", 20.05)])
   expect text == """
     Flood at M1.
@@ -165,6 +162,25 @@ test "ordinary flow at the top of what may be a rising main discredits no sensor
     x  in X   not used: across a pipe that may be pumped
 
     """
+}
+
+// M5 calls R gravity, and X calls it pumped. The outfall Y lies 0.2 m under X.
+fn street_with_disputed_pump(cover: Height, invert: Height) -> Survey {
+  var survey = street()
+  survey.add(Manhole { ..survey.manholes["M5"], high_water: 10 }, [named("R", "M5>X")])
+  survey.add(chamber("X", cover, invert), [named("R", "M5^X")])
+  outfall = Manhole { ..chamber("Y", cover, Height(invert - 0.2)), is_outfall: true }
+  survey.add(outfall, [named("Q", "X>Y")])
+  survey
+}
+
+// S drains to both M4 and X, which is why x is trusted.
+test "level water beyond what may be a pump rules nothing out, even if it's trusted" {
+  var survey = street_with_disputed_pump(13, 11)
+  survey.add(chamber("S", 13, 11.2), [named("S1", "S>M4"), named("S2", "S>X")])
+  text = reported(survey, [gauge("x", "X", 12)])
+  expect text.contains("\nx  in X  12.000 m, backed up level with the flood\n")
+  expect not text.contains("ruled out") and not text.contains("Only sensor")
 }
 
 test "a low wet well that may pump into the flood doesn't cast doubt on it" {

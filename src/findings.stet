@@ -3,7 +3,7 @@ import graph
 import ./cross_check { trusts_none_beyond_pumps, trusts_only_sound }
 import ./levels { Levels, has_water, is_highest, is_level_with_flood, is_normal }
 import ./readings { Checked, Freshness, Sensor }
-import ./routes { Routes, is_only_way_in, lead_from }
+import ./routes { Routes, Witnesses, is_only_way_in, lead_from }
 import ./sewer { Pipe, Survey }
 import ./signs
 import ./stretches { Stretch }
@@ -16,8 +16,8 @@ pub data Branch { manhole: Text, obstacle: Obstacle, may_hide_blockage: Bool }
 pub data Findings {
   sensors: List<Checked>,
   levels: Levels,
-  pipes: List<Pipe>,           // Every pipe on the flood's routes, nearest first.
-  ruled_out: Map<Pipe, Text>,  // Each with the manhole whose sensor rules it out.
+  pipes: List<Pipe>,  // Every pipe on the flood's routes, nearest first.
+  ruled_out: Map<Pipe, Witnesses>,
   stretches: List<Stretch>,
   unexplored: List<Branch>,
   dead_ends: List<Text>,  // Manholes on the routes from which the map shows no way on.
@@ -62,10 +62,16 @@ pub fn diagnose(survey: Survey, sensors: [Sensor], freshness: Freshness) -> Find
     result.ruled_out.has(pipe) or any stretch in result.stretches { stretch.pipes.has(pipe) }
   }
 
-  claim every pipe, witness in result.ruled_out {
+  claim every pipe, witnesses in result.ruled_out {
     not pipe.is_pumped
-      and result.show_level_water(survey, witness)
-      and result.reach(survey, witness)
+      and result.show_level_water(survey, witnesses.nearest)
+      and result.reach(survey, witnesses.nearest)
+  }
+
+  claim every _, witnesses in result.ruled_out {
+    if witnesses.second is some(id) {
+      id != witnesses.nearest and result.show_level_water(survey, id) and result.reach(survey, id)
+    }
   }
 
   claim every pipe, _ in result.ruled_out { is_only_way_in(pipe, result.pipes) }
@@ -115,17 +121,18 @@ pub fn diagnose(survey: Survey, sensors: [Sensor], freshness: Freshness) -> Find
   }
 }
 
-// Whether normal flow in this manhole ends a listed route, or its level water rules a pipe out.
+// Whether normal flow in this manhole ends a listed route, or its level water is all that rules
+// some pipe out.
 spec fn Findings.rest_on(self, id: Str) -> Bool {
   (has_water(@levels, id, :normal) and any pipe in @pipes { not pipe.is_pumped and pipe.to == id })
-    or any _, witness in @ruled_out { witness == id }
+    or any _, witnesses in @ruled_out { witnesses.nearest == id and witnesses.second is none }
 }
 
 spec fn trusted_in(sensors: [Checked], id: Str) -> Int {
   sensors.count(checked => checked.sensor.manhole == id and checked.verdict is :trusted(_))
 }
 
-// The sensors that rule pipes out with no other in their manhole to bear them out, in their order.
+// The sensors that rule pipes out with nothing else to bear them out, in their order.
 pub fn Findings.lone_witnesses(self) -> List<Checked> {
   claim every checked: Checked {
     result.has(checked)
@@ -147,7 +154,10 @@ fn Findings.deciding_manholes(self) -> Set<Text> {
   claim every id: Text { result.has(id) == @rest_on(id) }
 
   var ids = Set<Text>()
-  for _, witness in @ruled_out { ids.add(witness) }
+  for _, witnesses in @ruled_out {
+    if witnesses.second is none { ids.add(witnesses.nearest) }
+  }
+
   for pipe in @pipes {
     if not pipe.is_pumped and has_water(@levels, pipe.to, :normal) { ids.add(pipe.to) }
   }

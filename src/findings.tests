@@ -140,6 +140,23 @@ test "parallel pipes upstream aren't a fork, as they spill nowhere new" {
   expect diagnose(survey, [], freshness).unexplored.is_empty()
 }
 
+fn lone_witnesses(pipes: Str, heights: Str) -> Text {
+  found = diagnose(samples.survey(pipes), samples.sensors(heights), freshness)
+  found.lone_witnesses().map(checked => checked.sensor.manhole).join(" ")
+}
+
+test lone_witnesses {
+  "F>A A>B B>C", "A=12 B=12 C=12"    => "C"
+  "F>A A>B B>C", "A=12 B=12 B=12"    => ""
+  "F>A A>B B>C", "A=12 B=11"         => "A"
+  "F>A A>B A>C", "A=12 B=12 C=12"    => "B C"
+  "F>A F>B", "A=12 B=12"             => "A B"
+  "F>A S>A", "A=12 S=12"             => "A"
+  "F>A A>B A>C B>J C>J", "B=12"      => "B"
+  "F>A A>B A>C B>J C>J", "B=12 C=12" => ""
+  "F>A A>B", "A=9.1 B=9.1"           => "A"
+}
+
 // ## Made-up floods
 
 test "the blocked pipe is suspected, or lies beyond an unexplored branch" (seed: u64) {
@@ -225,8 +242,9 @@ fn wetted(pipes: [Pipe], water: Levels) -> List<Text> {
 }
 
 test "a pipe is ruled out if it's the flood's only way to level water" (tangle: Tangle) {
-  // Many sensors tend to discredit each other, so each manhole is also tried as the only witness.
-  sensors = each(tangle.sensors(), samples.sensors("{each(Spot.all).id()}=12"))
+  // Many sensors tend to discredit each other, so each manhole is also tried as the only witness,
+  // and with just one more.
+  sensors = each(tangle.sensors(), samples.sensors("{each(Spot.all).id()}=12 {each("", "A=12")}"))
   found = diagnose(tangle.survey(), sensors, freshness)
   pipes = tangle.pipes()
   wet = wetted(pipes, found.levels)
@@ -239,8 +257,10 @@ test "a pipe is ruled out if it's the flood's only way to level water" (tangle: 
   for pipe in pipes {
     without = wetted(both_ways(pipes.filter(other => other != pipe)), found.levels)
     witnesses = level.filter(id => not without.has(id))
-    if found.ruled_out.get(pipe) is some(witness) {
-      expect witnesses.has(witness)
+    if found.ruled_out.get(pipe) is some(named) {
+      expect witnesses.has(named.nearest)
+      others = witnesses.filter(id => id != named.nearest)
+      expect if named.second is some(second) { others.has(second) } else { others.is_empty() }
     } else if found.pipes.count(other => other.to == pipe.to and not other.is_pumped) <= 1 {
       expect witnesses.is_empty()
     }
@@ -257,8 +277,8 @@ test "whatever a failed request hid, a pipe that's ruled out is the only way" (t
   (failed, unfetched): (Spot, Spot) = each((:c, :d), (:d, :c))
   hidden = Tangle { ..tangle, links: tangle.links + [Link { from: :c, to: :d, is_pumped: false }] }
   sensors = samples.sensors(each("A=12", "B=12"))
-  for pipe, witness in diagnose(hidden.survey(failed, unfetched), sensors, freshness).ruled_out {
-    expect is_needed(pipe, witness, hidden.pipes())
+  for pipe, witnesses in diagnose(hidden.survey(failed, unfetched), sensors, freshness).ruled_out {
+    expect is_needed(pipe, witnesses.nearest, hidden.pipes())
   }
 }
 
@@ -270,8 +290,8 @@ test "whichever end is right about a pump, a pipe that's ruled out is the only w
   var survey = tangle.survey(), pumped = copy pipes
   pumped[at].is_pumped = true
   survey.add(survey.manholes[pipes[at].to], [pumped[at]])
-  for pipe, witness in diagnose(survey, samples.sensors("B=12"), freshness).ruled_out {
-    expect is_needed(pipe, witness, pipes) and is_needed(pipe, witness, pumped)
+  for pipe, witnesses in diagnose(survey, samples.sensors("B=12"), freshness).ruled_out {
+    expect is_needed(pipe, witnesses.nearest, pipes) and is_needed(pipe, witnesses.nearest, pumped)
   }
 }
 

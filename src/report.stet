@@ -191,8 +191,8 @@ fn dead_end_line(survey: Survey, id: Str) -> Text {
 
 fn pipe_lines(found: Findings) -> List<Text> {
   var verdicts = Map<Pipe, Text>()
-  for pipe, witness in found.ruled_out {
-    verdicts[pipe] = "ruled out: {witness} is level with the flood"
+  for pipe, witnesses in found.ruled_out {
+    verdicts[pipe] = "ruled out: {witnesses.nearest} is level with the flood"
   }
 
   for number, stretch in found.stretches {

@@ -215,6 +215,12 @@ test "a lone sensor that rules out two pipes is named once" {
     == ["Only sensor a says that M3 is level with the flood. If M3 is low, look upstream of it."]
 }
 
+test "level water isn't alone if the next manhole's rules out the same pipes" {
+  text = reported(street(), [gauge("a", "M2", 12), gauge("c", "M3", 12)])
+  expect text.lines().filter(line => line.starts_with("Only sensor"))
+    == ["Only sensor c says that M3 is level with the flood. If M3 is low, look upstream of it."]
+}
+
 test "a lone sensor is named even if it leaves no stretch" {
   expect reported(street(), [gauge("a", "M5", 12)]).contains("""
     No stretch of known pipe is suspected.

@@ -76,12 +76,23 @@ fn Routes.extend(edit self, survey: Survey, id: Str) {
   }
 }
 
-// Maps each pipe that the flood has plainly passed through to the manhole that shows it: one whose
-// water is level with the flood, and which the flood has no other way to reach. Water backs up
-// pipes too, so a way against the flow counts.
-pub fn Routes.passed_through(self, survey: Survey, levels: Levels) -> Map<Pipe, Text> {
-  claim every pipe, witness in result {
-    not pipe.is_pumped and @manholes.has(witness) and has_water(levels, witness, :at_flood_height)
+// The two nearest of the manholes that each rule a pipe out.
+pub data Witnesses { nearest: Text, second: Text? = none }
+
+spec fn Routes.reach_level_water(self, levels: Levels, id: Str) -> Bool {
+  @manholes.has(id) and has_water(levels, id, :at_flood_height)
+}
+
+// Maps each pipe that the flood has plainly passed through to the manholes that show it: those
+// whose water is level with the flood, and which the flood has no other way to reach. Water backs
+// up pipes too, so a way against the flow counts.
+pub fn Routes.passed_through(self, survey: Survey, levels: Levels) -> Map<Pipe, Witnesses> {
+  claim every pipe, witnesses in result {
+    not pipe.is_pumped and @reach_level_water(levels, witnesses.nearest)
+  }
+
+  claim every _, witnesses in result {
+    if witnesses.second is some(id) { id != witnesses.nearest and @reach_level_water(levels, id) }
   }
 
   claim every pipe, _ in result { is_only_way_in(pipe, @pipes) }
@@ -91,21 +102,27 @@ pub fn Routes.passed_through(self, survey: Survey, levels: Levels) -> Map<Pipe, 
   basin = Basin.around_flood(survey, levels)
   dominators = basin.ways.dominators(0)
 
-  var witnesses = Map<Pipe, Text>(), visited = Set<Int>()
+  var passed = Map<Pipe, Witnesses>(), visits = Map<Int, Int>()
   for witness in @manholes {
     if not has_water(levels, witness, :at_flood_height) or not unpumped.has(witness) { continue }
 
     var at = number(basin.manholes, witness)
-    while at != 0 and visited.add(at) {
+    while at != 0 and visits.get(at) != 2 {
+      visits.increment(at)
+
       // Water can't first arrive from a neighbour that it only reaches through this manhole.
       entrances = basin.ways.successors(at).count(other => not dominators.dominates(at, other))
       ways_in = inlets[basin.manholes.key_at(at)].filter(pipe => not pipe.is_pumped)
-      if entrances == 1 and ways_in is [only] { witnesses[only] = witness }
+      if entrances == 1 and ways_in is [only] {
+        edit witnesses = passed.get_or_insert(only, Witnesses { nearest: witness })
+        if witnesses.nearest != witness { witnesses.second = witness }
+      }
+
       at = dominators.immediate_dominator(at) else panic("the flood reaches each of these manholes")
     }
   }
 
-  witnesses
+  passed
 }
 
 // The manholes that the flood reaches without a pipe that either of its ends calls pumped.

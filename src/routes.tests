@@ -17,8 +17,8 @@ test followed {
 fn passed(pipes: Str, heights: Str) -> Text {
   survey = samples.survey(pipes)
   water = samples.measured(survey, heights)
-  witnesses = follow(survey, water).passed_through(survey, water)
-  witnesses.map((pipe, witness) => "{pipe.id} by {witness}").sorted().join(", ")
+  ruled_out = follow(survey, water).passed_through(survey, water)
+  ruled_out.map((pipe, witnesses) => "{pipe.id} by {witnesses.nearest}").sorted().join(", ")
 }
 
 test passed {

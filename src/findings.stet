@@ -1,5 +1,6 @@
 // Joins the map to the sensors, and says where the blockage can be.
 import graph
+import ./crew { Visits }
 import ./cross_check { trusts_none_beyond_pumps, trusts_only_sound }
 import ./levels { Levels, has_water, is_highest, is_level_with_flood, is_normal }
 import ./readings { Checked, Freshness, Sensor }
@@ -14,6 +15,7 @@ pub type Obstacle = request_failed(reason: Text) | out_of_reach | fork_upstream
 pub data Branch { manhole: Text, obstacle: Obstacle, may_hide_blockage: Bool }
 
 pub data Findings {
+  visits: Visits,
   sensors: List<Checked>,
   levels: Levels,
   pipes: List<Pipe>,  // Every pipe on the flood's routes, nearest first.
@@ -45,7 +47,14 @@ spec fn Findings.reach(self, survey: Survey, id: Str) -> Bool {
   id == survey.flooded or any pipe in @pipes { not pipe.is_pumped and pipe.to == id }
 }
 
-pub fn diagnose(survey: Survey, sensors: [Sensor], freshness: Freshness) -> Findings {
+pub fn diagnose(
+  survey: Survey,
+  sensors: [Sensor],
+  freshness: Freshness,
+  visits: Visits = Visits {},
+) -> Findings {
+  claim identical(result.visits, visits)
+
   // **A stale or faulty sensor never rules out a pipe,** either by ending a route or by keeping one
   // of the route's pipes out of the stretches.
   claim result.sensors.size == sensors.size
@@ -114,6 +123,7 @@ pub fn diagnose(survey: Survey, sensors: [Sensor], freshness: Freshness) -> Find
     unexplored: unexplored_branches(survey, followed) + forks_upstream(survey, water, followed),
     dead_ends: followed.manholes.keys().filter(id => is_dead_end(survey, water, id)),
     feeding_pumps: feeding_pumps(survey, followed),
+    visits,
     sensors: checked,
     levels: water,
     pipes: followed.pipes,

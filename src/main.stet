@@ -8,8 +8,9 @@ import io
 import printf
 import settings
 import tasks
+import ./crew { Visits }
 import ./findings
-import ./map_server { Address }
+import ./map_server { Address, Id }
 import ./readings { Freshness }
 import ./remote { Server }
 import ./report
@@ -19,7 +20,8 @@ import ./walk
 // Says where to look for the blockage that floods an address. Set MAP_URL and SENSORS_URL first.
 data Options {
   address: List<Text>,
-  manhole: map_server.Id?,   // start from this manhole, and not from an address
+  manhole: Id?,              // start from this manhole, and not from an address
+  no_access: List<Id>,       // the crew couldn't open this manhole
   reach: Size = 30,          // how many pipes to follow downstream
   branch_reach: Size = 3,    // how many pipes to follow up each side branch
   max_age: Period = 15m,     // a reading that's older than this is stale
@@ -28,7 +30,9 @@ data Options {
   where address.is_empty() != (manhole is none), "give either an address or --manhole",
     address.all(word => not word.is_blank()), "the address can't be blank"
 
-Options is cli.Cli { address as "ADDRESS", manhole as "--manhole ID" }
+Options is cli.Cli {
+  address as "ADDRESS", manhole as "--manhole ID", no_access as "--no-access ID"
+}
 
 type Period = Duration where it > 0s, "must be more than 0s"
 
@@ -84,8 +88,9 @@ fn run(options: Options) -> u8 {
   }
 
   // A reading is stale at the age that the user chose.
-  claim before findings.diagnose(_, _, freshness) { freshness.max_age == options.max_age }
+  claim before findings.diagnose(_, _, freshness, _) { freshness.max_age == options.max_age }
 
+  visits = Visits { no_access: Set.of(options.no_access) }
   map = connect("MAP_URL", settings.url("MAP_URL"))
   sensors = connect("SENSORS_URL", settings.url("SENSORS_URL"))
   flooded = if options.manhole is some(id) {
@@ -111,7 +116,7 @@ fn run(options: Options) -> u8 {
   })
 
   freshness = Freshness { now: Clock.now(), max_age: options.max_age }
-  diagnosis = findings.diagnose(survey, gathered.sensors, freshness)
+  diagnosis = findings.diagnose(survey, gathered.sensors, freshness, visits)
   Console.print(report.write(survey, diagnosis, gathered.failures).trim_end())
   if survey.failures.is_empty() and gathered.failures.is_empty() { 0 } else { incomplete_code }
 }

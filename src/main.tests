@@ -167,6 +167,7 @@ test "a wrong command line or setting exits with 2" {
     "fish --manhole F",
     "fish --reach -1",
     "fish --max-age 0s",
+    "fish --no-access ' '",
     "MAP_URL= fish",
     "SENSORS_URL=nonsense fish",
   )
@@ -221,6 +222,35 @@ test "--reach decides where the walk stops" {
   with_servers(() => {
     run = run_command("--manhole F --reach 1")
     expect run.exit_code == 0 and run.stdout.contains("B, by AB: unexplored, as the walk stopped")
+  })
+}
+
+// ## What the crew found
+
+test "a manhole that the crew couldn't open is left out of the steps, and its sensor still counts" {
+  with_servers(() => {
+    run = run_command(
+      "--manhole F --no-access D --no-access Z --no-access B --no-access D --no-access C"
+    )
+    expect run.exit_code == 0
+    expect run.stdout.contains("""
+      at a height of 12.000 m.
+
+      WHAT THE CREW FOUND
+      D: no access
+      Z: no access, not used: not fetched from the map
+      B: no access
+      C: no access
+
+      WHERE TO LOOK
+      Stretch A, likely: A to D, 150 m along AB, BC, CD
+         Above: A is backed up level with the flood.
+         Below: D is flowing normally.
+         B can't be opened: the crew says so.
+         C can't be opened: the crew says so.
+         D can't be opened: the crew says so.
+      """)
+    expect run.stdout.contains("MANHOLES\n1. Stretch A: open A, and work from there.\n\n")
   })
 }
 

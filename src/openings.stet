@@ -2,6 +2,7 @@
 // above the blockage, and a low one is below it.
 part proofs/openings
 
+import ./crew { Visits }
 import ./sewer { Survey }
 import ./stretches { Stretch }
 
@@ -78,7 +79,7 @@ spec fn starts_well(steps: [Step], at: Int, stretches: [Stretch]) -> Bool {
 }
 
 // Takes the stretches in their order.
-pub fn plan(survey: Survey, stretches: [Stretch]) -> List<Step> {
+pub fn plan(survey: Survey, stretches: [Stretch], visits: Visits) -> List<Step> {
   claim opens_only_accessible(result, survey)
   claim every number in 0..stretches.size {
     any step in result { step.stretch == number }
@@ -91,7 +92,7 @@ pub fn plan(survey: Survey, stretches: [Stretch]) -> List<Step> {
   for number, stretch in stretches {
     invariant every step in steps { step.stretch < number }
 
-    tasks = tasks_for(survey, stretch, steps.size)
+    tasks = tasks_for(survey, stretch, visits, steps.size)
     added = tasks.map(task => Step { stretch: number, task })
     proof all_start_well(steps, added, number, stretches)
     steps.append(added)
@@ -100,7 +101,7 @@ pub fn plan(survey: Survey, stretches: [Stretch]) -> List<Step> {
   steps
 }
 
-fn tasks_for(survey: Survey, stretch: Stretch, first_step: Int) -> List<Task> {
+fn tasks_for(survey: Survey, stretch: Stretch, visits: Visits, first_step: Int) -> List<Task> {
   claim result.size > 0
   claim every task in result {
     if task is :look(id, _, _) | :clear_from(id) { survey.is_accessible(id) }
@@ -109,7 +110,7 @@ fn tasks_for(survey: Survey, stretch: Stretch, first_step: Int) -> List<Task> {
   claim if result[0] is :look(_, _, _) { leads_to_answer(result, first_step, first_step, stretch) }
 
   ids = stretch.manholes()
-  accessible = ids.filter(id => survey.is_accessible(id))
+  accessible = ids.filter(id => visits.access(survey, id) == :accessible)
   worth_a_look = accessible.filter(id => not stretch.knows_water_in(id))
   if stretch.is_pump() { return [:check_pump] }
   if not worth_a_look.is_empty() {

@@ -9,7 +9,7 @@ fn planned(pipes: Str, heights: Str, buried: Str = "") -> List<Task> {
   }
 
   found = findings.diagnose(survey, samples.sensors(heights), samples.freshness)
-  plan(survey, found.stretches).map(step => step.task)
+  plan(survey, found.stretches, found.visits).map(step => step.task)
 }
 
 test "the middle manhole is opened first" {

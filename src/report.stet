@@ -12,10 +12,11 @@ import ./stretches { Stretch }
 // `unread` says why each of its manholes' sensors couldn't be read.
 pub fn write(survey: Survey, found: Findings, unread: Map<Text, Text>) -> Text {
   paragraph(summary(survey, found, unread))
-    + section("WHERE TO LOOK", stretch_lines(survey, found.stretches) + lone_sensor_lines(found))
+    + section("WHAT THE CREW FOUND", visit_lines(survey, found))
+    + section("WHERE TO LOOK", stretch_lines(survey, found) + lone_sensor_lines(found))
     + section(
       "ORDER FOR OPENING MANHOLES",
-      step_lines(survey, openings.plan(survey, found.stretches)),
+      step_lines(survey, openings.plan(survey, found.stretches, found.visits)),
     )
     + section("PUMPS UPSTREAM", found.feeding_pumps.map(pipe => pump_line(pipe)))
     + section("UNEXPLORED BRANCHES", found.unexplored.map(branch => branch_line(survey, branch)))
@@ -65,11 +66,20 @@ fn summary(survey: Survey, found: Findings, unread: Map<Text, Text>) -> List<Tex
   lines
 }
 
+// ## What the crew found
+
+fn visit_lines(survey: Survey, found: Findings) -> List<Text> {
+  found.visits.no_access.map(id => {
+    remark = if survey.manholes.has(id) { "" } else { ", not used: not fetched from the map" }
+    "{id}: no access{remark}"
+  })
+}
+
 // ## Stretches
 
-fn stretch_lines(survey: Survey, stretches: [Stretch]) -> List<Text> {
+fn stretch_lines(survey: Survey, found: Findings) -> List<Text> {
   var lines = List<Text>()
-  for number, stretch in stretches {
+  for number, stretch in found.stretches {
     lines.push("Stretch {letter(number)}, {stretch.likelihood.name}: {extent(stretch)}")
     lines.push("   Above: {clue_words(stretch.above)}.")
     if stretch.below is some(clue) {
@@ -79,7 +89,7 @@ fn stretch_lines(survey: Survey, stretches: [Stretch]) -> List<Text> {
     }
 
     for id in stretch.manholes() {
-      if survey.manholes.get(id) is some(manhole) and manhole.access is :barred(reason) {
+      if found.visits.access(survey, id) is some(:barred(reason)) {
         lines.push("   {id} can't be opened: {reason}.")
       }
     }

@@ -1,11 +1,54 @@
 // What the crew found at the manholes that it has tried.
+import ./levels
 import ./sewer { Access, Survey }
 
+pub type Sight = full | low
+
 // Each is in the order that it was given.
-pub data Visits { no_access: Set<Text> = Set() }
+pub data Visits { sights: Map<Text, Sight> = Map(), no_access: Set<Text> = Set() }
 
 // The crew's word counts over the map's. This is none for a manhole that wasn't fetched.
 pub fn Visits.access(self, survey: Survey, id: Str) -> Access? {
   manhole = try survey.manholes.get(id)
   if @no_access.has(id) { :barred("the crew says so") } else { manhole.access }
+}
+
+// What's made of a look into one manhole.
+pub type Look =
+  | full
+  | firm_low  // The flood would have filled it, so it flows normally.
+  | weak_low  // It may lie too high for the flood to fill.
+  | unused(Objection)
+
+pub type Objection = not_fetched | not_below_flood | below_firm_low
+
+// By the manhole's id.
+pub type Looks = Map<Text, Look>
+
+pub fn Visits.weigh(self, survey: Survey) -> Looks {
+  starts: List<Text> = [survey.flooded]
+  below_flood = survey.downstream(starts)
+  var looks = Map<Text, Look>()
+  for id, sight in @sights { looks[id] = weigh_alone(survey, below_flood, id, sight) }
+
+  below_lows = survey.downstream(manholes_with(looks, :firm_low))
+  for id in manholes_with(looks, :full) {
+    if below_lows.has(id) { looks[id] = :unused(:below_firm_low) }
+  }
+
+  looks
+}
+
+fn weigh_alone(survey: Survey, below_flood: Set<Text>, id: Str, sight: Sight) -> Look {
+  if not survey.manholes.has(id) { return :unused(:not_fetched) }
+  if id == survey.flooded or not below_flood.has(id) { return :unused(:not_below_flood) }
+
+  match sight {
+    :full => :full
+    :low => if levels.flood_would_fill(survey, id) { :firm_low } else { :weak_low }
+  }
+}
+
+fn manholes_with(looks: Looks, wanted: Look) -> List<Text> {
+  looks.keys().filter(id => looks[id] == wanted)
 }

@@ -1,6 +1,6 @@
 // Joins the map to the sensors, and says where the blockage can be.
 import graph
-import ./crew { Visits }
+import ./crew { Looks, Visits }
 import ./cross_check { trusts_none_beyond_pumps, trusts_only_sound }
 import ./levels { Levels, has_water, is_highest, is_level_with_flood, is_normal }
 import ./readings { Checked, Freshness, Sensor }
@@ -16,6 +16,7 @@ pub data Branch { manhole: Text, obstacle: Obstacle, may_hide_blockage: Bool }
 
 pub data Findings {
   visits: Visits,
+  looks: Looks,
   sensors: List<Checked>,
   levels: Levels,
   pipes: List<Pipe>,  // Every pipe on the flood's routes, nearest first.
@@ -112,6 +113,7 @@ pub fn diagnose(
     }
   }
 
+  looks = visits.weigh(survey)
   checked = cross_check.check(survey, sensors, freshness)
   water = levels.measure(survey, checked)
   followed = routes.follow(survey, water)
@@ -124,6 +126,7 @@ pub fn diagnose(
     dead_ends: followed.manholes.keys().filter(id => is_dead_end(survey, water, id)),
     feeding_pumps: feeding_pumps(survey, followed),
     visits,
+    looks,
     sensors: checked,
     levels: water,
     pipes: followed.pipes,

@@ -94,6 +94,13 @@ pub fn water_in(survey: Survey, id: Str, height: Height) -> Water {
   classify(height, is_deep, normal_limit(survey, id), survey.flood_height())
 }
 
+// Whether the map shows that this manhole would be full if the flood stood in it.
+pub fn flood_would_fill(survey: Survey, id: Str) -> Bool {
+  normal_limit(survey, id) is some(top)
+    and survey.flood_height() is some(flood)
+    and top <= flood - tolerance
+}
+
 // The height at which a manhole stops flowing freely.
 fn normal_limit(survey: Survey, id: Str) -> Metres? {
   claim every height: Metres {

@@ -21,6 +21,8 @@ import ./walk
 data Options {
   address: List<Text>,
   manhole: Id?,              // start from this manhole, and not from an address
+  full: List<Id>,            // the crew found this manhole full
+  low: List<Id>,             // the crew found this manhole low
   no_access: List<Id>,       // the crew couldn't open this manhole
   reach: Size = 30,          // how many pipes to follow downstream
   branch_reach: Size = 3,    // how many pipes to follow up each side branch
@@ -31,7 +33,11 @@ data Options {
     address.all(word => not word.is_blank()), "the address can't be blank"
 
 Options is cli.Cli {
-  address as "ADDRESS", manhole as "--manhole ID", no_access as "--no-access ID"
+  address as "ADDRESS",
+  manhole as "--manhole ID",
+  full as "--full ID",
+  low as "--low ID",
+  no_access as "--no-access ID"
 }
 
 type Period = Duration where it > 0s, "must be more than 0s"
@@ -42,6 +48,20 @@ const no_map_code: u8 = 3
 
 // Why no report could be made.
 data Stopped { exit_code: u8, lines: List<Text> }
+
+fn Options.visits(self) -> Visits {
+  var visits = Visits { no_access: Set.of(@no_access) }
+  for id in @full { visits.sights[id] = :full }
+  for id in @low {
+    if visits.sights.get(id) == :full {
+      fail Stopped { exit_code: usage_code, lines: ["{id} can't be both full and low"] }
+    }
+
+    visits.sights[id] = :low
+  }
+
+  visits
+}
 
 fn connect(name: Str, url: Url?) -> Server {
   given = url else fail Stopped { exit_code: usage_code, lines: ["{name} isn't set"] }
@@ -90,7 +110,7 @@ fn run(options: Options) -> u8 {
   // A reading is stale at the age that the user chose.
   claim before findings.diagnose(_, _, freshness, _) { freshness.max_age == options.max_age }
 
-  visits = Visits { no_access: Set.of(options.no_access) }
+  visits = options.visits()
   map = connect("MAP_URL", settings.url("MAP_URL"))
   sensors = connect("SENSORS_URL", settings.url("SENSORS_URL"))
   flooded = if options.manhole is some(id) {

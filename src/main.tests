@@ -126,6 +126,7 @@ test "a report, from the address to the order for opening" {
     ORDER FOR OPENING MANHOLES
     Full means water over the top of the outgoing pipe, or standing deep and still in it.
     A wet well is full over its high-water mark. Anything less is low.
+    Run this again with --full ID, --low ID or --no-access ID for every manhole tried.
     1. Stretch A: open B.
        If it's low, suspect A to B.
        If it's full, suspect B to D.
@@ -167,6 +168,8 @@ test "a wrong command line or setting exits with 2" {
     "fish --manhole F",
     "fish --reach -1",
     "fish --max-age 0s",
+    "fish --full ' '",
+    "fish --low",
     "fish --no-access ' '",
     "MAP_URL= fish",
     "SENSORS_URL=nonsense fish",
@@ -251,6 +254,47 @@ test "a manhole that the crew couldn't open is left out of the steps, and its se
          D can't be opened: the crew says so.
       """)
     expect run.stdout.contains("MANHOLES\n1. Stretch A: open A, and work from there.\n\n")
+  })
+}
+
+test "the full manholes are listed, then the low and then the inaccessible, each once" {
+  with_servers(() => {
+    run = run_command(
+      "--no-access D --low E --full B --low D --full Z --full A --low E --full B 12 Quay Street"
+    )
+    expect run.exit_code == 0
+    expect run.stdout.contains("""
+      WHAT THE CREW FOUND
+      B: full
+      Z: full, not used: not fetched from the map
+      A: full
+      E: low
+      D: low
+      D: no access
+
+      WHERE TO LOOK
+      """)
+  })
+
+  expect Peers.asked == ["F", "A", "B", "C", "D", "E", "S"]
+}
+
+test "a manhole can't be both full and low" {
+  start = each("--manhole F", "12 Quay Street")
+  stderr = "which-manhole: M3 can't be both full and low\n"
+  with_servers(() => {
+    expect run_command("{start} --full M3 --low M3") == CommandResult { exit_code: 2, stderr }
+  })
+}
+
+test "a look isn't used if its manhole's request failed" {
+  Peers.map_out("F>M3 M3>M4 M4>M5")
+  Peers.break_down("M4", FakeResponse { status: 503 })
+  with_servers(() => {
+    run = run_command("--manhole F --full M4")
+    expect run.exit_code == 1 and not run.stdout.contains("ruled out")
+    expect run.stdout.contains("\nM4: full, not used: not fetched from the map\n")
+    expect run.stdout.contains("\nM4, by M3M4: unexplored, as the map request failed")
   })
 }
 

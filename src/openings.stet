@@ -111,7 +111,8 @@ fn tasks_for(survey: Survey, stretch: Stretch, visits: Visits, first_step: Int) 
 
   ids = stretch.manholes()
   accessible = ids.filter(id => visits.access(survey, id) == :accessible)
-  worth_a_look = accessible.filter(id => not stretch.knows_water_in(id))
+  worth_a_look =
+    accessible.filter(id => not stretch.knows_water_in(id) and not visits.sights.has(id))
   if stretch.is_pump() { return [:check_pump] }
   if not worth_a_look.is_empty() {
     return halve(worth_a_look, ids[0], ids[ids.size - 1], first_step)

@@ -1,6 +1,7 @@
 // Words the findings for the crew, with what to do first and the evidence after it.
 import printf
 import unicode
+import ./crew { Objection }
 import ./findings { Branch, Findings }
 import ./levels { Water, has_water }
 import ./openings { Next, Step }
@@ -69,10 +70,34 @@ fn summary(survey: Survey, found: Findings, unread: Map<Text, Text>) -> List<Tex
 // ## What the crew found
 
 fn visit_lines(survey: Survey, found: Findings) -> List<Text> {
-  found.visits.no_access.map(id => {
-    remark = if survey.manholes.has(id) { "" } else { ", not used: not fetched from the map" }
-    "{id}: no access{remark}"
-  })
+  var lines = List<Text>()
+  for id, sight in found.visits.sights {
+    remark = match found.looks[id] {
+      :full | :firm_low => ""
+      :weak_low => ", but rules nothing out"
+      :unused(objection) => ", not used: {objection_words(objection)}"
+    }
+
+    lines.push("{id}: {sight.name}{remark}")
+  }
+
+  for id in found.visits.no_access {
+    remark = if survey.manholes.has(id) {
+      ""
+    } else {
+      ", not used: {objection_words(:not_fetched)}"
+    }
+
+    lines.push("{id}: no access{remark}")
+  }
+
+  lines
+}
+
+table objection_words(objection: Objection) -> Str {
+  :not_fetched     => "not fetched from the map"
+  :not_below_flood => "not below the flood by gravity"
+  :below_firm_low  => "below a low manhole, so there may be a second blockage"
 }
 
 // ## Stretches
@@ -141,6 +166,7 @@ fn step_lines(survey: Survey, steps: [Step]) -> List<Text> {
       "Full means water over the top of the outgoing pipe, or standing deep and still in it."
     )
     lines.push("A wet well is full over its high-water mark. Anything less is low.")
+    lines.push("Run this again with --full ID, --low ID or --no-access ID for every manhole tried.")
   }
 
   for number, step in steps {

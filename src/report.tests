@@ -131,8 +131,9 @@ fn street() -> Survey {
   survey
 }
 
-fn reported(survey: Survey, sensors: [Sensor]) -> Text {
-  write(survey, findings.diagnose(survey, sensors, samples.freshness), Map())
+fn reported(survey: Survey, sensors: [Sensor], visits: Str = "") -> Text {
+  found = findings.diagnose(survey, sensors, samples.freshness, samples.visits(visits))
+  write(survey, found, Map())
 }
 
 test "ordinary flow at the top of what may be a rising main discredits no sensor below it" {
@@ -245,18 +246,42 @@ test "the steps begin by saying what full and low mean, once, if any of them ask
     ORDER FOR OPENING MANHOLES
     Full means water over the top of the outgoing pipe, or standing deep and still in it.
     A wet well is full over its high-water mark. Anything less is low.
+    Run this again with --full ID, --low ID or --no-access ID for every manhole tried.
     1. Stretch A: open {first}.
     """)
+}
+
+// ## What the crew found in that street
+
+fn lines_under(text: Str, title: Str) -> List<Text> {
+  (_, some(rest)) = text.cut_text("\n{title}\n") else return []
+  rest.cut_text("\n\n").0.lines().map(line => copy line)
+}
+
+test "a look isn't used at the flood, or if it's full below a low one" {
+  text = reported(street(), [], "M4=full M2=low M1=low")
+  expect lines_under(text, "WHAT THE CREW FOUND") == [
+    "M4: full, not used: below a low manhole, so there may be a second blockage",
+    "M2: low",
+    "M1: low, not used: not below the flood by gravity",
+  ]
+}
+
+test "a look beyond what may be a pump isn't used, and isn't asked for again" {
+  survey = street_with_disputed_pump(22, 20)
+  expect reported(survey, []).contains("open X.")
+
+  text = reported(survey, [], "X=full")
+  expect lines_under(text, "WHAT THE CREW FOUND")
+    == ["X: full, not used: not below the flood by gravity"]
+  expect not text.contains("ruled out") and not text.contains("open X.")
 }
 
 // ## The rules, read back from the printed report
 
 // The words of each line under a title.
 fn rows_under(text: Str, title: Str) -> List<List<Text>> {
-  (_, some(rest)) = text.cut_text("\n{title}\n") else return []
-  rest.cut_text("\n\n").0
-    .lines()
-    .map(line => line.words().map(word => copy word.trim_chars(punctuation)))
+  lines_under(text, title).map(line => line.words().map(word => copy word.trim_chars(punctuation)))
 }
 
 const punctuation = ascii_set(",.:")
@@ -291,6 +316,7 @@ test "the printed report keeps the rules" (seed: u64) {
   }
 
   expect text.contains("\nFull means") == text.contains("If it's full")
+  expect text.contains("\nRun this again") == text.contains("If it's full")
 }
 
 // It's the only sensor, so nothing but the flood can contradict it.

@@ -1,4 +1,5 @@
 // Small sewers for the tests of every module.
+import ./crew { Visits }
 import ./cross_check
 import ./levels
 import ./readings { Freshness, Reading, Sensor }
@@ -46,6 +47,21 @@ pub fn sensors(sketch: Str) -> List<Sensor> {
     (at, some(number)) = word.cut('=') else panic("a reading has a height")
     sensor(at, Height(Metres.read(number) else panic("a height is a number")))
   })
+}
+
+// Reads "A=full B=low C=shut" as two looks, and a manhole that couldn't be opened.
+pub fn visits(sketch: Str) -> Visits {
+  var made = Visits {}
+  for word in sketch.words() {
+    match word.cut('=') {
+      (id, some("full")) => made.sights[id] = :full
+      (id, some("low")) => made.sights[id] = :low
+      (id, some("shut")) => made.no_access.add(id)
+      else => panic("a manhole is full, low or shut")
+    }
+  }
+
+  made
 }
 
 pub fn measured(sewer: Survey, heights: Str) -> levels.Levels {

@@ -181,6 +181,11 @@ pub fn Survey.surely_above(self, id: Str) -> List<Text> {
   @inlets(id).filter(pipe => not @may_be_pumped(pipe)).map(pipe => pipe.from)
 }
 
+// These manholes, and all that they drain to by pipes that neither end calls pumped.
+pub fn Survey.downstream(self, starts: [Text]) -> Set<Text> {
+  graph.reachable(starts, id => @surely_below(id))
+}
+
 // The manholes off `main` that have no way to drain but by gravity to this junction, nearest first.
 pub fn Survey.side_branches(self, main: Set<Text>, junction: Str) -> Set<Text> {
   graph.reachable(@feeders(main, junction), id => @feeders(main, id))

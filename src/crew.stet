@@ -1,5 +1,5 @@
 // What the crew found at the manholes that it has tried.
-import ./levels
+import ./levels { Water }
 import ./sewer { Access, Survey }
 
 pub type Sight = full | low
@@ -51,4 +51,27 @@ fn weigh_alone(survey: Survey, below_flood: Set<Text>, id: Str, sight: Sight) ->
 
 fn manholes_with(looks: Looks, wanted: Look) -> List<Text> {
   looks.keys().filter(id => looks[id] == wanted)
+}
+
+// The looks, and the manholes whose water they say something about.
+pub type Seen { looks: Looks, above_full: Set<Text>, below_low: Set<Text> }
+
+pub fn Seen.new(survey: Survey, looks: Looks) -> Seen {
+  lows = manholes_with(looks, :firm_low) + manholes_with(looks, :weak_low)
+  Seen {
+    looks,
+    above_full: survey.upstream(manholes_with(looks, :full)),
+    below_low: survey.downstream(lows),
+  }
+}
+
+// Whether a look counts instead of a sensor that shows this water in this manhole.
+pub fn Seen.overrules(self, id: Str, water: Water) -> Bool {
+  if @looks.get(id) is some(:full | :firm_low | :weak_low) { return true }
+
+  match water {
+    :normal | :seemingly_normal => @above_full.has(id)
+    :at_flood_height => @below_low.has(id)
+    :backed_up | :inconclusive => false
+  }
 }

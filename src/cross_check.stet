@@ -3,6 +3,7 @@
 part proofs/cross_check
 
 import graph
+import ./crew { Looks, Seen }
 import ./levels
 import ./readings { Checked, Freshness, Sensor, Verdict, is_sound, reads, tolerance }
 import ./sewer { Height, Survey }
@@ -48,17 +49,26 @@ pub spec fn trusts_none_beyond_pumps(all: [Checked], survey: Survey) -> Bool {
 }
 
 // Gives each sensor its verdict. Their manholes have to be in the survey.
-pub fn check(survey: Survey, sensors: [Sensor], freshness: Freshness) -> List<Checked> {
+pub fn check(
+  survey: Survey,
+  sensors: [Sensor],
+  freshness: Freshness,
+  looks: Looks = Map(),
+) -> List<Checked> {
   claim result.size == sensors.size
   claim every i, checked in result { checked.sensor == sensors[i] }
   claim trusts_only_sound(result, survey, freshness)
   claim trusts_none_beyond_pumps(result, survey)
 
+  seen = Seen(survey, looks)
   joined = joined_by_gravity(survey)
   var all = List<Checked>()
   for sensor in sensors {
     var verdict = readings.judge(sensor, survey.manholes[sensor.manhole], freshness)
-    if verdict is :trusted(_) and not joined.has(sensor.manhole) {
+    if verdict is :trusted(height)
+        and seen.overrules(sensor.manhole, levels.water_in(survey, sensor.manhole, height)) {
+      verdict = :set_aside(:overruled_by_look)
+    } else if verdict is :trusted(_) and not joined.has(sensor.manhole) {
       verdict = :set_aside(:across_pump)
     }
 
@@ -73,7 +83,7 @@ pub fn check(survey: Survey, sensors: [Sensor], freshness: Freshness) -> List<Ch
     // The overflow is certain, so a sensor that denies it discredits no other. One that reads too
     // high still does, since the flood may stand deep over its cover.
     starts: List<Text> = [survey.flooded]
-    upstream = graph.reachable(starts, id => survey.surely_above(id))
+    upstream = survey.upstream(starts)
     witnesses.retain(mark => not upstream.has(mark.manhole) or height - mark.height <= tolerance)
   }
 

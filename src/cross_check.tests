@@ -1,5 +1,6 @@
+import ./crew { Sight, Visits }
 import ./samples
-import ./sewer { Pipe }
+import ./sewer { Manhole, Pipe }
 import ./tangles { Dispute, Spot, Tangle, both_ways, drains_to }
 
 // The manholes of the sensors that are still trusted. The flood at F stands at 12 m.
@@ -60,6 +61,41 @@ test "a stale sensor discredits no other" {
   expect all.map(checked => checked.verdict) == [:set_aside(:stale(1h)), :trusted(12)]
 }
 
+// ## The crew's looks
+
+fn checked_after(survey: Survey, sensors: [Sensor], visits: Str) -> List<Checked> {
+  check(survey, sensors, samples.freshness, samples.visits(visits).weigh(survey))
+}
+
+fn trusted_after(pipes: Str, heights: Str, visits: Str) -> Text {
+  all = checked_after(samples.survey(pipes), samples.sensors(heights), visits)
+  marks(all).map(mark => mark.manhole).join(" ")
+}
+
+test trusted_after {
+  "F>A A>B", "A=12 A=11 A=9.1", "A=full"      => ""
+  "F>A A>B B>C", "A=9.1 A=12 C=9.1", "B=full" => "A C"
+  "F>A A>B S>A", "A=11 S=9.1", "B=full"       => "A"
+  "F>A A>B B>C", "A=12 C=12 C=9.1", "B=low"   => "A C"
+  "F>A A>B S>A", "B=11 S=12", "A=low"         => "B S"
+  "F>W W>X W^X F>X", "W=12 X=12", "W=low"     => "X"
+  "F>A S>A", "S=9.1", "S=full"                => "S"
+}
+
+test "if the flood's height is unknown, any free flow above a full manhole gives way" {
+  var survey = samples.survey("F>A A>B")
+  survey.add(Manhole { ..samples.manhole("F"), cover: none }, [])
+  expect checked_after(survey, samples.sensors("A=9.1"), "B=full")[0].verdict
+    == :set_aside(:overruled_by_look)
+}
+
+test "a sensor that's stale, faulty or lacks heights keeps that reason" {
+  var survey = samples.survey("F>A A>B")
+  survey.add(Manhole { ..samples.manhole("B"), invert: none }, [])
+  sensors = [samples.sensor("A", 9.1, age: 1h)] + samples.sensors("A=30 B=9.1")
+  expect checked_after(survey, sensors, "A=full B=low") == checked_after(survey, sensors, "")
+}
+
 // ## A slow model, which compares every pair
 
 fn runs_uphill(pipes: [Pipe], upper: WaterMark, lower: WaterMark) -> Bool {
@@ -116,4 +152,28 @@ test "that holds too where only one end of a pipe calls it pumped" (tangle: Tang
     tangle.dispute(each(0..min(tangle.pipes().size, 4)), each(false, true))
   expect marks(check(survey, tangle.sensors(), samples.freshness))
     == believed(tangle, listed, gravity)
+}
+
+fn gives_way(survey: Survey, gravity: [Pipe], looks: Looks, id: Str, height: Height) -> Bool {
+  water = levels.water_in(survey, id, height)
+  looks.any((seen, look) => match look {
+    :full => seen == id or (water is :normal and drains_to(gravity, id, seen))
+    :firm_low | :weak_low =>
+      seen == id or (water is :at_flood_height and drains_to(gravity, seen, id))
+    :unused(_) => false
+  })
+}
+
+test "the sensors that give way to a look might as well not be there" (
+  tangle: Tangle,
+  seen: List<(Spot, Sight)>,
+) {
+  Dispute { survey, listed, gravity } =
+    tangle.dispute(each(0..min(tangle.pipes().size, 4)), each(false, true))
+  looks = Visits { sights: Map.of(seen, ((spot, sight)) => (spot.id(), sight)) }.weigh(survey)
+  gauges = tangle.gauges.filter(
+    ((spot, depth)) => not gives_way(survey, gravity, looks, spot.id(), depth.height)
+  )
+  expect marks(check(survey, tangle.sensors(), samples.freshness, looks))
+    == believed(Tangle { ..tangle, gauges }, listed, gravity)
 }

@@ -114,7 +114,7 @@ pub fn diagnose(
   }
 
   looks = visits.weigh(survey)
-  checked = cross_check.check(survey, sensors, freshness)
+  checked = cross_check.check(survey, sensors, freshness, looks)
   water = levels.measure(survey, checked)
   followed = routes.follow(survey, water)
   ruled_out = followed.passed_through(survey, water)

@@ -22,6 +22,7 @@ pub type Distrust =
   | faulty(reason: Text)
   | stale(age: Duration)
   | unsurveyed
+  | overruled_by_look
   | across_pump
   | contradicted(manhole: Text)
 

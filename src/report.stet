@@ -270,6 +270,7 @@ fn distrust_words(distrust: Distrust) -> Text {
     :faulty(reason) => "faulty ({reason})"
     :stale(age) => "stale ({age.seconds() / 60} min old)"
     :unsurveyed => "the map lacks this manhole's heights"
+    :overruled_by_look => "the crew's look counts instead"
     :across_pump => "across a pipe that may be pumped"
     :contradicted(id) => "conflicts with the water in {id}"
   }

@@ -186,6 +186,11 @@ pub fn Survey.downstream(self, starts: [Text]) -> Set<Text> {
   graph.reachable(starts, id => @surely_below(id))
 }
 
+// These manholes, and all that drain to them by such pipes.
+pub fn Survey.upstream(self, starts: [Text]) -> Set<Text> {
+  graph.reachable(starts, id => @surely_above(id))
+}
+
 // The manholes off `main` that have no way to drain but by gravity to this junction, nearest first.
 pub fn Survey.side_branches(self, main: Set<Text>, junction: Str) -> Set<Text> {
   graph.reachable(@feeders(main, junction), id => @feeders(main, id))

@@ -1,5 +1,5 @@
 // What the crew found at the manholes that it has tried.
-import ./levels { Water }
+import ./levels { Level, Levels, Water }
 import ./sewer { Access, Survey }
 
 pub type Sight = full | low
@@ -51,6 +51,19 @@ fn weigh_alone(survey: Survey, below_flood: Set<Text>, id: Str, sight: Sight) ->
 
 fn manholes_with(looks: Looks, wanted: Look) -> List<Text> {
   looks.keys().filter(id => looks[id] == wanted)
+}
+
+table counts_as(look: Look) -> Water? {
+  :full      => :at_flood_height
+  :firm_low  => :normal
+  :weak_low  => :seemingly_normal
+  :unused(_) => none
+}
+
+pub fn add_looks(edit measured: Levels, looks: Looks) {
+  for id, look in looks {
+    if counts_as(look) is some(water) { measured[id] = Level { source: :look, water } }
+  }
 }
 
 // The looks, and the manholes whose water they say something about.

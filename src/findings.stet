@@ -1,8 +1,8 @@
-// Joins the map to the sensors, and says where the blockage can be.
+// Joins the map to the sensors and the crew's looks, and says where the blockage can be.
 import graph
 import ./crew { Looks, Visits }
 import ./cross_check { trusts_none_beyond_pumps, trusts_only_sound }
-import ./levels { Levels, has_water, is_highest, is_level_with_flood, is_normal }
+import ./levels { Levels, has_water, is_highest, is_level_with_flood, is_normal, lies_under_flood }
 import ./readings { Checked, Freshness, Sensor }
 import ./routes { Routes, Witnesses, is_only_way_in, lead_from }
 import ./sewer { Pipe, Survey }
@@ -27,20 +27,22 @@ pub data Findings {
   feeding_pumps: List<Pipe>,
 }
 
-// Whether the highest trusted sensor in this manhole reads a height at which it flows normally.
+// Whether the highest trusted sensor in this manhole reads a height at which it flows normally, or
+// the crew found it low though it lies well under the flood.
 spec fn Findings.show_normal_flow(self, survey: Survey, id: Str) -> Bool {
-  @levels.get(id) is some(level)
-    and level.water is :normal
-    and is_highest(@sensors, id, level.height)
-    and is_normal(survey, id, level.height)
+  @levels.get(id) is some(level) and level.water is :normal and match level.source {
+    :sensor(height) => is_highest(@sensors, id, height) and is_normal(survey, id, height)
+    :look => @visits.sights.get(id) == :low and lies_under_flood(survey, id)
+  }
 }
 
-// Whether it reads a height at which the manhole is backed up, level with the flood.
+// Whether it reads a height at which the manhole is backed up, level with the flood, or the crew
+// found it full.
 spec fn Findings.show_level_water(self, survey: Survey, id: Str) -> Bool {
-  @levels.get(id) is some(level)
-    and level.water is :at_flood_height
-    and is_highest(@sensors, id, level.height)
-    and is_level_with_flood(survey, id, level.height)
+  @levels.get(id) is some(level) and level.water is :at_flood_height and match level.source {
+    :sensor(height) => is_highest(@sensors, id, height) and is_level_with_flood(survey, id, height)
+    :look => @visits.sights.get(id) == :full
+  }
 }
 
 // Whether the flood gets to this manhole by the listed pipes, without a pump.
@@ -115,7 +117,8 @@ pub fn diagnose(
 
   looks = visits.weigh(survey)
   checked = cross_check.check(survey, sensors, freshness, looks)
-  water = levels.measure(survey, checked)
+  var water = levels.measure(survey, checked)
+  crew.add_looks(edit water, looks)
   followed = routes.follow(survey, water)
   ruled_out = followed.passed_through(survey, water)
   suspects = followed.pipes.filter(pipe => not ruled_out.has(pipe))

@@ -8,19 +8,23 @@ const min_flood_depth: Metres = 0.6
 
 pub type Water =
   | normal            // It flows freely, lower than the flood.
-  | seemingly_normal  // It isn't full, but may be the flood's water, whose height is unknown.
+  | seemingly_normal  // It isn't full, but the flood isn't known to be high enough to fill it.
   | at_flood_height   // It's backed up, and level with the flood.
   | backed_up         // It's backed up, but isn't known to be level with the flood.
   | inconclusive
 
-pub data Level { height: Height, water: Water }
+pub type Source = sensor(Height) | look
 
-// By the manhole's id. A manhole with no trusted sensor has no entry.
+pub data Level { source: Source, water: Water }
+
+// By the manhole's id. A manhole with no trusted sensor and no used look has no entry.
 pub type Levels = Map<Text, Level>
 
 pub fn has_water(levels: Levels, id: Str, water: Water) -> Bool {
   levels.get(id) is some(level) and level.water == water
 }
+
+pub fn is_from_look(levels: Levels, id: Str) -> Bool { levels.get(id)?.source == :look }
 
 // Whether water at this height is under a wet well's high-water mark, or else under the top of each
 // of the manhole's outlets. With no outlet, it goes by the inlets.
@@ -52,6 +56,13 @@ pub spec fn is_level_with_flood(survey: Survey, id: Str, height: Height) -> Bool
     and flood - 0.15 <= height <= flood + 0.15
 }
 
+// Whether the map says where this manhole stops flowing freely, and that's 0.15 m under the flood.
+pub spec fn lies_under_flood(survey: Survey, id: Str) -> Bool {
+  any height: Metres { flows_freely(survey, id, height) }
+    and flooded_cover(survey) is some(flood)
+    and not flows_freely(survey, id, flood - 0.15)
+}
+
 // Whether a trusted sensor in this manhole reads this height, and none reads higher.
 pub spec fn is_highest(sensors: [Checked], id: Str, height: Height) -> Bool {
   any checked in sensors {
@@ -62,15 +73,19 @@ pub spec fn is_highest(sensors: [Checked], id: Str, height: Height) -> Bool {
     }
 }
 
-spec fn is_labelled_rightly(survey: Survey, id: Str, level: Level) -> Bool {
-  (level.water is :normal) == is_normal(survey, id, level.height)
-    and (level.water is :at_flood_height) == is_level_with_flood(survey, id, level.height)
+spec fn is_labelled_rightly(survey: Survey, id: Str, height: Height, water: Water) -> Bool {
+  (water is :normal) == is_normal(survey, id, height)
+    and (water is :at_flood_height) == is_level_with_flood(survey, id, height)
 }
 
 // Where a manhole has several trusted sensors, the highest counts.
 pub fn measure(survey: Survey, sensors: [Checked]) -> Levels {
-  claim every id, level in result { is_highest(sensors, id, level.height) }
-  claim every id, level in result { is_labelled_rightly(survey, id, level) }
+  claim every id, level in result {
+    level.source is :sensor(height)
+      and is_highest(sensors, id, height)
+      and is_labelled_rightly(survey, id, height, level.water)
+  }
+
   claim every checked in sensors {
     if checked.verdict is :trusted(_) { result.has(checked.sensor.manhole) }
   }
@@ -79,15 +94,15 @@ pub fn measure(survey: Survey, sensors: [Checked]) -> Levels {
   for checked in sensors {
     :trusted(height) = checked.verdict else continue
     id = checked.sensor.manhole
-    if levels.get(id) is some(level) and level.height >= height { continue }
-    levels[id] = Level { height, water: water_in(survey, id, height) }
+    if levels.get(id)?.source is some(:sensor(highest)) and highest >= height { continue }
+    levels[id] = Level { source: :sensor(height), water: water_in(survey, id, height) }
   }
 
   levels
 }
 
 pub fn water_in(survey: Survey, id: Str, height: Height) -> Water {
-  claim is_labelled_rightly(survey, id, Level { height, water: result })
+  claim is_labelled_rightly(survey, id, height, result)
 
   invert = survey.manholes[id].invert
   is_deep = invert is some(bottom) and height - bottom >= min_flood_depth
@@ -96,6 +111,8 @@ pub fn water_in(survey: Survey, id: Str, height: Height) -> Water {
 
 // Whether the map shows that this manhole would be full if the flood stood in it.
 pub fn flood_would_fill(survey: Survey, id: Str) -> Bool {
+  claim result == lies_under_flood(survey, id)
+
   normal_limit(survey, id) is some(top)
     and survey.flood_height() is some(flood)
     and top <= flood - tolerance

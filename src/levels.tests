@@ -52,5 +52,5 @@ test "a manhole's level is that of its highest trusted sensor" {
   sensors = samples.sensors(each("A=9.35 A=9.45", "A=9.45 A=9.35"))
     + [samples.sensor("A", 12, age: 1h), samples.sensor("B", 9.1, age: 1h)]
   expect measure(survey, cross_check.check(survey, sensors, samples.freshness))
-    == Map.of_pairs([("A", Level { height: 9.45, water: :backed_up })])
+    == Map.of_pairs([("A", Level { source: :sensor(9.45), water: :backed_up })])
 }

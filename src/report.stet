@@ -3,7 +3,7 @@ import printf
 import unicode
 import ./crew { Objection }
 import ./findings { Branch, Findings }
-import ./levels { Water, has_water }
+import ./levels { Water, has_water, is_from_look }
 import ./openings { Next, Step }
 import ./readings { Checked, Distrust }
 import ./sewer { Metres, Pipe, Survey }
@@ -100,15 +100,24 @@ table objection_words(objection: Objection) -> Str {
   :below_firm_low  => "below a low manhole, so there may be a second blockage"
 }
 
+// This is none unless the manhole has a look that's used.
+fn look_words(found: Findings, id: Str) -> Text? {
+  if is_from_look(found.levels, id) {
+    "{id} was found {found.visits.sights[id].name}"
+  } else {
+    none
+  }
+}
+
 // ## Stretches
 
 fn stretch_lines(survey: Survey, found: Findings) -> List<Text> {
   var lines = List<Text>()
   for number, stretch in found.stretches {
     lines.push("Stretch {letter(number)}, {stretch.likelihood.name}: {extent(stretch)}")
-    lines.push("   Above: {clue_words(stretch.above)}.")
+    lines.push("   Above: {clue_words(found, stretch.above)}.")
     if stretch.below is some(clue) {
-      lines.push("   Below: {clue_words(clue)}.")
+      lines.push("   Below: {clue_words(found, clue)}.")
     } else if not stretch.is_pump() {
       lines.push("   Below: no sensor shows how the water is flowing.")
     }
@@ -132,7 +141,9 @@ fn extent(stretch: Stretch) -> Text {
   "{ids[0]} to {ids[ids.size - 1]}, {length(total)} along {pipes}"
 }
 
-fn clue_words(clue: Clue) -> Text {
+fn clue_words(found: Findings, clue: Clue) -> Text {
+  if look_words(found, clue.manhole) is some(seen) { return seen }
+
   words = sign_words(clue.sign)
   side = clue.inferred_from else return "{clue.manhole} is {words}"
   "{clue.manhole} seems to be {words}, going by {side} on a side branch"
@@ -228,7 +239,8 @@ fn dead_end_line(survey: Survey, id: Str) -> Text {
 fn pipe_lines(found: Findings) -> List<Text> {
   var verdicts = Map<Pipe, Text>()
   for pipe, witnesses in found.ruled_out {
-    verdicts[pipe] = "ruled out: {witnesses.nearest} is level with the flood"
+    why = look_words(found, witnesses.nearest) else "{witnesses.nearest} is level with the flood"
+    verdicts[pipe] = "ruled out: {why}"
   }
 
   for number, stretch in found.stretches {

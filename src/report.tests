@@ -258,6 +258,159 @@ fn lines_under(text: Str, title: Str) -> List<Text> {
   rest.cut_text("\n\n").0.lines().map(line => copy line)
 }
 
+fn starting_with(text: Str, start: Str) -> List<Text> {
+  text.lines().filter(line => line.starts_with(start)).map(line => copy line)
+}
+
+test "two looks bound the stretch" {
+  expect reported(street(), [], "M2=full M4=low") == """
+    Flood at M1.
+    The water stands at its cover, at a height of 12.000 m.
+
+    WHAT THE CREW FOUND
+    M2: full
+    M4: low
+
+    WHERE TO LOOK
+    Stretch A, likely: M2 to M4, 100 m along P2, P3
+       Above: M2 was found full.
+       Below: M4 was found low.
+
+    ORDER FOR OPENING MANHOLES
+    Full means water over the top of the outgoing pipe, or standing deep and still in it.
+    A wet well is full over its high-water mark. Anything less is low.
+    Run this again with --full ID, --low ID or --no-access ID for every manhole tried.
+    1. Stretch A: open M3.
+       If it's low, suspect M2 to M3.
+       If it's full, suspect M3 to M4.
+
+    PIPES FROM THE FLOOD
+    P1  M1 to M2  gravity  50 m  ruled out: M2 was found full
+    P2  M2 to M3  gravity  50 m  stretch A
+    P3  M3 to M4  gravity  50 m  stretch A
+
+    """
+}
+
+test "a third look leaves one pipe, and the crew works from a manhole that it has looked in" {
+  text = reported(street(), [], "M2=full M3=full M4=low")
+  expect starting_with(text, "Stretch") == ["Stretch A, likely: M3 to M4, 50 m along P3"]
+  expect lines_under(text, "ORDER FOR OPENING MANHOLES")
+    == ["1. Stretch A: open M4, and work from there."]
+}
+
+test "a look counts where there's no access, and gives none" {
+  var survey = street()
+  visits = "M2=full M4=low M3=shut M4=shut"
+  expect reported(survey, [], visits).contains("""
+    WHAT THE CREW FOUND
+    M2: full
+    M4: low
+    M3: no access
+    M4: no access
+
+    WHERE TO LOOK
+    Stretch A, likely: M2 to M4, 100 m along P2, P3
+       Above: M2 was found full.
+       Below: M4 was found low.
+       M3 can't be opened: the crew says so.
+       M4 can't be opened: the crew says so.
+
+    ORDER FOR OPENING MANHOLES
+    1. Stretch A: open M2, and work from there.
+
+    PIPES FROM THE FLOOD
+    """)
+
+  survey.add(Manhole { ..survey.manholes["M2"], access: :barred("buried") }, [])
+  text = reported(survey, [], visits)
+  expect starting_with(text, "Stretch") == ["Stretch A, likely: M2 to M4, 100 m along P2, P3"]
+  expect lines_under(text, "ORDER FOR OPENING MANHOLES")
+    == ["1. Stretch A: no manhole on it is known to be accessible."]
+}
+
+const gave_way = "not used: the crew's look counts instead"
+
+test "a look counts instead of a stuck sensor" {
+  (age, verdict) = each((0s, gave_way), (1h, "not used: stale (60 min old)"))
+  sensors = [gauge("b", "M3", 9.65, age)]
+  full = reported(street(), sensors, "M4=full")
+  expect lines_under(full, "SENSORS") == ["b  in M3  {verdict}"]
+  expect full.count("ruled out: M4 was found full\n") == 3
+  expect starting_with(full, "Stretch") == ["Stretch A, possible: M4 to M5, 50 m along P4"]
+
+  low = reported(street(), sensors, "M3=low")
+  expect lines_under(low, "SENSORS") == ["b  in M3  {verdict}"]
+  expect starting_with(low, "Stretch") == ["Stretch A, likely: M1 to M3, 100 m along P1, P2"]
+  expect not low.contains("Only sensor") and not full.contains("Only sensor")
+}
+
+test "a look settles a conflict between two sensors" {
+  sensors = [gauge("a", "M2", 9.85), gauge("b", "M4", 12)]
+  expect reported(street(), sensors).count("not used: conflicts") == 2
+
+  full = reported(street(), sensors, "M2=full")
+  expect lines_under(full, "SENSORS")
+    == ["a  in M2  {gave_way}", "b  in M4  12.000 m, backed up level with the flood"]
+  expect starting_with(full, "Stretch") == ["Stretch A, possible: M4 to M5, 50 m along P4"]
+  expect starting_with(full, "Only sensor")
+    == ["Only sensor b says that M4 is level with the flood. If M4 is low, look upstream of it."]
+
+  low = reported(street(), sensors, "M2=low")
+  expect lines_under(low, "SENSORS") == ["a  in M2  {gave_way}", "b  in M4  {gave_way}"]
+  expect starting_with(low, "Stretch") == ["Stretch A, likely: M1 to M2, 50 m along P1"]
+}
+
+fn street_with_m3_at(invert: Height?) -> Survey {
+  var survey = street()
+  survey.add(Manhole { ..survey.manholes["M3"], invert }, [])
+  survey
+}
+
+test "a low ends the route if the top of its outlet is 0.15 m below the flood" {
+  text = reported(street_with_m3_at(11.55), [], "M3=low")
+  expect lines_under(text, "WHAT THE CREW FOUND") == ["M3: low"]
+  expect starting_with(text, "Stretch") == ["Stretch A, likely: M1 to M3, 100 m along P1, P2"]
+}
+
+test "any other low only ranks the stretches" {
+  text = reported(street_with_m3_at(each(11.551, 11.56, none)), [], "M3=low")
+  expect lines_under(text, "WHAT THE CREW FOUND") == ["M3: low, but rules nothing out"]
+  expect starting_with(text, "Stretch") == [
+    "Stretch A, likely: M1 to M3, 100 m along P1, P2",
+    "Stretch B, unlikely: M3 to M5, 100 m along P3, P4",
+  ]
+  expect text.contains("   Below: M3 was found low.\n")
+    and text.contains("   Above: M3 was found low.\n")
+  expect not text.contains("open M3.")
+}
+
+test "a full manhole rules pipes out even where heights are unknown" {
+  var survey = street_with_m3_at(each(9.6, none))
+  survey.add(Manhole { ..survey.manholes["M1"], cover: each(12, none) }, [])
+  expect reported(survey, [], "M3=full").count("ruled out: M3 was found full\n") == 2
+}
+
+test "a full wet well leaves only its pump" {
+  var survey = street()
+  survey.add(Manhole { ..survey.manholes["M5"], high_water: 10 }, [named("R", "M5^X")])
+  text = reported(survey, [], "M5=full")
+  expect text.count("ruled out: M5 was found full\n") == 4
+  expect starting_with(text, "Stretch")
+    == ["Stretch A, likely: the pump at M5, or its rising main R"]
+}
+
+test "a look bears out the level sensors above it, and each pipe names the nearest manhole" {
+  text = reported(street(), [gauge("a", "M2", 12), gauge("c", "M3", 12)], "M4=full")
+  expect not text.contains("not used") and not text.contains("Only sensor")
+  expect lines_under(text, "PIPES FROM THE FLOOD") == [
+    "P1  M1 to M2  gravity  50 m  ruled out: M2 is level with the flood",
+    "P2  M2 to M3  gravity  50 m  ruled out: M3 is level with the flood",
+    "P3  M3 to M4  gravity  50 m  ruled out: M4 was found full",
+    "P4  M4 to M5  gravity  50 m  stretch A",
+  ]
+}
+
 test "a look isn't used at the flood, or if it's full below a low one" {
   text = reported(street(), [], "M4=full M2=low M1=low")
   expect lines_under(text, "WHAT THE CREW FOUND") == [
@@ -265,6 +418,7 @@ test "a look isn't used at the flood, or if it's full below a low one" {
     "M2: low",
     "M1: low, not used: not below the flood by gravity",
   ]
+  expect starting_with(text, "Stretch") == ["Stretch A, likely: M1 to M2, 50 m along P1"]
 }
 
 test "a look beyond what may be a pump isn't used, and isn't asked for again" {

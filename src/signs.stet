@@ -48,9 +48,8 @@ fn own_sign(survey: Survey, levels: Levels, id: Str) -> Sign? {
 fn lowest_backup(survey: Survey, levels: Levels, manholes: Set<Text>) -> Height? {
   var lowest = try survey.flood_height()
   for id, level in levels {
-    if manholes.has(id) and level.water is :backed_up and level.height < lowest {
-      lowest = level.height
-    }
+    :sensor(height) = level.source else continue
+    if manholes.has(id) and level.water is :backed_up and height < lowest { lowest = height }
   }
 
   lowest
@@ -65,7 +64,7 @@ fn infer(survey: Survey, levels: Levels, routes: Routes, junction: Str, backup: 
       return Clue { manhole: junction, sign: :at_flood_height, inferred_from: id }
     }
 
-    if level.water is :normal and level.height < backup - tolerance {
+    if level.water is :normal and level.source is :sensor(height) and height < backup - tolerance {
       return Clue { manhole: junction, sign: :normal, inferred_from: id }
     }
   }

@@ -1,3 +1,4 @@
+import ./crew { Sight }
 import ./floods { Layout }
 import ./readings { Reading, Reference }
 import ./samples { freshness, names }
@@ -164,6 +165,26 @@ test "the blocked pipe is suspected, or lies beyond an unexplored branch" (seed:
   expect flood.is_covered_by(diagnose(flood.survey, flood.honest + flood.broken, freshness))
 }
 
+test "true looks never rule out the blocked pipe" (seed: u64, crew_seed: u64) {
+  flood = floods.generate(seed, each(Layout.all))
+  sensors = each(flood.honest + flood.broken, [])
+  expect flood.is_covered_by(diagnose(flood.survey, sensors, freshness, flood.visit(crew_seed)))
+}
+
+test "a sensor makes no difference in a manhole whose look is used" (seed: u64, crew_seed: u64) {
+  flood = floods.generate(seed, each(Layout.all))
+  (survey, visits) = (flood.survey, flood.visit(crew_seed))
+  without = diagnose(survey, flood.honest, freshness, visits)
+  stuck = without.looks.filter_map((id, look) => {
+    if look is :unused(_) { return none }
+    lie = if flood.full.has(id) { survey.manholes[id].invert } else { survey.flood_height() }
+    samples.sensor(id, try lie)
+  })
+
+  found = diagnose(survey, stuck + flood.honest, freshness, visits)
+  expect Findings { ..found, sensors: without.sensors } == without
+}
+
 test "floods that once lost the blocked pipe to backflow" {
   flood = floods.generate(each(361_458, 584_416), :forked)
   expect flood.is_covered_by(diagnose(flood.survey, flood.honest, freshness))
@@ -265,6 +286,29 @@ test "a pipe is ruled out if it's the flood's only way to level water" (tangle: 
       expect witnesses.is_empty()
     }
   }
+}
+
+test "used looks rule out and rank just as sensors in their manholes would" (
+  tangle: Tangle,
+  seen: List<(Spot, Sight)>,
+) {
+  survey = tangle.survey()
+  visits = Visits { sights: Map.of(seen, ((spot, sight)) => (spot.id(), sight)) }
+  found = diagnose(survey, [], freshness, visits)
+  sensors = found.looks.filter_map((id, look) => match look {
+    :full => samples.sensor(id, 12)
+    :firm_low => samples.sensor(id, 9.1)
+    :weak_low | :unused(_) => none
+  })
+
+  // A low sensor in a loop back to the flood is discredited, where a look isn't.
+  sensed = diagnose(survey, sensors, freshness)
+  if sensed.sensors.any(checked => checked.verdict is :set_aside(_)) { return }
+
+  expect (found.pipes, found.ruled_out) == (sensed.pipes, sensed.ruled_out)
+  expect (found.unexplored, found.dead_ends) == (sensed.unexplored, sensed.dead_ends)
+  expect found.stretches == sensed.stretches or found.looks.values().has(:weak_low)
+  expect found.lone_witnesses().is_empty()
 }
 
 // Whether level water in `witness` can only have come through this pipe, in a sewer of these pipes.

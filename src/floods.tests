@@ -1,6 +1,7 @@
 // Makes up a sewer, blocks one pipe and works out where the water goes, with none of the program's
 // own reasoning. Manhole 0 is the outfall, and every pipe runs to a manhole with a lower number.
 import random
+import ./crew { Visits }
 import ./findings { Findings }
 import ./readings { Reading, Reference, Sensor }
 import ./samples
@@ -100,6 +101,21 @@ pub fn Flood.is_covered_by(self, found: Findings) -> Bool {
   found.stretches.any(stretch => stretch.pipes.has(@blocked)) or found.unexplored.any(branch => {
     branch.manhole == @spilling or (branch.may_hide_blockage and @way.has(branch.manhole))
   })
+}
+
+// A truthful crew tries some manholes anywhere in the town, and may fail to open one again.
+pub fn Flood.visit(self, seed: u64) -> Visits {
+  var rng = random.new(seed), visits = Visits {}
+  looking_percent = [10, 30, 100][rng.below(3)]
+  for id in @survey.manholes.keys() + @survey.failures.keys() {
+    if rng.below(100) < looking_percent {
+      visits.sights[id] = if @full.has(id) { :full } else { :low }
+    }
+
+    if rng.below(5) == 0 { visits.no_access.add(id) }
+  }
+
+  visits
 }
 
 // ## The sewer

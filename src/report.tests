@@ -535,3 +535,18 @@ test "a crew that follows the printed steps closes in on the blocked pipe" (seed
     }
   }
 }
+
+test "the printed steps repeat no look, and open no manhole that the crew couldn't" (
+  seed: u64,
+  crew_seed: u64,
+) {
+  flood = floods.generate(seed, each(floods.Layout.all))
+  visits = flood.visit(crew_seed)
+  found = findings.diagnose(flood.survey, flood.honest + flood.broken, samples.freshness, visits)
+  for row in rows_under(write(flood.survey, found, Map()), "ORDER FOR OPENING MANHOLES") {
+    if row is [_, "Stretch", _, "open", id] { expect not visits.sights.has(id) }
+    if row is [_, "Stretch", _, "open", id, ..] {
+      expect flood.survey.is_accessible(id) and not visits.no_access.has(id)
+    }
+  }
+}

@@ -27,6 +27,13 @@ def test_demo():
     assert "MH21, by P21: unexplored" in text, text
 
 
+def test_second_run():
+    text = report(quayside(), 1, "12 Quay Street", "--full", "MH5", "--no-access", "MH6")
+    assert "WHAT THE CREW FOUND\nMH5: full\nMH6: no access\n\n" in text, text
+    assert "Stretch A, likely: MH5 to MH7, 113 m along P5, P6\n" in text, text
+    assert "1. Stretch A: open MH7 (Rope Walk at Dock Road), and work from there.\n" in text, text
+
+
 class CountingTown(Town):
     """Answers slowly, and counts how many requests it has at once."""
 
@@ -64,11 +71,18 @@ def test_city(size=5000):
         town.add_sensor(f"L{n}", f"S{n}", 12 if n <= blocked else 9.1, "m", "above_datum")
         if n > 0:
             town.add_pipe(f"P{n - 1}", f"T{n - 1}", f"T{n}", 50)
-    text = report(town, 0, "--manhole", "T0", "--reach", str(size), "--time-limit", "2m")
+    options = ["--manhole", "T0", "--reach", str(size), "--time-limit", "2m"]
+    text = report(town, 0, *options)
     assert f"Stretch A, likely: T{blocked} to T{blocked + 1}, 50 m along P{blocked}\n" in text
     assert text.count(", likely:") == 1
 
+    looks = [f"--full=T{n}" if n <= blocked else f"--low=T{n}" for n in range(size)]
+    text = report(town, 0, *options, *looks, *(f"--no-access=S{n}" for n in range(size)))
+    assert f"Stretch A, likely: T{blocked} to T{blocked + 1}, 50 m along P{blocked}\n" in text
+    assert text.count("ruled out:") == blocked
+
 
 test_demo()
+test_second_run()
 test_a_few_requests_at_a_time()
 test_city()

@@ -1,6 +1,6 @@
 // What the crew found at the manholes that it has tried.
-import ./levels { Level, Levels, Water }
-import ./sewer { Access, Survey }
+import ./levels { Level, Levels, Water, lies_under_flood }
+import ./sewer { Access, Pipe, Survey }
 
 pub type Sight = full | low
 
@@ -26,6 +26,16 @@ pub type Objection = not_fetched | not_below_flood | below_firm_low
 pub type Looks = Map<Text, Look>
 
 pub fn Visits.weigh(self, survey: Survey) -> Looks {
+  claim every id: Text { result.has(id) == @sights.has(id) }
+  claim every id, look in result {
+    match look {
+      :full => @sights.get(id) == :full
+      :firm_low => @sights.get(id) == :low and lies_under_flood(survey, id)
+      :weak_low => @sights.get(id) == :low and not lies_under_flood(survey, id)
+      :unused(_) => true
+    }
+  }
+
   starts: List<Text> = [survey.flooded]
   below_flood = survey.downstream(starts)
   var looks = Map<Text, Look>()
@@ -61,6 +71,14 @@ table counts_as(look: Look) -> Water? {
 }
 
 pub fn add_looks(edit measured: Levels, looks: Looks) {
+  claim every id: Text {
+    if looks.get(id) is some(look) and counts_as(look) is some(water) {
+      measured.get(id) == Level { source: :look, water }
+    } else {
+      measured.get(id) == (old measured).get(id)
+    }
+  }
+
   for id, look in looks {
     if counts_as(look) is some(water) { measured[id] = Level { source: :look, water } }
   }
@@ -70,6 +88,18 @@ pub fn add_looks(edit measured: Levels, looks: Looks) {
 pub type Seen { looks: Looks, above_full: Set<Text>, below_low: Set<Text> }
 
 pub fn Seen.new(survey: Survey, looks: Looks) -> Seen {
+  claim every way: List<Pipe>, upper: Text, lower: Text {
+    if survey.drains_along(way, upper, lower) and looks.get(lower) == :full {
+      result.overrules(upper, :normal)
+    }
+  }
+
+  claim every way: List<Pipe>, upper: Text, lower: Text {
+    if survey.drains_along(way, upper, lower) and looks.get(upper) is some(:firm_low | :weak_low) {
+      result.overrules(lower, :at_flood_height)
+    }
+  }
+
   lows = manholes_with(looks, :firm_low) + manholes_with(looks, :weak_low)
   Seen {
     looks,

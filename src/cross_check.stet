@@ -4,9 +4,9 @@ part proofs/cross_check
 
 import graph
 import ./crew { Looks, Seen }
-import ./levels
+import ./levels { is_level_with_flood, is_normal }
 import ./readings { Checked, Freshness, Sensor, Verdict, is_sound, reads, tolerance }
-import ./sewer { Height, Survey }
+import ./sewer { Height, Pipe, Survey }
 
 // `manhole` is where the height was read. With a `junction`, it's taken to be the height there.
 data WaterMark { manhole: Text, height: Height, junction: Text? = none }
@@ -48,6 +48,30 @@ pub spec fn trusts_none_beyond_pumps(all: [Checked], survey: Survey) -> Bool {
   }
 }
 
+// Whether this reading shares its manhole with no used look, and is neither normal flow above a
+// full one nor level water below a low one.
+spec fn leaves_looks_alone(id: Str, height: Height, survey: Survey, looks: Looks) -> Bool {
+  looks.get(id) is none | some(:unused(_))
+    and every way: List<Pipe>, lower: Text {
+      if survey.drains_along(way, id, lower) and looks.get(lower) == :full {
+        not is_normal(survey, id, height)
+      }
+    }
+    and every way: List<Pipe>, upper: Text {
+      if survey.drains_along(way, upper, id) and looks.get(upper) is some(:firm_low | :weak_low) {
+        not is_level_with_flood(survey, id, height)
+      }
+    }
+}
+
+pub spec fn trusts_none_over_looks(all: [Checked], survey: Survey, looks: Looks) -> Bool {
+  every checked in all {
+    if checked.verdict is :trusted(height) {
+      leaves_looks_alone(checked.sensor.manhole, height, survey, looks)
+    }
+  }
+}
+
 // Gives each sensor its verdict. Their manholes have to be in the survey.
 pub fn check(
   survey: Survey,
@@ -59,6 +83,7 @@ pub fn check(
   claim every i, checked in result { checked.sensor == sensors[i] }
   claim trusts_only_sound(result, survey, freshness)
   claim trusts_none_beyond_pumps(result, survey)
+  claim trusts_none_over_looks(result, survey, looks)
 
   seen = Seen(survey, looks)
   joined = joined_by_gravity(survey)

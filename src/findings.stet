@@ -1,7 +1,7 @@
 // Joins the map to the sensors and the crew's looks, and says where the blockage can be.
 import graph
 import ./crew { Looks, Visits }
-import ./cross_check { trusts_none_beyond_pumps, trusts_only_sound }
+import ./cross_check { trusts_none_beyond_pumps, trusts_none_over_looks, trusts_only_sound }
 import ./levels { Levels, has_water, is_highest, is_level_with_flood, is_normal, lies_under_flood }
 import ./readings { Checked, Freshness, Sensor }
 import ./routes { Routes, Witnesses, is_only_way_in, lead_from }
@@ -90,6 +90,17 @@ pub fn diagnose(
 
   // **No sensor is trusted across a pipe that either end calls pumped.**
   claim trusts_none_beyond_pumps(result.sensors, survey)
+
+  // **No sensor outweighs a look that's used.**
+  claim trusts_none_over_looks(result.sensors, survey, result.looks)
+  claim every id, look in result.looks {
+    match look {
+      :full => result.show_level_water(survey, id)
+      :firm_low => result.show_normal_flow(survey, id)
+      :weak_low => has_water(result.levels, id, :seemingly_normal)
+      :unused(_) => true
+    }
+  }
 
   // **Every stretch is connected to the flooded manhole by listed pipes.**
   claim every stretch in result.stretches {

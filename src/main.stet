@@ -49,17 +49,25 @@ const no_map_code: u8 = 3
 // Why no report could be made.
 data Stopped { exit_code: u8, lines: List<Text> }
 
+spec fn Options.tell_of(self, visits: Visits) -> Bool {
+  every id: Id {
+    (visits.sights.get(id) == :full) == @full.has(id)
+      and (visits.sights.get(id) == :low) == @low.has(id)
+      and visits.no_access.has(id) == @no_access.has(id)
+  }
+}
+
 fn Options.visits(self) -> Visits {
+  claim fails == any id in @low { @full.has(id) }
+  claim if succeeds { @tell_of(result) }
+
   var visits = Visits { no_access: Set.of(@no_access) }
   for id in @full { visits.sights[id] = :full }
-  for id in @low {
-    if visits.sights.get(id) == :full {
-      fail Stopped { exit_code: usage_code, lines: ["{id} can't be both full and low"] }
-    }
-
-    visits.sights[id] = :low
+  if @low.first_where(id => visits.sights.has(id)) is some(both) {
+    fail Stopped { exit_code: usage_code, lines: ["{both} can't be both full and low"] }
   }
 
+  for id in @low { visits.sights[id] = :low }
   visits
 }
 
@@ -109,6 +117,9 @@ fn run(options: Options) -> u8 {
 
   // A reading is stale at the age that the user chose.
   claim before findings.diagnose(_, _, freshness, _) { freshness.max_age == options.max_age }
+
+  // The report goes by all that the crew found.
+  claim before report.write(_, found, _) { options.tell_of(found.visits) }
 
   visits = options.visits()
   map = connect("MAP_URL", settings.url("MAP_URL"))

@@ -29,6 +29,14 @@ spec fn opens_only_accessible(steps: [Step], survey: Survey) -> Bool {
   }
 }
 
+spec fn repeats_no_visit(task: Task, visits: Visits) -> Bool {
+  match task {
+    :look(id, _, _) => not visits.sights.has(id) and not visits.no_access.has(id)
+    :clear_from(id) => not visits.no_access.has(id)
+    :check_pump | :get_access => true
+  }
+}
+
 // Where a crew ends up that's told `start`, and does as the tasks say. Those are numbered from
 // `first_step`, and `full` is the manholes that it would find full.
 spec fn outcome(tasks: [Task], first_step: Int, start: Next, full: [Text]) -> Next {
@@ -85,6 +93,9 @@ pub fn plan(survey: Survey, stretches: [Stretch], visits: Visits) -> List<Step> 
     any step in result { step.stretch == number }
   }
 
+  // **The crew is never asked for a look again, or sent to a manhole that it couldn't open.**
+  claim every step in result { repeats_no_visit(step.task, visits) }
+
   // Whatever the crew finds, each stretch's looks end in an answer that agrees with the water.
   claim every at in 0..result.size { starts_well(result, at, stretches) }
 
@@ -103,6 +114,7 @@ pub fn plan(survey: Survey, stretches: [Stretch], visits: Visits) -> List<Step> 
 
 fn tasks_for(survey: Survey, stretch: Stretch, visits: Visits, first_step: Int) -> List<Task> {
   claim result.size > 0
+  claim every task in result { repeats_no_visit(task, visits) }
   claim every task in result {
     if task is :look(id, _, _) | :clear_from(id) { survey.is_accessible(id) }
   }

@@ -12,6 +12,8 @@ import ./stretches { Stretch }
 
 // `unread` says why each of its manholes' sensors couldn't be read.
 pub fn write(survey: Survey, found: Findings, unread: Map<Text, Text>) -> Text {
+  claim before openings.plan(_, _, visits) { visits == found.visits }
+
   paragraph(summary(survey, found, unread))
     + section("WHAT THE CREW FOUND", visit_lines(survey, found))
     + section("WHERE TO LOOK", stretch_lines(survey, found) + lone_sensor_lines(found))

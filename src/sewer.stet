@@ -1,4 +1,6 @@
 // The part of the utility's map that has been fetched so far.
+part proofs/sewer
+
 import graph
 
 pub type Metres = Decimal(3)
@@ -181,13 +183,35 @@ pub fn Survey.surely_above(self, id: Str) -> List<Text> {
   @inlets(id).filter(pipe => not @may_be_pumped(pipe)).map(pipe => pipe.from)
 }
 
+// Whether these known pipes run end to end from `upper` to `lower`, and none may be pumped.
+pub spec fn Survey.drains_along(self, way: [Pipe], upper: Str, lower: Str) -> Bool {
+  last = way.last() else return upper == lower
+  last.to == lower
+    and @outlets(last.from).has(last)
+    and @inlets(last.to).has(last)
+    and not @may_be_pumped(last)
+    and @drains_along(way[..way.size - 1], upper, last.from)
+}
+
 // These manholes, and all that they drain to by pipes that neither end calls pumped.
 pub fn Survey.downstream(self, starts: [Text]) -> Set<Text> {
+  claim every way: List<Pipe>, upper: Text, lower: Text {
+    if starts.has(upper) and @drains_along(way, upper, lower) { result.has(lower) }
+  } by {
+    takes_in_lower(result, self, way, upper, lower)
+  }
+
   graph.reachable(starts, id => @surely_below(id))
 }
 
 // These manholes, and all that drain to them by such pipes.
 pub fn Survey.upstream(self, starts: [Text]) -> Set<Text> {
+  claim every way: List<Pipe>, upper: Text, lower: Text {
+    if starts.has(lower) and @drains_along(way, upper, lower) { result.has(upper) }
+  } by {
+    takes_in_upper(result, self, way, upper, lower)
+  }
+
   graph.reachable(starts, id => @surely_above(id))
 }
 

@@ -1,5 +1,11 @@
 # Notes
 
+## Open question
+Should a sensor get an `Only sensor` line if its normal flow closes a way round, off the listed routes,
+and so lets a full look rule a pipe out? Take pipes F to A, A to J, U to F, U to K and K to J, with the
+flood at F, `--full A` and normal flow in K. F to A is ruled out, and wouldn't be without K's sensor.
+Today that sensor has no line, as it rules nothing out alone. U is shown as an unexplored fork.
+
 ## Rules that must always hold
 1. A stale or faulty sensor never rules out a pipe. One that's stuck at a believable level, with nothing
    to contradict it, can't be told from a good one, and comes under rule 8.

@@ -25,6 +25,7 @@ No token is sent. This is part of the demo's report:
     ORDER FOR OPENING MANHOLES
     Full means water over the top of the outgoing pipe, or standing deep and still in it.
     A wet well is full over its high-water mark. Anything less is low.
+    Run this again with --full ID, --low ID or --no-access ID for every manhole tried.
     1. Stretch A: open MH5 (Rope Walk, north end).
        If it's low, go to step 2.
        If it's full, go to step 3.
@@ -46,6 +47,8 @@ choose one with `--manhole`.
 | Option | What it sets | Default |
 |-|-|-|
 | `--manhole ID` | The flooded manhole, in place of an address | |
+| `--full ID`, `--low ID` | A manhole that the crew found full, or low. Repeatable | |
+| `--no-access ID` | A manhole that the crew couldn't open. Repeatable | |
 | `--reach N` | How many pipes to follow downstream | 30 |
 | `--branch-reach N` | How many pipes to follow up each side branch | 3 |
 | `--max-age TIME` | The age past which a reading is stale | 15m |
@@ -55,8 +58,41 @@ choose one with `--manhole`.
 |-|-|
 | 0 | There's a report, and every request was answered |
 | 1 | There's a report, but some requests failed, as one does in the demo |
-| 2 | An option or a setting is wrong, or the address has no exact match, or leads to several manholes |
+| 2 | An option or a setting is wrong, a manhole is both full and low, or the address has no exact match, or leads to several manholes |
 | 3 | The address couldn't be looked up |
+
+## Telling it what the crew found
+
+Nothing is kept between runs, so give every manhole that's been tried so far. Say that MH5 was full,
+and MH6's cover wouldn't lift:
+
+    python3 demo/servers.py out/which-manhole 12 Quay Street --full MH5 --no-access MH6
+
+This is part of the second report:
+
+    WHAT THE CREW FOUND
+    MH5: full
+    MH6: no access
+
+    WHERE TO LOOK
+    Stretch A, likely: MH5 to MH7, 113 m along P5, P6
+       Above: MH5 was found full.
+       Below: MH7 is flowing normally.
+       MH6 can't be opened: the crew says so.
+    Only sensor L7 says that MH7 is flowing normally. If MH7 is full, look downstream of it.
+
+    ORDER FOR OPENING MANHOLES
+    1. Stretch A: open MH7 (Rope Walk at Dock Road), and work from there.
+
+- **Full** counts as water that's level with the flood, even where heights are unknown.
+- **Low** counts as normal flow if the manhole stops flowing freely at least 0.15 m below the flood.
+  That's a firm low. Any other ranks the stretches, but rules nothing out.
+- **Looks up side branches aren't used.** Nor is one at the flood, upstream of it, or in a manhole that
+  wasn't fetched or that the flood only reaches by a pipe that may be pumped. A full manhole below a
+  firm low isn't used either, as there may be a second blockage. The report gives the reason.
+- **A used look counts instead of sensors:** all those in its manhole, those that show normal flow
+  upstream of a full one, and those that are level with the flood downstream of a low one.
+- **No access** keeps a manhole out of the steps. Its sensors and any look still count.
 
 ## What's proved
 
@@ -69,16 +105,16 @@ is written from, so the printed words are only tested.
 - **No pipe is lost.** Each pipe in a map answer that could be read is kept, with its id, its ends and
   its kind (src/map_server.stet, src/walk.stet, src/sewer.stet). Which manholes are asked for is only
   tested, and so is reading their heights and their pipes' sizes.
-- **Only a trusted sensor rules a pipe out.** Every known pipe downstream of the flood, as far as the
-  first pump, is in a suggested stretch, with two exceptions (src/findings.stet). Each goes by the
-  highest trusted reading in a manhole, converted to a height by that manhole's cover or channel.
+- **Only a trusted sensor or a look rules a pipe out.** Every known pipe downstream of the flood, as far
+  as the first pump, is in a suggested stretch, with two exceptions (src/findings.stet). Each goes by a
+  look, or by the highest trusted reading in a manhole, converted to a height by its cover or channel.
   - The flood could only reach the pipe through normal flow. That's water under the top of every outlet
     (every inlet, if there's no outlet) or under a wet well's high-water mark, and over 0.15 m below the
-    flood. If the flood's height is unknown, nothing is ruled out.
+    flood, or else a firm low. If the flood's height is unknown, nothing is ruled out this way.
   - A manhole that the flood reaches has water within 0.15 m of the flood. It's at least 0.6 m deep,
-    and at least 0.15 m too high for free flow, if the map says how high that is. That never rules out a
-    pump, or one of two parallel gravity pipes. That every way to that manhole takes the pipe, even one
-    that a failed request hid, is only tested.
+    and at least 0.15 m too high for free flow, if the map says how high that is. Or the crew found that
+    manhole full. Neither ever rules out a pump, or one of two parallel gravity pipes. That every way to
+    that manhole takes the pipe, even one that a failed request hid, is only tested.
 - **A stale or faulty sensor is never trusted:** one that's marked faulty, or whose reading is too old,
   is dated over two minutes ahead, is a negative depth or drop, or is over 0.15 m outside its manhole.
   Too old means older than `--max-age`, and a sensor only counts as working if its status is `ok`.
@@ -88,7 +124,13 @@ is written from, so the printed words are only tested.
   only tested, and so is a pipe whose ends also disagree on which way it runs.
 - **The sensors that rule pipes out alone are all found,** and no others (src/findings.stet). Each is
   the only trusted one in a manhole where normal flow ends a listed route, or whose level water rules
-  out a pipe.
+  out a pipe that has no second witness. A second witness is always another manhole that's level with
+  the flood or was found full. Which pipes have one is only tested.
+- **No sensor outweighs a look that's used** (src/findings.stet). Its manhole's water is what the crew
+  found, and no sensor there is trusted. Nor is one with normal flow that drains to a full manhole, or
+  one that's level with the flood where a low manhole drains to. Which looks are used is only tested,
+  and so are which pipes count as gravity here, free flow under a flood of unknown height, and that
+  those sensors discredit no others.
 - **Every stretch is connected to the flood.** Each of its pipes is a known one, is listed, and is joined
   to the flooded manhole by listed pipes, with no pump between.
 - **A map request that fails is an unexplored branch, and never a dead end** (src/main.stet). A request
@@ -97,6 +139,8 @@ is written from, so the printed words are only tested.
   is marked as unexplored.
 - **Every manhole to be opened is marked accessible,** and an answer only marks it so by saying
   `accessible` (src/openings.stet, src/walk.stet, src/map_server.stet).
+- **No step asks about a manhole given as `--full` or `--low`,** used or not, and none opens one given
+  as `--no-access` (src/main.stet, src/report.stet, src/openings.stet).
 - **The steps agree with the water.** Every stretch has a step. Where its first is a look, following the
   steps always comes to an end. The crew is then sent upstream only if the top manhole is low, and
   downstream only if the bottom one is full. Otherwise it's given two of the stretch's manholes: one
@@ -106,7 +150,7 @@ is written from, so the printed words are only tested.
 ## What's only tested
 
 All the rest, including the ranking, the forks upstream, the options' defaults, and that the blocked
-pipe is never dropped.
+pipe is never dropped, whether by a sensor or by a true look.
 
 - Made-up floods block a pipe in a sewer with pumps, forks, parallel pipes and overflows, or in one with
   shallow manholes, pipes of many sizes and gaps in its map. They add failed requests, buried manholes,
@@ -114,9 +158,11 @@ pipe is never dropped.
   or beyond an unexplored branch, and the printed steps have to close in on it. That its stretch ranks
   first is only tried where nothing forks. It doesn't always where the sewer forks, and may not where a
   flood of unknown height stands in a big pipe. Where nothing forks and a lone stuck sensor hides the
-  pipe, the report has to name that sensor and say which way to look.
+  pipe, the report has to name that sensor and say which way to look. A truthful crew also looks in
+  manholes all over those sewers, and must never lose the pipe.
 - Small tangled maps compare the routes, what's ruled out and the sensors' conflicts with slow models,
-  also where a request failed or a pipe's ends disagree about a pump.
+  also where a request failed or a pipe's ends disagree about a pump. Other models say which looks are
+  used, and which sensors give way to them.
 - Addresses are drawn from parts that resemble each other, and spelled tidily or not.
 - The whole command is run against servers that fail, stall or garble, and the built one on 10,000
   manholes. A sewer that size with a fork at every manhole and no sensors takes far longer, as ranking
@@ -128,7 +174,9 @@ pipe is never dropped.
   side branch.
 - Heights within 0.15 m count as level, and water has to be 0.6 m deep to be level with the flood.
 - A sensor that says it's working, and is stuck at a fresh, believable level that nothing contradicts, is
-  believed. If it rules pipes out alone, an `Only sensor` line says where to look if it's wrong.
+  believed. If it rules pipes out alone, an `Only sensor` line says where to look if it's wrong. Level
+  water gets no such line if other manholes' sensors or looks would rule out all the same pipes.
+- A look that's used is believed, however long ago it was made, and gets no such line.
 - Only the pipes that were fetched are considered. The report doesn't list side branches that were cut
   short, so it misses a spill from a fork beyond them. Nor does it allow for a way round between two of
   them, which can have the blocked pipe ruled out.

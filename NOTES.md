@@ -1,29 +1,34 @@
 # Notes
 
 ## Open question
-Should a sensor get an `Only sensor` line if its normal flow closes a way round, off the listed routes,
-and so lets a full look rule a pipe out? Take pipes F to A, A to J, U to F, U to K and K to J, with the
-flood at F, `--full A` and normal flow in K. F to A is ruled out, and wouldn't be without K's sensor.
-Today that sensor has no line, as it rules nothing out alone. U is shown as an unexplored fork.
+Should `--short` leave out another stretch's pipes even where the flood only gets to Stretch A through
+them? Take pipes F to A, A to B and B to C, with the flood at F, B backed up but well under the flood,
+and normal flow in C. Stretch A is B to C, and Stretch B is F to B. The ticket would list only B to C,
+which breaks rule 2, from SPEC.md. So today the other two pipes stay, marked `stretch B`.
 
 ## Rules that must always hold
 1. A stale or faulty sensor never rules out a pipe. One that's stuck at a believable level, with nothing
    to contradict it, can't be told from a good one, and comes under rule 8.
-2. Every suggested stretch is connected to the flooded manhole by pipes listed in the report.
+2. Every suggested stretch is connected to the flooded manhole by pipes listed in the report. In a
+   short report, that goes for Stretch A.
 3. A map request that failed is shown as an unexplored branch, and never as a dead end.
 4. The blocked pipe is never dropped: it's in a suggested stretch, or beyond an unexplored branch. This
    covers the pipes that were fetched, and not a fork or a way round beyond side branches that were cut
-   short.
+   short. A stretch that a short report doesn't show is still suspected, and comes under rule 13.
 5. Water levels are never compared across a pipe that either end calls pumped, whether to rule out,
    rank or discredit.
 6. The crew is only sent to open a manhole that the map says is accessible.
 7. There's never a report for an address that only resembles the one typed.
 8. Whenever one sensor alone rules pipes out, the report names it and says where to look if it's wrong.
-   Level water isn't alone if other manholes' sensors or looks would rule out all the same pipes.
+   Level water isn't alone if other manholes' sensors or looks would rule out all the same pipes. Nor
+   is a sensor named if its normal flow only closes a way round, off the listed routes.
 9. With one blockage, a true look never rules out the blocked pipe. This covers the same pipes as rule 4.
 10. No sensor outweighs a look that's used.
 11. The crew is never asked again about a manhole that they've looked in, or sent to one that they
     couldn't open.
+12. The short report gives the same Stretch A, and the same thing to do first, as the full one.
+13. The short report always says how many stretches it doesn't show, if there are any.
+14. `--short` changes no request and no exit code, and no report that's made without it.
 
 ## Other rules
 - An address's extra spaces are those at its ends or before a comma, and all but one in a run. The map
@@ -74,3 +79,6 @@ Today that sensor has no line, as it rules nothing out alone. U is shown as an u
 - A pipe that several manholes rule out names the one that's fewest pipes away, be it a look or a sensor.
 - If both the map and the crew say that a manhole can't be opened, the crew's reason is printed. A pump
   is still to be checked if its wet well can't be opened.
+- If a short report needs other stretches' pipes to join Stretch A to the flood, it lists just those on
+  the way with the fewest pipes, or the first listed of such ways. Each still names its stretch. The two
+  kinds of a pipe that's listed twice are kept or left out separately.

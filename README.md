@@ -176,6 +176,9 @@ pipe is never dropped, whether by a sensor or by a true look.
 - A sensor that says it's working, and is stuck at a fresh, believable level that nothing contradicts, is
   believed. If it rules pipes out alone, an `Only sensor` line says where to look if it's wrong. Level
   water gets no such line if other manholes' sensors or looks would rule out all the same pipes.
+- A sensor whose normal flow only closes a way round, off the listed routes, gets no `Only sensor` line.
+  With that way closed, a full look or level water can rule a pipe out, so if the sensor is stuck, the
+  blocked pipe can be ruled out with no warning about that sensor.
 - A look that's used is believed, however long ago it was made, and gets no such line.
 - Only the pipes that were fetched are considered. The report doesn't list side branches that were cut
   short, so it misses a spill from a fork beyond them. Nor does it allow for a way round between two of

@@ -411,6 +411,15 @@ test "a look bears out the level sensors above it, and each pipe names the neare
   ]
 }
 
+test "a sensor whose normal flow only closes a way round isn't named" {
+  survey = samples.survey("F>A A>J U>F U>K K>J")
+  expect not reported(survey, [], "A=full").contains("ruled out")
+
+  text = reported(survey, samples.sensors("K=9.1"), "A=full")
+  expect text.contains("\nFA  F to A  gravity  50 m  ruled out: A was found full\n")
+  expect not text.contains("Only sensor")
+}
+
 test "a look isn't used at the flood, or if it's full below a low one" {
   text = reported(street(), [], "M4=full M2=low M1=low")
   expect lines_under(text, "WHAT THE CREW FOUND") == [

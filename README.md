@@ -49,6 +49,7 @@ choose one with `--manhole`.
 | `--manhole ID` | The flooded manhole, in place of an address | |
 | `--full ID`, `--low ID` | A manhole that the crew found full, or low. Repeatable | |
 | `--no-access ID` | A manhole that the crew couldn't open. Repeatable | |
+| `--short` | A short report for a phone, with only Stretch A and the next step | |
 | `--reach N` | How many pipes to follow downstream | 30 |
 | `--branch-reach N` | How many pipes to follow up each side branch | 3 |
 | `--max-age TIME` | The age past which a reading is stale | 15m |

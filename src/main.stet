@@ -24,6 +24,7 @@ data Options {
   full: List<Id>,            // the crew found this manhole full
   low: List<Id>,             // the crew found this manhole low
   no_access: List<Id>,       // the crew couldn't open this manhole
+  short: Bool,               // print a short report, with only the first stretch and the next step
   reach: Size = 30,          // how many pipes to follow downstream
   branch_reach: Size = 3,    // how many pipes to follow up each side branch
   max_age: Period = 15m,     // a reading that's older than this is stale
@@ -109,7 +110,7 @@ fn ask_to_choose(why: Str, choices: [Address]) -> Stopped {
 fn run(options: Options) -> u8 {
   // **A map request that failed is an unexplored branch, and never a dead end,** from the request
   // to the findings that the report is written from.
-  claim before report.write(_, found, _) {
+  claim before report.write(_, found, _, _) {
     every remote.request<walk.Fetched>(id, _) failed _ {
       not found.dead_ends.has(id) and any branch in found.unexplored { branch.manhole == id }
     }
@@ -119,7 +120,7 @@ fn run(options: Options) -> u8 {
   claim before findings.diagnose(_, _, freshness, _) { freshness.max_age == options.max_age }
 
   // The report goes by all that the crew found.
-  claim before report.write(_, found, _) { options.tell_of(found.visits) }
+  claim before report.write(_, found, _, _) { options.tell_of(found.visits) }
 
   visits = options.visits()
   map = connect("MAP_URL", settings.url("MAP_URL"))
@@ -148,7 +149,7 @@ fn run(options: Options) -> u8 {
 
   freshness = Freshness { now: Clock.now(), max_age: options.max_age }
   diagnosis = findings.diagnose(survey, gathered.sensors, freshness, visits)
-  Console.print(report.write(survey, diagnosis, gathered.failures).trim_end())
+  Console.print(report.write(survey, diagnosis, gathered.failures, options.short).trim_end())
   if survey.failures.is_empty() and gathered.failures.is_empty() { 0 } else { incomplete_code }
 }
 

@@ -20,8 +20,11 @@ shared type Servers {
   reading_age: Duration = 5m,
   broken_manhole: Text = "",
   breakdown: FakeResponse = FakeResponse {},
-  asked: List<Text> = [],  // The manhole of each map request.
+  asked: List<Text> = [],     // The manhole of each map request.
+  requests: List<Text> = [],  // Every request, to either server.
 }
+
+fn Servers.take_requests(edit self) -> List<Text> { replace(edit @requests, []) }
 
 fn Servers.map_out(edit self, sketch: Str) { @sketch = sketch }
 
@@ -38,6 +41,7 @@ fn Servers.break_down(edit self, id: Str, take response: FakeResponse) {
 
 Servers is Peers {
   fn respond(edit self, request: PeerRequest) -> FakeResponse {
+    @requests.push("{request.peer} {request.route} {request.query}")
     if request.route is ["GET", "manhole"] { @asked.push(request.query["id"]) }
     match (request.peer, request.route) {
       ("map", ["GET", "addresses"]) if @offered is some(matches) => {
@@ -171,6 +175,7 @@ test "a wrong command line or setting exits with 2" {
     "fish --full ' '",
     "fish --low",
     "fish --no-access ' '",
+    "fish --short=yes",
     "MAP_URL= fish",
     "SENSORS_URL=nonsense fish",
   )
@@ -295,6 +300,38 @@ test "a look isn't used if its manhole's request failed" {
     expect run.exit_code == 1 and not run.stdout.contains("ruled out")
     expect run.stdout.contains("\nM4: full, not used: not fetched from the map\n")
     expect run.stdout.contains("\nM4, by M3M4: unexplored, as the map request failed")
+  })
+}
+
+// ## The short report
+
+test "--short takes no value, and is in the help" {
+  with_servers(() => {
+    run = run_command("--short 12 Quay Street")
+    expect run.exit_code == 0 and run.stdout.starts_with("12 Quay Street drains to F.\n")
+    expect run.stdout.contains("\n1. Stretch A: open B.\n\nPIPES FROM THE FLOOD\n")
+    expect not run.stdout.contains("SENSORS")
+    expect run_command("--help").stdout.contains("\n  --short  ")
+  })
+}
+
+test "--short changes no request and no exit code, whatever else is given or fails" {
+  options = each(
+    "12 Quay Street",
+    "--manhole F --full A --low D --no-access B",
+    "--manhole F --reach 2 --branch-reach 0 --max-age 1m --time-limit 5s",
+  )
+  failing = each("nothing", "a manhole", "the sensors")
+  if failing == "a manhole" { Peers.break_down("B", FakeResponse { status: 503 }) }
+  with_servers(() => {
+    if failing == "the sensors" { set_peer("sensors", :status(404)) }
+    full = run_command(options)
+    requests = Peers.take_requests()
+    short = run_command("{options} --short")
+    expect Peers.take_requests().sorted() == requests.sorted()
+    expect short.exit_code == full.exit_code and short.stderr == ""
+    expect short.exit_code == if failing == "nothing" { 0 } else { 1 }
+    expect short.stdout.contains("\nINCOMPLETE: ") == (failing != "nothing")
   })
 }
 

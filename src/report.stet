@@ -10,22 +10,26 @@ import ./sewer { Metres, Pipe, Survey }
 import ./signs { Clue, Sign }
 import ./stretches { Stretch }
 
-// `unread` says why each of its manholes' sensors couldn't be read.
-pub fn write(survey: Survey, found: Findings, unread: Map<Text, Text>) -> Text {
+// `unread` says why each of its manholes' sensors couldn't be read. A short report is for a phone,
+// and only has the first stretch and the first step.
+pub fn write(
+  survey: Survey,
+  found: Findings,
+  unread: Map<Text, Text>,
+  is_short: Bool = false,
+) -> Text {
   claim before openings.plan(_, _, visits) { visits == found.visits }
 
+  steps = openings.plan(survey, found.stretches, found.visits)
   paragraph(summary(survey, found, unread))
     + section("WHAT THE CREW FOUND", visit_lines(survey, found))
-    + section("WHERE TO LOOK", stretch_lines(survey, found) + lone_sensor_lines(found))
-    + section(
-      "ORDER FOR OPENING MANHOLES",
-      step_lines(survey, openings.plan(survey, found.stretches, found.visits)),
-    )
+    + section("WHERE TO LOOK", stretch_lines(survey, found, is_short) + lone_sensor_lines(found))
+    + section("ORDER FOR OPENING MANHOLES", step_lines(survey, steps, is_short))
     + section("PUMPS UPSTREAM", found.feeding_pumps.map(pipe => pump_line(pipe)))
     + section("UNEXPLORED BRANCHES", found.unexplored.map(branch => branch_line(survey, branch)))
     + section("WHERE THE MAP ENDS", found.dead_ends.map(id => dead_end_line(survey, id)))
     + section("PIPES FROM THE FLOOD", pipe_lines(found))
-    + section("SENSORS", sensor_lines(found) + unread_lines(unread))
+    + section("SENSORS", if is_short { [] } else { sensor_lines(found) + unread_lines(unread) })
 }
 
 fn section(title: Str, lines: [Text]) -> Text {
@@ -113,9 +117,10 @@ fn look_words(found: Findings, id: Str) -> Text? {
 
 // ## Stretches
 
-fn stretch_lines(survey: Survey, found: Findings) -> List<Text> {
+fn stretch_lines(survey: Survey, found: Findings, is_short: Bool) -> List<Text> {
+  shown = if is_short { found.stretches.first_items(1) } else { found.stretches[..] }
   var lines = List<Text>()
-  for number, stretch in found.stretches {
+  for number, stretch in shown {
     lines.push("Stretch {letter(number)}, {stretch.likelihood.name}: {extent(stretch)}")
     lines.push("   Above: {clue_words(found, stretch.above)}.")
     if stretch.below is some(clue) {
@@ -129,6 +134,13 @@ fn stretch_lines(survey: Survey, found: Findings) -> List<Text> {
         lines.push("   {id} can't be opened: {reason}.")
       }
     }
+  }
+
+  left_out = found.stretches.size - shown.size
+  if left_out == 1 {
+    lines.push("1 more stretch isn't shown, and the blockage may be in it.")
+  } else if left_out > 1 {
+    lines.push("{left_out} more stretches aren't shown, and the blockage may be in one of them.")
   }
 
   lines
@@ -172,9 +184,10 @@ fn lone_sensor_lines(found: Findings) -> List<Text> {
 
 // ## The order for opening
 
-fn step_lines(survey: Survey, steps: [Step]) -> List<Text> {
+fn step_lines(survey: Survey, steps: [Step], is_short: Bool) -> List<Text> {
+  shown = if is_short { steps.first_items(1) } else { steps }
   var lines = List<Text>()
-  if steps.any(step => step.task is :look(_, _, _)) {
+  if shown.any(step => step.task is :look(_, _, _)) {
     lines.push(
       "Full means water over the top of the outgoing pipe, or standing deep and still in it."
     )
@@ -182,13 +195,15 @@ fn step_lines(survey: Survey, steps: [Step]) -> List<Text> {
     lines.push("Run this again with --full ID, --low ID or --no-access ID for every manhole tried.")
   }
 
-  for number, step in steps {
+  for number, step in shown {
     start = "{number + 1}. Stretch {letter(step.stretch)}:"
     match step.task {
       :look(id, if_low, if_full) => {
         lines.push("{start} open {place(survey, id)}.")
-        lines.push("   If it's low, {next_words(if_low)}.")
-        lines.push("   If it's full, {next_words(if_full)}.")
+        if not is_short {
+          lines.push("   If it's low, {next_words(if_low)}.")
+          lines.push("   If it's full, {next_words(if_full)}.")
+        }
       }
       :clear_from(id) => lines.push("{start} open {place(survey, id)}, and work from there.")
       :check_pump => lines.push("{start} check that the pump is running and delivering.")

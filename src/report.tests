@@ -440,6 +440,124 @@ test "a look beyond what may be a pump isn't used, and isn't asked for again" {
   expect not text.contains("ruled out") and not text.contains("open X.")
 }
 
+// ## The short report
+
+fn shortened(survey: Survey, sensors: [Sensor], visits: Str = "") -> Text {
+  found = findings.diagnose(survey, sensors, samples.freshness, samples.visits(visits))
+  write(survey, found, Map(), is_short: true)
+}
+
+test "a short report has one step, and doesn't say what follows it" {
+  expect shortened(street(), []) == """
+    Flood at M1.
+    The water stands at its cover, at a height of 12.000 m.
+
+    WHERE TO LOOK
+    Stretch A, possible: M1 to M5, 200 m along P1, P2, P3, P4
+       Above: M1 is overflowing.
+       Below: no sensor shows how the water is flowing.
+
+    ORDER FOR OPENING MANHOLES
+    Full means water over the top of the outgoing pipe, or standing deep and still in it.
+    A wet well is full over its high-water mark. Anything less is low.
+    Run this again with --full ID, --low ID or --no-access ID for every manhole tried.
+    1. Stretch A: open M4.
+
+    WHERE THE MAP ENDS
+    M5: a dead end. The blockage may be in a pipe that isn't mapped.
+
+    PIPES FROM THE FLOOD
+    P1  M1 to M2  gravity  50 m  stretch A
+    P2  M2 to M3  gravity  50 m  stretch A
+    P3  M3 to M4  gravity  50 m  stretch A
+    P4  M4 to M5  gravity  50 m  stretch A
+
+    """
+}
+
+fn printed_steps(text: Str) -> List<Text> {
+  lines_under(text, "ORDER FOR OPENING MANHOLES").filter(line => line.contains(". Stretch "))
+}
+
+test "a short report says that one stretch isn't shown" {
+  text = shortened(street_with_m3_at(11.56), [], "M3=low")
+  expect lines_under(text, "WHAT THE CREW FOUND") == ["M3: low, but rules nothing out"]
+  expect lines_under(text, "WHERE TO LOOK") == [
+    "Stretch A, likely: M1 to M3, 100 m along P1, P2",
+    "   Above: M1 is overflowing.",
+    "   Below: M3 was found low.",
+    "1 more stretch isn't shown, and the blockage may be in it.",
+  ]
+  expect printed_steps(text) == ["1. Stretch A: open M2."]
+}
+
+test "a short report counts the other stretches before it names a lone sensor" {
+  var survey = street()
+  survey.add(Manhole { ..chamber("X", 12.5, 9.8), is_outfall: true }, [named("Q1", "M1>X")])
+  survey.add(Manhole { ..chamber("Y", 12.5, 9.8), is_outfall: true }, [named("Q2", "M1>Y")])
+  text = shortened(survey, [gauge("b", "M3", 9.65)])
+  expect lines_under(text, "WHERE TO LOOK") == [
+    "Stretch A, likely: M1 to M3, 100 m along P1, P2",
+    "   Above: M1 is overflowing.",
+    "   Below: M3 is flowing normally.",
+    "2 more stretches aren't shown, and the blockage may be in one of them.",
+    only_b,
+  ]
+  expect printed_steps(text) == ["1. Stretch A: open M2."]
+  expect rows_under(text, "WHERE THE MAP ENDS").map(row => row[0]) == ["X", "Y"]
+}
+
+test "a short report names the lone sensors and the failed requests, but lists no sensors" {
+  sensors = [gauge("a", "M2", 12), gauge("b", "M4", 9.45)]
+  text = shortened(street(), sensors)
+  expect lines_under(text, "WHERE TO LOOK") == [
+    "Stretch A, likely: M2 to M4, 100 m along P2, P3",
+    "   Above: M2 is backed up level with the flood.",
+    "   Below: M4 is flowing normally.",
+    "Only sensor a says that M2 is level with the flood. If M2 is low, look upstream of it.",
+    "Only sensor b says that M4 is flowing normally. If M4 is full, look downstream of it.",
+  ]
+  expect printed_steps(text) == ["1. Stretch A: open M3."]
+  expect text.ends_with("""
+    PIPES FROM THE FLOOD
+    P1  M1 to M2  gravity  50 m  ruled out: M2 is level with the flood
+    P2  M2 to M3  gravity  50 m  stretch A
+    P3  M3 to M4  gravity  50 m  stretch A
+
+    """)
+
+  found = findings.diagnose(street(), sensors, samples.freshness)
+  expect write(street(), found, Map.of_pairs([("M5", "no answer")]), is_short: true)
+    == text.replace("12.000 m.\n", "12.000 m.\nINCOMPLETE: 1 sensor request failed.\n")
+}
+
+test "a report with nothing to leave out is the same when it's short" {
+  (visits, order): (Str, List<Text>) =
+    each(("M3=full M4=low", ["1. Stretch A: open M4, and work from there."]), ("M5=full", []))
+  text = shortened(street(), [], visits)
+  expect text == reported(street(), [], visits)
+  expect lines_under(text, "ORDER FOR OPENING MANHOLES") == order
+}
+
+test "a short report doesn't say what full means if only a later step asks" {
+  survey = samples.survey("F>A F>B B>C")
+  sensors = samples.sensors("A=9.1")
+  expect reported(survey, sensors).contains("\nFull means")
+  expect lines_under(shortened(survey, sensors), "ORDER FOR OPENING MANHOLES")
+    == ["1. Stretch A: open A, and work from there."]
+}
+
+test "a short report shows a failed map request as an unexplored branch" {
+  var survey = Survey.new("M1")
+  for id in ["M1", "M2", "M3"] { survey.add(street().manholes[id], street().outlets(id)) }
+  survey.add_failure("M4", "no answer")
+  text = shortened(survey, [])
+  expect text.contains("\nINCOMPLETE: 1 map request failed.\n")
+  expect starting_with(text, "Stretch") == ["Stretch A, possible: M1 to M4, 150 m along P1, P2, P3"]
+  expect printed_steps(text) == ["1. Stretch A: open M3."]
+  expect text.contains("\nUNEXPLORED BRANCHES\nM4, by P3: unexplored, as the map request failed")
+}
+
 // ## The rules, read back from the printed report
 
 // The words of each line under a title.

@@ -203,6 +203,13 @@ fn count_trusted(sensors: [Checked]) -> Map<Text, Int> {
   counts
 }
 
+// The routes' pipes without those of the other stretches, unless they join the first to the flood.
+pub fn Findings.pipes_for_first_stretch(self, survey: Survey) -> List<Pipe> {
+  first = @stretches.first() else return @pipes
+  needed = routes.with_ways_to(first.pipes, @pipes, survey.flooded)
+  @pipes.filter(pipe => needed.has(pipe) or @ruled_out.has(pipe))
+}
+
 fn unexplored_branches(survey: Survey, followed: Routes) -> List<Branch> {
   claim every id, _ in survey.failures {
     any branch in result { branch.manhole == id }

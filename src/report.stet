@@ -21,6 +21,7 @@ pub fn write(
   claim before openings.plan(_, _, visits) { visits == found.visits }
 
   steps = openings.plan(survey, found.stretches, found.visits)
+  pipes = if is_short { found.pipes_for_first_stretch(survey) } else { found.pipes }
   paragraph(summary(survey, found, unread))
     + section("WHAT THE CREW FOUND", visit_lines(survey, found))
     + section("WHERE TO LOOK", stretch_lines(survey, found, is_short) + lone_sensor_lines(found))
@@ -28,7 +29,7 @@ pub fn write(
     + section("PUMPS UPSTREAM", found.feeding_pumps.map(pipe => pump_line(pipe)))
     + section("UNEXPLORED BRANCHES", found.unexplored.map(branch => branch_line(survey, branch)))
     + section("WHERE THE MAP ENDS", found.dead_ends.map(id => dead_end_line(survey, id)))
-    + section("PIPES FROM THE FLOOD", pipe_lines(found))
+    + section("PIPES FROM THE FLOOD", pipe_lines(found, pipes))
     + section("SENSORS", if is_short { [] } else { sensor_lines(found) + unread_lines(unread) })
 }
 
@@ -253,7 +254,7 @@ fn dead_end_line(survey: Survey, id: Str) -> Text {
 
 // ## The evidence
 
-fn pipe_lines(found: Findings) -> List<Text> {
+fn pipe_lines(found: Findings, shown: [Pipe]) -> List<Text> {
   var verdicts = Map<Pipe, Text>()
   for pipe, witnesses in found.ruled_out {
     why = look_words(found, witnesses.nearest) else "{witnesses.nearest} is level with the flood"
@@ -264,7 +265,7 @@ fn pipe_lines(found: Findings) -> List<Text> {
     for pipe in stretch.pipes { verdicts[pipe] = "stretch {letter(number)}" }
   }
 
-  columns(found.pipes.map(pipe => pipe_row(pipe, verdicts[pipe])))
+  columns(shown.map(pipe => pipe_row(pipe, verdicts[pipe])))
 }
 
 fn pipe_row(pipe: Pipe, verdict: Str) -> List<Text> {

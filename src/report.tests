@@ -479,6 +479,11 @@ fn printed_steps(text: Str) -> List<Text> {
   lines_under(text, "ORDER FOR OPENING MANHOLES").filter(line => line.contains(". Stretch "))
 }
 
+const p1_and_p2: List<Text> = [
+  "P1  M1 to M2  gravity  50 m  stretch A",
+  "P2  M2 to M3  gravity  50 m  stretch A",
+]
+
 test "a short report says that one stretch isn't shown" {
   text = shortened(street_with_m3_at(11.56), [], "M3=low")
   expect lines_under(text, "WHAT THE CREW FOUND") == ["M3: low, but rules nothing out"]
@@ -489,6 +494,7 @@ test "a short report says that one stretch isn't shown" {
     "1 more stretch isn't shown, and the blockage may be in it.",
   ]
   expect printed_steps(text) == ["1. Stretch A: open M2."]
+  expect lines_under(text, "PIPES FROM THE FLOOD") == p1_and_p2
 }
 
 test "a short report counts the other stretches before it names a lone sensor" {
@@ -505,6 +511,7 @@ test "a short report counts the other stretches before it names a lone sensor" {
   ]
   expect printed_steps(text) == ["1. Stretch A: open M2."]
   expect rows_under(text, "WHERE THE MAP ENDS").map(row => row[0]) == ["X", "Y"]
+  expect lines_under(text, "PIPES FROM THE FLOOD") == p1_and_p2
 }
 
 test "a short report names the lone sensors and the failed requests, but lists no sensors" {
@@ -545,6 +552,28 @@ test "a short report doesn't say what full means if only a later step asks" {
   expect reported(survey, sensors).contains("\nFull means")
   expect lines_under(shortened(survey, sensors), "ORDER FOR OPENING MANHOLES")
     == ["1. Stretch A: open A, and work from there."]
+}
+
+test "a short report's columns fit the pipes that it lists" {
+  text = shortened(samples.survey("F>A F>Faraway"), samples.sensors("A=9.1"))
+  expect lines_under(text, "PIPES FROM THE FLOOD") == ["FA  F to A  gravity  50 m  stretch A"]
+}
+
+test "a short report keeps the other stretches' pipes that join Stretch A to the flood" {
+  text = shortened(samples.survey("F>A F>X A>B B>C"), samples.sensors("B=11 C=9.1"))
+  expect text.contains("\n2 more stretches aren't shown")
+  expect lines_under(text, "PIPES FROM THE FLOOD") == [
+    "FA  F to A  gravity  50 m  stretch B",
+    "AB  A to B  gravity  50 m  stretch B",
+    "BC  B to C  gravity  50 m  stretch A",
+  ]
+}
+
+test "a short report keeps one way through a fork, and every pipe that's ruled out" {
+  text =
+    shortened(samples.survey("F>A F>B A>J B>J J>K K>L J>X"), samples.sensors("K=12 X=12 L=9.1"))
+  expect rows_under(text, "PIPES FROM THE FLOOD").map(row => row[0])
+    == ["FA", "AJ", "JK", "JX", "KL"]
 }
 
 test "a short report shows a failed map request as an unexplored branch" {

@@ -76,6 +76,18 @@ fn Routes.extend(edit self, survey: Survey, id: Str) {
   }
 }
 
+// The `wanted` pipes, and those on the shortest way to each from the flood. `pipes` are the
+// routes', nearest first.
+pub fn with_ways_to(wanted: [Pipe], pipes: [Pipe], flooded: Str) -> Set<Pipe> {
+  inlets = pipes.filter(pipe => not pipe.is_pumped).group_by(pipe => pipe.to)
+  var kept = Set.of(wanted)
+  for pipe in reverse pipes {
+    if kept.has(pipe) and pipe.from != flooded { kept.add(inlets[pipe.from][0]) }
+  }
+
+  kept
+}
+
 // The two nearest of the manholes that each rule a pipe out.
 pub data Witnesses { nearest: Text, second: Text? = none }
 

@@ -14,6 +14,22 @@ test followed {
   "F>A A>B B>F", ""              => "FA AB BF"
 }
 
+fn joined(sketch: Str, wanted: Str) -> Text {
+  pipes = follow(samples.survey(sketch), Map()).pipes
+  kept = with_ways_to([samples.pipe(wanted)], pipes, "F")
+  names(pipes.filter(pipe => kept.has(pipe)))
+}
+
+test joined {
+  "F>A F>B A>C", "F>A"             => "FA"
+  "F>A F>B A>C C>D D>E", "C>D"     => "FA AC CD"
+  "F>A A>B B>J F>C C>J J>K", "J>K" => "FC CJ JK"
+  "F>A F>B A>J B>J J>K", "J>K"     => "FA AJ JK"
+  "F^J F>A A>J J^K", "J^K"         => "FA AJ JK"
+  "F>A A>B B>A B>F", "B>A"         => "FA AB BA"
+  "F>A A>F F>B", "F>B"             => "FB"
+}
+
 fn passed(pipes: Str, heights: Str) -> Text {
   survey = samples.survey(pipes)
   water = samples.measured(survey, heights)

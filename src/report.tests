@@ -2,6 +2,7 @@ import ./floods
 import ./readings { Sensor }
 import ./samples
 import ./sewer { Height, Manhole }
+import ./tangles { Tangle }
 
 fn written(survey: Survey, heights: Str = "") -> Text {
   write(survey, findings.diagnose(survey, samples.sensors(heights), samples.freshness), Map())
@@ -705,4 +706,91 @@ test "the printed steps repeat no look, and open no manhole that the crew couldn
       expect flood.survey.is_accessible(id) and not visits.no_access.has(id)
     }
   }
+}
+
+// ## The short report, checked against the full one's words
+
+// Cuts a full report down as the ticket says, but leaves its pipes as they are.
+fn cut_down(full: Str) -> Text {
+  others = starting_with(full, "Stretch ").size - 1
+  order = lines_under(full, "ORDER FOR OPENING MANHOLES")
+  first_asks = order.size > 4 and order[3].starts_with("1. ") and order[4].starts_with("   If it's")
+  var kept = List<Text>(), is_past_first = false
+  for block in full.trim_end().split_text("\n\n") {
+    title = block.lines()[0]
+    if title == "SENSORS" { continue }
+
+    for line in block.lines() {
+      if line.starts_with("Stretch B,") {
+        is_past_first = true
+        kept.push(match others {
+          1 => "1 more stretch isn't shown, and the blockage may be in it."
+          else => "{others} more stretches aren't shown, and the blockage may be in one of them."
+        })
+      }
+
+      stays = line == title or match title {
+        "WHERE TO LOOK" => not is_past_first or line.starts_with("Only sensor")
+        "ORDER FOR OPENING MANHOLES" =>
+          line.starts_with("1. ") or (first_asks and order[..3].has(line))
+        else => true
+      }
+
+      if stays { kept.push(line) }
+    }
+
+    kept.push("")
+  }
+
+  kept.join("\n")
+}
+
+fn is_in_stretch_a(row: [Text]) -> Bool { row[7..] is ["stretch", "A"] }
+
+// Whether the flood gets to each of Stretch A's pipes by these rows, without a pump.
+fn join_stretch_a(rows: [List<Text>], flooded: Str) -> Bool {
+  var reached: List<Text> = [flooded]
+  for row in rows {
+    if reached.has(row[1]) and row[4] == "gravity" { reached.push(row[3]) }
+  }
+
+  rows.all(row => not is_in_stretch_a(row) or reached.has(row[1]))
+}
+
+fn check_short_report(survey: Survey, found: Findings) {
+  full = write(survey, found, Map())
+  short = write(survey, found, Map(), is_short: true)
+  title = "\nPIPES FROM THE FLOOD\n"
+  expect short.cut_text(title).0 == cut_down(full).cut_text(title).0
+
+  (all_rows, rows) =
+    (rows_under(full, "PIPES FROM THE FLOOD"), rows_under(short, "PIPES FROM THE FLOOD"))
+  expect rows == all_rows.filter(row => rows.has(row) or row[7] == "ruled" or is_in_stretch_a(row))
+  expect join_stretch_a(rows, survey.flooded)
+  for row in rows {
+    if row[7] == "ruled" or is_in_stretch_a(row) { continue }
+    expect not join_stretch_a(rows.filter(other => other != row), survey.flooded)
+  }
+
+  expect not short.contains("\nSENSORS\n")
+}
+
+test "a flood's short report is its full one cut down, with Stretch A still joined to the flood" (
+  seed: u64,
+  crew_seed: u64?,
+) {
+  flood = floods.generate(seed, each(floods.Layout.all))
+  visits = crew_seed.map(drawn => flood.visit(drawn)) else samples.visits("")
+  sensors = flood.honest + flood.broken
+  check_short_report(
+    flood.survey,
+    findings.diagnose(flood.survey, sensors, samples.freshness, visits),
+  )
+}
+
+test "a tangled map's short report is its full one cut down, even if a pump is disputed" (
+  tangle: Tangle,
+) {
+  survey = each(tangle.survey(), tangle.dispute(0, false).survey)
+  check_short_report(survey, findings.diagnose(survey, tangle.sensors(), samples.freshness))
 }

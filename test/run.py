@@ -34,6 +34,13 @@ def test_second_run():
     assert "1. Stretch A: open MH7 (Rope Walk at Dock Road), and work from there.\n" in text, text
 
 
+def test_short_report():
+    text = report(quayside(), 1, "12 Quay Street", "--short")
+    assert "1 more stretch isn't shown, and the blockage may be in it.\n" in text, text
+    assert "1. Stretch A: open MH5 (Rope Walk, north end).\n\n" in text, text
+    assert "MH21, by P21: unexplored" in text and "SENSORS" not in text, text
+
+
 class CountingTown(Town):
     """Answers slowly, and counts how many requests it has at once."""
 
@@ -76,6 +83,12 @@ def test_city(size=5000):
     assert f"Stretch A, likely: T{blocked} to T{blocked + 1}, 50 m along P{blocked}\n" in text
     assert text.count(", likely:") == 1
 
+    # Each pipe of the trunk is a stretch, and those above Stretch A join it to the flood.
+    text = report(town, 0, *options, "--short")
+    assert f"Stretch A, likely: T{blocked} to T{blocked + 1}, 50 m along P{blocked}\n" in text
+    assert f"\n{size - 2} more stretches aren't shown" in text
+    assert text.count("  gravity  ") == blocked + 1
+
     looks = [f"--full=T{n}" if n <= blocked else f"--low=T{n}" for n in range(size)]
     text = report(town, 0, *options, *looks, *(f"--no-access=S{n}" for n in range(size)))
     assert f"Stretch A, likely: T{blocked} to T{blocked + 1}, 50 m along P{blocked}\n" in text
@@ -84,5 +97,6 @@ def test_city(size=5000):
 
 test_demo()
 test_second_run()
+test_short_report()
 test_a_few_requests_at_a_time()
 test_city()

@@ -76,16 +76,57 @@ fn Routes.extend(edit self, survey: Survey, id: Str) {
   }
 }
 
+// Each pipe that's kept starts at the flooded manhole, or where an earlier one that's kept ends,
+// which is a gravity pipe.
+pub spec fn kept_lead_from(kept: Set<Pipe>, pipes: [Pipe], flooded: Str) -> Bool {
+  every i in 0..pipes.size {
+    not kept.has(pipes[i]) or pipes[i].from == flooded or any j in 0..i {
+      kept.has(pipes[j]) and not pipes[j].is_pumped and pipes[j].to == pipes[i].from
+    }
+  }
+}
+
 // The `wanted` pipes, and those on the shortest way to each from the flood. `pipes` are the
 // routes', nearest first.
 pub fn with_ways_to(wanted: [Pipe], pipes: [Pipe], flooded: Str) -> Set<Pipe> {
-  inlets = pipes.filter(pipe => not pipe.is_pumped).group_by(pipe => pipe.to)
+  claim every pipe in wanted { result.has(pipe) }
+  claim if lead_from(pipes, flooded) { kept_lead_from(result, pipes, flooded) }
+
+  inlets = first_inlets(pipes)
   var kept = Set.of(wanted)
-  for pipe in reverse pipes {
-    if kept.has(pipe) and pipe.from != flooded { kept.add(inlets[pipe.from][0]) }
+  for at, pipe in reverse pipes {
+    // Each pipe that's kept has its way in kept too, or is still to come.
+    invariant if lead_from(pipes, flooded) {
+      every other in pipes {
+        not kept.has(other)
+          or other.from == flooded
+          or (inlets.get(other.from) is some(inlet) and kept.has(pipes[inlet]))
+          or pipes[..at].has(other)
+      }
+    }
+
+    if kept.has(pipe) and pipe.from != flooded { kept.add(pipes[inlets[pipe.from]]) }
   }
 
   kept
+}
+
+// Maps each manhole to the position of the first gravity pipe that runs into it.
+fn first_inlets(pipes: [Pipe]) -> Map<Text, Int> {
+  claim every id, at in result {
+    0 <= at < pipes.size and not pipes[at].is_pumped and pipes[at].to == id
+  }
+
+  claim every at, pipe in pipes {
+    pipe.is_pumped or (result.get(pipe.to) is some(first) and first <= at)
+  }
+
+  var inlets = Map<Text, Int>()
+  for at, pipe in pipes {
+    if not pipe.is_pumped and not inlets.has(pipe.to) { inlets[pipe.to] = at }
+  }
+
+  inlets
 }
 
 // The two nearest of the manholes that each rule a pipe out.

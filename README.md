@@ -95,6 +95,20 @@ This is part of the second report:
   upstream of a full one, and those that are level with the flood downstream of a low one.
 - **No access** keeps a manhole out of the steps. Its sensors and any look still count.
 
+## A short report for a phone
+
+`--short` works with every other option, and changes no request and no exit code.
+
+    python3 demo/servers.py out/which-manhole 12 Quay Street --short
+
+- **Only Stretch A is shown.** The others are still suspected, and a line counts them, such as
+  `1 more stretch isn't shown, and the blockage may be in it.`
+- **Only step 1 is shown,** without its `If it's` lines. Do it, and run the command again with what you
+  found. The lines on what full means are only printed if that step asks for a look.
+- **The other stretches' pipes aren't listed,** unless they're needed to join Stretch A to the flood. In
+  the demo, Stretch A lies below Stretch B, so P2 stays.
+- **SENSORS is left out.** The `Only sensor` and `INCOMPLETE` lines stay, as does everything else.
+
 ## What's proved
 
 These hold whatever the servers answer. Each proof stops at the findings and the plan that the report
@@ -133,7 +147,9 @@ is written from, so the printed words are only tested.
   and so are which pipes count as gravity here, free flow under a flood of unknown height, and that
   those sensors discredit no others.
 - **Every stretch is connected to the flood.** Each of its pipes is a known one, is listed, and is joined
-  to the flooded manhole by listed pipes, with no pump between.
+  to the flooded manhole by listed pipes, with no pump between. In a short report's list of pipes, that
+  holds for Stretch A, and every pipe that's ruled out is still there (src/findings.stet). That it has no
+  more of the other stretches' pipes than it needs is only tested.
 - **A map request that fails is an unexplored branch, and never a dead end** (src/main.stet). A request
   only succeeds with status 200 and an answer about the manhole that was asked for. A dead end is always
   a manhole that was fetched and has no known outlet, and a route that stops at one that wasn't fetched
@@ -164,6 +180,8 @@ pipe is never dropped, whether by a sensor or by a true look.
 - Small tangled maps compare the routes, what's ruled out and the sensors' conflicts with slow models,
   also where a request failed or a pipe's ends disagree about a pump. Other models say which looks are
   used, and which sensors give way to them.
+- The short reports of those floods and maps are compared with their full ones: they have to give the
+  same Stretch A and the same first step, and to count the stretches that they leave out.
 - Addresses are drawn from parts that resemble each other, and spelled tidily or not.
 - The whole command is run against servers that fail, stall or garble, and the built one on 10,000
   manholes. A sewer that size with a fork at every manhole and no sensors takes far longer, as ranking

@@ -111,58 +111,68 @@ This is part of the second report:
 
 ## What's proved
 
-These hold whatever the servers answer. Each proof stops at the findings and the plan that the report
-is written from, so the printed words are only tested.
+These hold whatever the servers answer. Three things are only tested in all of them:
+
+- The printed words. Each proof stops at the findings and the plan that the report is written from. So
+  it's only tested that a short report prints the same Stretch A and first step as the full one.
+- Gathering the facts: which manholes are asked for, their heights and their pipes' sizes, the clock,
+  and that each sensor is kept, with the right manhole, time, value and unit.
+- That a pipe is ruled out whenever it could be. The proofs only limit when it may be.
+
+The rules:
 
 - **The address that's chosen is the one typed,** or only adds to it after a comma, once case and extra
   spaces are taken out of both (src/main.stet). Taking them out is only tested, and so are that a good
   match is accepted, which of several wins, and that the report is for its manhole.
 - **No pipe is lost.** Each pipe in a map answer that could be read is kept, with its id, its ends and
-  its kind (src/map_server.stet, src/walk.stet, src/sewer.stet). Which manholes are asked for is only
-  tested, and so is reading their heights and their pipes' sizes.
+  its kind (src/map_server.stet, src/walk.stet, src/sewer.stet).
 - **Only a trusted sensor or a look rules a pipe out.** Every known pipe downstream of the flood, as far
   as the first pump, is in a suggested stretch, with two exceptions (src/findings.stet). Each goes by a
   look, or by the highest trusted reading in a manhole, converted to a height by its cover or channel.
-  - The flood could only reach the pipe through normal flow. That's water under the top of every outlet
-    (every inlet, if there's no outlet) or under a wet well's high-water mark, and over 0.15 m below the
-    flood, or else a firm low. If the flood's height is unknown, nothing is ruled out this way.
-  - A manhole that the flood reaches has water within 0.15 m of the flood. It's at least 0.6 m deep,
-    and at least 0.15 m too high for free flow, if the map says how high that is. Or the crew found that
-    manhole full. Neither ever rules out a pump, or one of two parallel gravity pipes. That every way to
-    that manhole takes the pipe, even one that a failed request hid, is only tested.
-- **A stale or faulty sensor is never trusted:** one that's marked faulty, or whose reading is too old,
+  - The flood could only reach the pipe through normal flow or a firm low. Normal flow is free flow
+    that's over 0.15 m below the flood. Free flow is under the top of every outlet (every inlet, if
+    there's no outlet), or under a wet well's high-water mark. If the flood's height is unknown, nothing
+    is ruled out this way.
+  - The flood has got past the pipe, to a manhole that was found full or is level with the flood. Level
+    water is within 0.15 m of the flood, at least 0.6 m deep, and at least 0.15 m too high for free flow,
+    if the map says how high that is. This never rules out a pump, or one of two parallel gravity pipes.
+    It's proved that the flood reaches such a manhole. It's only tested that the manhole is downstream
+    of the pipe, and that there's no way round, even one that a failed request hid.
+- **A sensor that's stale or plainly faulty is never trusted** (src/readings.stet,
+  src/sensor_server.stet). That's one whose status isn't `ok`, or whose reading is older than `--max-age`,
   is dated over two minutes ahead, is a negative depth or drop, or is over 0.15 m outside its manhole.
-  Too old means older than `--max-age`, and a sensor only counts as working if its status is `ok`.
-  Reading its time and value, reading the clock, and catching sensors that conflict are only tested.
-- **No sensor is trusted across a pump:** one that's joined to the flood only through pipes that either
+  Catching sensors that conflict is only tested. One that's stuck at a believable level may pass.
+- **No sensor is trusted if it's only joined to the flood across a pump,** which is any pipe that either
   end calls pumped (src/cross_check.stet). That the other sensors aren't compared across such a pipe is
   only tested, and so is a pipe whose ends also disagree on which way it runs.
-- **The sensors that rule pipes out alone are all found,** and no others (src/findings.stet). Each is
-  the only trusted one in a manhole where normal flow ends a listed route, or whose level water rules
-  out a pipe that has no second witness. A second witness is always another manhole that's level with
-  the flood or was found full. Which pipes have one is only tested.
-- **No sensor outweighs a look that's used** (src/findings.stet). Its manhole's water is what the crew
-  found, and no sensor there is trusted. Nor is one with normal flow that drains to a full manhole, or
-  one that's level with the flood where a low manhole drains to. Which looks are used is only tested,
-  and so are which pipes count as gravity here, free flow under a flood of unknown height, and that
-  those sensors discredit no others.
-- **Every stretch is connected to the flood.** Each of its pipes is a known one, is listed, and is joined
-  to the flooded manhole by listed pipes, with no pump between. In a short report's list of pipes, that
-  holds for Stretch A, and every pipe that's ruled out is still there (src/findings.stet). That it has no
-  more of the other stretches' pipes than it needs is only tested.
+- **A sensor that rules pipes out alone is picked for an `Only sensor` line, in just two cases**
+  (src/findings.stet). In both, it's the only trusted one in its manhole. Either its normal flow ends a
+  listed route, or its level water rules out a pipe that has no second witness. A second witness is
+  always another manhole that's level with the flood or was found full. Which pipes have one is only
+  tested. A sensor that only closes a way round isn't picked (see [Limits](#limits)).
+- **No sensor outweighs a look that's used** (src/findings.stet). That manhole's water is what the crew
+  found, and no sensor there is trusted. Nor is one that shows normal flow upstream of a full manhole,
+  or one that's level with the flood downstream of a low one. These parts are only tested: which looks
+  are used, where a pump ends a look's reach, what a full look sets aside if the flood's height is
+  unknown, and that a sensor that's set aside discredits no other.
+- **Every stretch is connected to the flood** (src/findings.stet). Each of its pipes is a known one, is
+  listed, and is joined to the flooded manhole by pipes that are listed as gravity. A short report's
+  list does the same for Stretch A, and keeps every pipe that the full list marks `ruled out`. That it
+  has no more of the other stretches' pipes than it needs is only tested.
 - **A map request that fails is an unexplored branch, and never a dead end** (src/main.stet). A request
   only succeeds with status 200 and an answer about the manhole that was asked for. A dead end is always
   a manhole that was fetched and has no known outlet, and a route that stops at one that wasn't fetched
   is marked as unexplored.
 - **Every manhole to be opened is marked accessible,** and an answer only marks it so by saying
-  `accessible` (src/openings.stet, src/walk.stet, src/map_server.stet).
+  `accessible` (src/openings.stet, src/walk.stet, src/map_server.stet). Checking a pump doesn't count as
+  opening its wet well.
 - **No step asks about a manhole given as `--full` or `--low`,** used or not, and none opens one given
   as `--no-access` (src/main.stet, src/report.stet, src/openings.stet).
-- **The steps agree with the water.** Every stretch has a step. Where its first is a look, following the
-  steps always comes to an end. The crew is then sent upstream only if the top manhole is low, and
-  downstream only if the bottom one is full. Otherwise it's given two of the stretch's manholes: one
-  that's full or the top, and one that's low or the bottom. That they're as close together as buried
-  manholes allow is only tested.
+- **The full report's steps agree with the water.** Every stretch has a step. Where its first is a look,
+  following the steps always comes to an end. The crew is then sent upstream only if the top manhole is
+  low, and downstream only if the bottom one is full. Otherwise it's given two of the stretch's
+  manholes: one that's full or the top, and one that's low or the bottom. That they're in that order,
+  and as close together as buried manholes allow, is only tested.
 
 ## What's only tested
 

@@ -58,3 +58,66 @@ These follow the ticket, README.md or NOTES.md, so they aren't counted as bugs. 
    if M3 calls P2 pumped. The report says so, but sends the crew back upstream to M2.
 7. **A short report can still be long,** as in NOTES.md's open question. On a street of 31, with 11.0 m
    in M29 and normal flow in M31, it has 47 lines, of which 28 are Stretch B's pipes.
+
+## 2027-01-08, at c0a4eb3 (a second look, at the same code)
+
+Four bugs were seen. None drops the blocked pipe without warning, or breaks SPEC.md's three rules. The
+inputs use the street above, with each channel 0.2 m under the last, and readings are above the datum.
+
+### What was tried
+All of it used the built program, against stand-in servers.
+
+- 3,000 random forked maps, half with pipes that one end omits, reverses or calls pumped. Each was run
+  again with its pipes and sensors in another order, and without each unnamed sensor in turn. None
+  panicked, hid a failed request or asked twice. The order never changed which pipes are suspected.
+- URLs with a path, a query, a password or the wrong scheme. No key or password was printed.
+- JSON with repeated keys, a byte-order mark, deep or 5 MB extra fields, and garbled sensors beside a
+  good one. Chunked, unsized and 103 answers, dropped connections, rate limits and a full disk.
+- 100,000 address matches, heights below the datum, and grids of 961 and 4,900 manholes (2 s and 16 s).
+
+### Bugs
+1. **The walk stops well short of `--reach`, and blames `--reach`,** if one end has a pipe backwards.
+   - Input: a street of 8, with 12.0 m in M6 and 8.85 m in M7. M3's answer gives P3 as M4 to M3, and
+     M4's has it right.
+   - Right answer: follow P4 onward, as it does for P3, and read both sensors. README.md says that it
+     goes 30 pipes downstream, and NOTES.md allows for ends that disagree. With P3 right at both ends,
+     Stretch A is M6 to M7, likely.
+   - Seen: M5, four pipes down, is never asked for, and is `unexplored, as the walk stopped here (see
+     --reach)`. Stretch A is M1 to M3, and it's exit 0. `--reach 1000 --branch-reach 1000` gets no
+     further, and `--full M6` is `not used: not fetched from the map`.
+   - A correct map can do it too. Add M2 to Y to M5, and M4 to an outfall Z, and fail M3's request. M4 is
+     fetched and its pipe to Z is listed, but Z gets the same line.
+2. **Pipes above a full manhole can rank as likely, by the order in which the map lists pipes.**
+   - Input: the street, with a twin T beside P1, and a pipe Q from M2 to an outfall X, whose channel is
+     at 9.8 m. X reads 9.85 m and M5 9.25 m. Give `--full M3`, or have M3 read 12.0 m. M2 lists Q first.
+   - Right answer: P1 and T are unlikely, as NOTES.md says of a stretch "above water that's level with
+     the flood". The flood has plainly got past M2, and the same report rules out P2.
+   - Seen: P1 and T are Stretches A and B, both likely, and M3 to M5 is last. If M2 lists Q last, they're
+     unlikely and come last. So `--short` shows another Stretch A for the same sewer and the same water.
+3. **Only the refused request waits for `Retry-After`,** even a short one, unlike the last review's bug.
+   - Input: a street of 12, each with one manhole up a side branch, S1 to S12. The map answers the first
+     request for S1 with 429 and `Retry-After: 5`.
+   - Right answer: no new request for 5 s, since NOTES.md says that "the whole walk waits".
+   - Seen: the other 11 are all sent at once. This loses answers where the server limits its rate. If the
+     sensors' allows one request a second and says `Retry-After: 1`, 8 of a plain street's 12 fail, and
+     it gives up after 3 s of its 30. A map like that lost 3 of 5 side branches. Both say INCOMPLETE.
+4. **One sensor can rule pipes out with no `Only sensor` line, if it shares its manhole.** This is minor,
+   as the two readings have to be within 0.15 m.
+   - Input: the street, with two sensors in M4. Sensor a reads 11.9 m, and b 11.76 m.
+   - Right answer: name a, by rule 8 in NOTES.md. Without a, b is only `backed up`, and rules nothing out.
+   - Seen: P1 to P3 are ruled out, with no such line. SENSORS has b as `11.760 m, backed up level with the
+     flood`, though that's 0.24 m under it, so it seems to bear a out.
+
+### For the owner to decide
+1. **A pipe that one end has backwards makes true looks clash.** M4 gives P3 as M4 to M3, and P3 is
+   blocked. With `--full M3 --low M4`, M3 isn't used, as "there may be a second blockage". The crew is sent
+   back to M2, and M4 is called a fork upstream. No line says that the map disagrees with itself.
+2. **Three requests that hang use up the whole default time limit.** On a street of 8, give M1 to M3 an
+   overflow each, to outfalls whose requests hang. Each holds up the street for 10 s, so M5 is never
+   asked for, though the map answers for the street at once. It's shown as a failed request.
+3. **A wet well that's just over its mark outranks the whole street.** M5 is a wet well with its mark at
+   9.3 m, and reads 9.46 m, 2.5 m under the flood. The pump is likely, the street only possible, and a
+   short report's only step is to check the pump. No option says that it's running.
+4. **One bad field loses the whole answer.** A match for 112 Quay Street with a null `manhole` ends a
+   search for 12 Quay Street with exit 3, though its own match is good. One pipe with a null `length_m`,
+   or a `diameter_mm` of -1, makes its manhole a failed request, and the walk stops there.

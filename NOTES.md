@@ -1,11 +1,5 @@
 # Notes
 
-## Open question
-Should `--short` leave out another stretch's pipes even where the flood only gets to Stretch A through
-them? Take pipes F to A, A to B and B to C, with the flood at F, B backed up but well under the flood,
-and normal flow in C. Stretch A is B to C, and Stretch B is F to B. The ticket would list only B to C,
-which breaks rule 2, from SPEC.md. So today the other two pipes stay, marked `stretch B`.
-
 ## Rules that must always hold
 1. A stale or faulty sensor never rules out a pipe. One that's stuck at a believable level, with nothing
    to contradict it, can't be told from a good one, and comes under rule 8.

@@ -122,9 +122,9 @@ fn gauge(id: Str, at: Str, water: Height, age: Duration = 0s) -> Sensor {
   Sensor { ..samples.sensor(at, water, age), id }
 }
 
-fn street() -> Survey {
+fn street(listed_first: [Pipe] = []) -> Survey {
   var survey = Survey.new("M1")
-  survey.add(chamber("M1", 12, 10), [])
+  survey.add(chamber("M1", 12, 10), listed_first)
   survey.add(chamber("M2", 12.5, 9.8), [named("P1", "M1>M2")])
   survey.add(chamber("M3", 12.5, 9.6), [named("P2", "M2>M3")])
   survey.add(chamber("M4", 12.5, 9.4), [named("P3", "M3>M4")])
@@ -439,6 +439,28 @@ test "a look beyond what may be a pump isn't used, and isn't asked for again" {
   expect lines_under(text, "WHAT THE CREW FOUND")
     == ["X: full, not used: not below the flood by gravity"]
   expect not text.contains("ruled out") and not text.contains("open X.")
+}
+
+// Q runs from M2 to the outfall X.
+fn street_with_overflow(is_listed_first: Bool = false) -> Survey {
+  overflow = named("Q", "M2>X")
+  var survey = if is_listed_first { street([overflow]) } else { street() }
+  survey.add(Manhole { ..chamber("X", 12.5, 9.8), is_outfall: true }, [overflow])
+  survey
+}
+
+test "twin pipes above a full manhole are unlikely, however near an overflow's normal flow is" {
+  var survey = street_with_overflow(is_listed_first: each(true, false))
+  survey.add(survey.manholes["M1"], [named("T", "M1>M2")])
+  (full, rest) = each(("M3", "100 m along P3, P4"), ("M4", "50 m along P4"))
+  text = reported(survey, [gauge("x", "X", 9.85), gauge("b", "M5", 9.25)], "{full}=full")
+  expect starting_with(text, "Stretch") == [
+    "Stretch A, likely: M2 to X, 50 m along Q",
+    "Stretch B, likely: {full} to M5, {rest}",
+    "Stretch C, unlikely: M1 to M2, 50 m along P1",
+    "Stretch D, unlikely: M1 to M2, 50 m along T",
+  ]
+  expect starting_with(text, "   Below:")[2..] == List.filled(2, "   Below: {full} was found full.")
 }
 
 // ## The short report

@@ -1,6 +1,7 @@
 import ./routes
 import ./samples { names }
 import ./sewer { Manhole }
+import ./tangles { Spot, Tangle }
 
 // Ranks all of the routes' pipes, with none ruled out.
 fn ranked(pipes: Str, heights: Str) -> Text {
@@ -67,4 +68,60 @@ test "a side branch isn't compared with water that's backed up beyond what may b
   survey.add(Manhole { ..samples.manhole("S"), invert: 11 }, [])
   levels = samples.measured(survey, "X=10.5 S=11.1")
   expect signs.find(survey, levels, routes.follow(survey, levels))["J"].sign == :normal
+}
+
+// ## A slow model of the ranks, which tries every way up and down
+
+// The first sign on each way that goes on from this one, and how many pipes lead to it.
+fn first_signs(way: [Text], pipes: [Pipe], clues: Signs) -> List<(Int, Clue)> {
+  id = way[way.size - 1]
+  if clues.get(id) is some(clue) { return [(way.size - 1, copy clue)] }
+
+  pipes
+    .filter(pipe => pipe.from == id and not pipe.is_pumped and not way.has(pipe.to))
+    .flat_map(pipe => first_signs(way + [copy pipe.to], pipes, clues))
+}
+
+fn closest(found: [(Int, Clue)]) -> List<Clue> {
+  found.filter(each => found.all(other => each.0 <= other.0)).map(each => each.1)
+}
+
+test "a stretch is unlikely above any level water, and else has the best of its nearest signs" (
+  tangle: Tangle,
+  seen: [Sign?; 4],
+) {
+  var clues: Signs = Map.of_pairs([("F", Clue { manhole: "F", sign: :overflowing })])
+  for at, spot in Spot.all[1..] {
+    if seen[at] is some(sign) and sign is not :overflowing {
+      clues[spot.id()] = Clue { manhole: spot.id(), sign }
+    }
+  }
+
+  // A forks and D joins, so that signs are often equally near.
+  diamond: List<(Spot, Spot)> = [(:a, :b), (:a, :c), (:b, :d), (:c, :d)]
+  survey = tangle.with_links(diamond[..each(0, 2, 4)]).survey()
+  pipes = routes.follow(survey, Map()).pipes
+  for stretch in rank(survey, pipes, pipes, clues) {
+    ids = stretch.manholes()
+    uphill = pipes.map(pipe => Pipe { ..pipe, from: pipe.to, to: pipe.from })
+    above = closest(first_signs(ids[..1], uphill, clues))
+    is_below_normal = above.all(clue => clue.sign is :normal)
+    expect above.has(stretch.above) and (stretch.above.sign is :normal) == is_below_normal
+    if stretch.is_pump() {
+      expect (stretch.likelihood is :unlikely) == is_below_normal
+      continue
+    }
+
+    firsts = first_signs(ids.last_items(1), pipes, clues)
+    level = firsts.filter(((_, clue)) => clue.sign is :at_flood_height | :overflowing)
+    below = closest(if level.is_empty() { firsts } else { level })
+    expect if stretch.below is some(clue) { below.has(clue) } else { below.is_empty() }
+    if is_below_normal or not level.is_empty() {
+      expect stretch.likelihood == :unlikely
+    } else if below.any(clue => clue.sign is :normal) {
+      expect stretch.likelihood == :likely and stretch.below?.sign == :normal
+    } else {
+      expect stretch.likelihood == :possible
+    }
+  }
 }

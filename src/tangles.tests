@@ -23,6 +23,11 @@ pub data Tangle { links: List<Link>, gauges: List<(Spot, Depth)> }
 
 pub fn Spot.id(self) -> Text { @name.upper_ascii() }
 
+// Puts gravity pipes between these manholes before the others.
+pub fn Tangle.with_links(self, ends: [(Spot, Spot)]) -> Tangle {
+  Tangle { ..self, links: ends.map(((from, to)) => Link { from, to, is_pumped: false }) + @links }
+}
+
 // Each has its own id, so a link that's repeated is a parallel pipe.
 pub fn Tangle.pipes(self) -> List<Pipe> {
   var pipes: List<Pipe> = [samples.pipe("F>A")]

@@ -1,6 +1,12 @@
+import random
+import ./crew { Visits }
 import ./findings
 import ./floods { Layout }
+import ./readings { Sensor }
 import ./samples
+import ./sewer { Length }
+import ./stretches { Likelihood }
+import ./tangles { Tangle }
 
 // The manholes that were fetched, and then those that failed. Requests for X always fail.
 fn walked(sketch: Str, downstream: Size, up_branches: Size) -> Text {
@@ -33,4 +39,58 @@ test "however far it walks, the blocked pipe is never dropped" (seed: u64) {
 
   sensors = (flood.honest + flood.broken).filter(sensor => survey.manholes.has(sensor.manhole))
   expect flood.is_covered_by(findings.diagnose(survey, sensors, samples.freshness))
+}
+
+// ## The order in which the map lists pipes
+
+// What the map answers for each manhole. A request for any other fails.
+type Answers = Map<Text, Fetched>
+
+fn answers_of(map: Survey) -> Answers {
+  Map.of(map.manholes.values(), manhole => {
+    (copy manhole.id, (copy manhole, map.inlets(manhole.id) + map.outlets(manhole.id)))
+  })
+}
+
+fn surveyed(flooded: Str, answers: Answers, reach: Reach) -> Survey {
+  explore(flooded, reach, id => answers.get(id) else fail RequestFailed { reason: "no answer" })
+}
+
+// Each stretch's likelihood, by its pipes.
+fn ranks(survey: Survey, sensors: [Sensor], visits: Visits) -> Map<List<Text>, Likelihood> {
+  read = sensors.filter(sensor => survey.manholes.has(sensor.manhole))
+  found = findings.diagnose(survey, read, samples.freshness, visits)
+  Map.of(found.stretches, stretch => (stretch.pipes.map(pipe => pipe.id), stretch.likelihood))
+}
+
+fn check_any_order(flooded: Str, take answers: Answers, sensors: [Sensor], visits: Visits) {
+  reach = Reach { downstream: 30, up_branches: 3 }
+  as_listed = ranks(surveyed(flooded, answers, reach), sensors, visits)
+  for _, edit fetched in answers { fetched.1.reverse() }
+  expect ranks(surveyed(flooded, answers, reach), sensors, visits) == as_listed
+
+  var rng = random.new(1)
+  for _, edit fetched in answers { rng.shuffle(edit fetched.1) }
+  expect ranks(surveyed(flooded, answers, reach), sensors, visits) == as_listed
+}
+
+test "the order of pipes changes no likelihood in a forked sewer" (seed: u64, crew_seed: u64?) {
+  flood = floods.generate(seed, :forked)
+  visits = crew_seed.map(drawn => flood.visit(drawn)) else Visits {}
+  check_any_order(flood.survey.flooded, answers_of(flood.survey), flood.honest, visits)
+}
+
+test "the order of pipes changes no likelihood where side branches disagree" (tangle: Tangle) {
+  // B and C both drain to A. Their water is nearly level, but C lies so high that it flows freely.
+  links = Tangle { ..tangle, links: tangle.links.first_items(each(0, 2)) }
+  var answers = answers_of(links.with_links([(:b, :a), (:c, :a), (:a, :d)]).survey())
+  answers["C"].0.invert = 11.7
+  check_any_order("F", answers, samples.sensors("B=11.9 C=11.8"), Visits {})
+}
+
+test "the order of pipes changes no likelihood where two ends disagree on a size" (tangle: Tangle) {
+  var answers = answers_of(tangle.with_links([(:f, :b), (:a, :b)]).survey())
+  diameter: Length? = each(1.2, none)
+  for edit pipe in answers[each("A", "B")].1 { pipe.diameter = diameter }
+  check_any_order("F", answers, samples.sensors(each("A=9.1", "A=9.8")), Visits {})
 }

@@ -23,6 +23,7 @@
 12. The short report gives the same Stretch A, and the same thing to do first, as the full one.
 13. The short report always says how many stretches it doesn't show, if there are any.
 14. `--short` changes no request and no exit code, and no report that's made without it.
+15. The order in which the map lists pipes never changes how likely a stretch is.
 
 ## Other rules
 - An address's extra spaces are those at its ends or before a comma, and all but one in a run. The map
@@ -57,9 +58,11 @@
   failed for a manhole that the flood could fill, all such unfetched manholes count as joined.
 - A sensor on a side branch ranks stretches, and never rules one out.
 - A stretch is *likely* between backed-up water and normal flow, as is a pump whose wet well is backed
-  up. It's *unlikely* below normal flow, or above water that's level with the flood. Otherwise it's
-  *possible*. Among equals, the one that's fewest pipes from the flood comes first. If the flood's
-  height is unknown, any free flow ranks as normal flow.
+  up. It's *unlikely* below normal flow. Otherwise it's *possible*. Among equals, the one that's fewest
+  pipes from the flood comes first. If the flood's height is unknown, any free flow ranks as normal flow.
+- A gravity stretch is also unlikely if, on any way down from it, the first water that's known is level
+  with the flood or was found full. Its Below line names the nearest such manhole. Otherwise the nearest
+  signs count, and of those that are equally near, the one that ranks the stretch higher.
 - Each stretch has its own steps, so a manhole that two share can be in the order twice.
 - A manhole isn't accessible if the map doesn't say, or if it wasn't fetched.
 - The report warns of each known pump that feeds the flood's pipes.

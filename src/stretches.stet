@@ -9,7 +9,7 @@ pub type Likelihood = likely | possible | unlikely
 pub data Stretch {
   pipes: List<Pipe>,
   above: Clue,   // The nearest sign at or above its upper end.
-  below: Clue?,  // The nearest sign at or below its lower end.
+  below: Clue?,  // The nearest at or below its lower end, but level water comes before any other.
   likelihood: Likelihood,
 }
 
@@ -42,8 +42,9 @@ pub fn rank(survey: Survey, suspects: [Pipe], route_pipes: [Pipe], signs: Signs)
 
   links = Links.of(route_pipes)
   unpumped = Links.of(route_pipes.filter(pipe => not survey.may_be_pumped(pipe)))
+  outlook = Outlook.of(links, unpumped, signs)
   join(suspects, links, signs)
-    .map(pipes => assess(survey, pipes, links, unpumped, signs))
+    .map(pipes => assess(survey, pipes, outlook))
     .sorted_by(stretch => Int(stretch.likelihood))
 }
 
@@ -54,6 +55,19 @@ fn Links.of(pipes: [Pipe]) -> Links {
   Links {
     inlets: pipes.filter(pipe => not pipe.is_pumped).group_by(pipe => pipe.to),
     outlets: pipes.group_by(pipe => pipe.from),
+  }
+}
+
+type Direction = up | down
+
+fn Direction.opposite(self) -> Direction {
+  if self is :up { :down } else { :up }
+}
+
+fn Links.next(self, id: Str, direction: Direction) -> List<Text> {
+  match direction {
+    :up => @above(id)
+    :down => @below(id)
   }
 }
 
@@ -92,32 +106,81 @@ fn join(suspects: [Pipe], links: Links, signs: Signs) -> List<List<Pipe>> {
   runs
 }
 
+// The signs that each manhole has above and below it. Only `any_above` looks across a pipe that may
+// be pumped.
+type Outlook { above: Nearest, any_above: Nearest, below: Nearest, level_below: Nearest }
+
+// By the manhole's id.
+type Nearest = Map<Text, Sighting>
+
+data Sighting { clue: Clue, pipes_away: Int }
+
 // `unpumped` leaves out the links that may be pumped.
-fn assess(survey: Survey, pipes: [Pipe], links: Links, unpumped: Links, signs: Signs) -> Stretch {
+fn Outlook.of(links: Links, unpumped: Links, signs: Signs) -> Outlook {
+  all = signs.keys()
+  level = all.filter(id => signs[id].sign is :overflowing | :at_flood_height)
+  Outlook {
+    above: nearest(signs, all, unpumped, :up),
+    any_above: nearest(signs, all, links, :up),
+    below: nearest(signs, all, unpumped, :down),
+    level_below: nearest(signs, level, unpumped, :down),
+  }
+}
+
+// Gives each manhole the nearest of the `wanted` manholes' signs that it gets to in this direction,
+// without passing another sign. Of those that are equally near, it's the one that ranks highest.
+fn nearest(signs: Signs, wanted: [Text], links: Links, direction: Direction) -> Nearest {
+  var found = Map<Text, Sighting>()
+  in_sight = graph.reachable(wanted, id => {
+    links.next(id, direction.opposite()).filter(other => not signs.has(other))
+  })
+
+  // These come nearest first, so each manhole's nearer neighbours are done before it.
+  for id in in_sight {
+    if signs.get(id) is some(clue) {
+      found[id] = Sighting { clue, pipes_away: 0 }
+      continue
+    }
+
+    best = links.next(id, direction)
+        .filter_map(other => copy found.get(other))
+        .min_by(sighting => (sighting.pipes_away, Int(best_rank(sighting.clue.sign, direction))))
+      else panic("a nearer neighbour led here")
+    found[id] = Sighting { ..best, pipes_away: best.pipes_away + 1 }
+  }
+
+  found
+}
+
+// The best that a stretch can rank with this sign above or below it.
+fn best_rank(sign: Sign, direction: Direction) -> Likelihood {
+  match direction {
+    :up => gravity_likelihood(sign, :normal)
+    :down => gravity_likelihood(:overflowing, sign)
+  }
+}
+
+fn assess(survey: Survey, pipes: [Pipe], outlook: Outlook) -> Stretch {
   claim result.pipes == pipes
 
   first = pipes[0]
-  joined_above = nearest(signs, first.from, id => unpumped.above(id))
-  above = joined_above
-    else nearest(signs, first.from, id => links.above(id))
-    else panic("the flood is a sign")
+  joined_above = outlook.above.get(first.from)
+  above =
+    (joined_above else outlook.any_above.get(first.from) else panic("the flood is a sign")).clue
   if first.is_pumped {
     likelihood = pump_likelihood(above.sign, above.manhole == first.from)
     return Stretch { pipes, above, below: none, likelihood }
   }
 
-  below = nearest(signs, pipes[pipes.size - 1].to, id => unpumped.below(id))
-
   // If there may be a pump between the two signs, they aren't compared.
-  is_parted = joined_above is none or pipes.any(pipe => survey.may_be_pumped(pipe))
-  compared = if is_parted { none } else { below?.sign }
-  Stretch { pipes, above, below, likelihood: gravity_likelihood(above.sign, compared) }
-}
+  bottom = pipes[pipes.size - 1].to
+  if joined_above is none or pipes.any(pipe => survey.may_be_pumped(pipe)) {
+    likelihood = gravity_likelihood(above.sign, none)
+    return Stretch { pipes, above, below: outlook.below.get(bottom)?.clue, likelihood }
+  }
 
-fn nearest(signs: Signs, start: Str, neighbours: fn(Str) -> List<Text>) -> Clue? {
-  starts: List<Text> = [start]
-  manhole = try graph.first_reachable(starts, id => signs.has(id), id => neighbours(id))
-  signs[manhole]
+  below = (outlook.level_below.get(bottom) else outlook.below.get(bottom))?.clue
+  Stretch { pipes, above, below, likelihood: gravity_likelihood(above.sign, below?.sign) }
 }
 
 table gravity_likelihood(above: Sign, below: Sign?) -> Likelihood {

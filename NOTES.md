@@ -56,7 +56,8 @@
   Water that's level with the flood rules out only pipes that every known way to it passes through,
   counting ways that back up against the flow. Where routes meet, it rules out no inlet. If a request
   failed for a manhole that the flood could fill, all such unfetched manholes count as joined.
-- A sensor on a side branch ranks stretches, and never rules one out.
+- A sensor on a side branch ranks stretches, and never rules one out. The one that's nearest its junction
+  counts, and if two that disagree are equally near, it's the one that's level with the flood.
 - A stretch is *likely* between backed-up water and normal flow, as is a pump whose wet well is backed
   up. It's *unlikely* below normal flow. Otherwise it's *possible*. Among equals, the one that's fewest
   pipes from the flood comes first. If the flood's height is unknown, any free flow ranks as normal flow.

@@ -220,7 +220,8 @@ pub fn Survey.side_branches(self, main: Set<Text>, junction: Str) -> Set<Text> {
   graph.reachable(@feeders(main, junction), id => @feeders(main, id))
 }
 
-fn Survey.feeders(self, main: Set<Text>, id: Str) -> List<Text> {
+// The manholes off `main` whose only outlet runs by gravity into this one.
+pub fn Survey.feeders(self, main: Set<Text>, id: Str) -> List<Text> {
   @surely_above(id).filter(above => not main.has(above) and @outlets(above).size == 1)
 }
 

@@ -1,5 +1,5 @@
 // The manholes on the flood's routes where something shows whether the water is backed up.
-import ./levels { Levels }
+import ./levels { Levels, has_water }
 import ./readings { tolerance }
 import ./routes { Routes }
 import ./sewer { Height, Survey }
@@ -57,17 +57,25 @@ fn lowest_backup(survey: Survey, levels: Levels, manholes: Set<Text>) -> Height?
 
 // Water that's backed up at a junction runs up its side branches until it's level. So a branch that
 // lies lower and still flows normally shows that its junction is clear.
+// The nearest clue counts, and level water comes first among those that are equally near.
 fn infer(survey: Survey, levels: Levels, routes: Routes, junction: Str, backup: Height) -> Clue? {
-  for id in survey.side_branches(routes.manholes, junction) {
-    level = levels.get(id) else continue
-    if level.water is :at_flood_height {
+  var ring = survey.feeders(routes.manholes, junction)
+  while not ring.is_empty() {
+    if ring.first_where(id => has_water(levels, id, :at_flood_height)) is some(id) {
       return Clue { manhole: junction, sign: :at_flood_height, inferred_from: id }
     }
 
-    if level.water is :normal and level.source is :sensor(height) and height < backup - tolerance {
+    if ring.first_where(id => flows_under(levels, id, backup)) is some(id) {
       return Clue { manhole: junction, sign: :normal, inferred_from: id }
     }
+
+    ring = ring.flat_map(id => survey.feeders(routes.manholes, id))
   }
 
   none
+}
+
+fn flows_under(levels: Levels, id: Str, backup: Height) -> Bool {
+  level = levels.get(id) else return false
+  level.water is :normal and level.source is :sensor(height) and height < backup - tolerance
 }

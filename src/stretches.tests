@@ -63,6 +63,15 @@ test "a side branch says nothing if it lies higher than the backed-up water" {
   expect signs.find(survey, levels, routes.follow(survey, levels)).has("J") == is_telling
 }
 
+test "of two side branches that disagree, the nearer counts, or else the level one" {
+  (branches, sign): (Str, Sign) =
+    each((each("S>J T>J", "T>J S>J"), :at_flood_height), ("S>U U>J T>J", :normal))
+  var survey = samples.survey("F>J J>N {branches}")
+  survey.add(Manhole { ..samples.manhole("T"), invert: 11.7 }, [])
+  levels = samples.measured(survey, "S=11.9 T=11.8")
+  expect signs.find(survey, levels, routes.follow(survey, levels))["J"].sign == sign
+}
+
 test "a side branch isn't compared with water that's backed up beyond what may be a pump" {
   var survey = samples.survey("F>J J>W W>X W^X X>Y F>Y S>J")
   survey.add(Manhole { ..samples.manhole("S"), invert: 11 }, [])

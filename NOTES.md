@@ -34,7 +34,8 @@
   read or that the time limit cuts off.
 - A pipe is known by its id, its ends and its kind. So one that's gravity at one end and pumped at the
   other counts as both, and is listed twice. It may be pumped even if its ends also disagree on which
-  way it runs. A pipe's length and diameter are those that were sent first.
+  way it runs. A pipe's length and diameter are those that were sent first. If both ends were asked for
+  together, the smaller diameter counts.
 - A sensor beyond a pipe that may be pumped is still used if other pipes join it to the flood, with or
   against the flow, and its normal flow still ends a route. But a stretch with that pipe between the
   water above and below it is ranked as if nothing were known below.

@@ -40,7 +40,7 @@ pub type Survey {
 
 pub fn Survey.new(flooded: Str) -> Survey { Survey { flooded } }
 
-// This is written apart from `Pipe.is_same_as`, which it checks.
+// This is written apart from `Pipe.key`, which it checks.
 spec fn includes(pipes: [Pipe], sent: Pipe) -> Bool {
   any pipe in pipes {
     (pipe.id, pipe.from, pipe.to, pipe.is_pumped) == (sent.id, sent.from, sent.to, sent.is_pumped)
@@ -98,16 +98,16 @@ fn Survey.add_pipe_at(edit self, end: Str, pipe: Pipe) {
   claim every id: Text { id == end or @kept_at(id) == (old self).kept_at(id) }
 
   edit known = @pipes_at.get_or_insert(end, [])
-  if not known.any(other => other.is_same_as(pipe)) { known.push(pipe) }
+  if not known.any(other => other.key() == pipe.key()) { known.push(pipe) }
 }
 
 spec fn Survey.kept_at(self, id: Str) -> [Pipe] { @pipes_at.get(id) else [] }
 
-// If its two ends disagree on whether a pipe is pumped, it's kept as both kinds. Believing just one
-// could hide either a pump or the pipes beyond it.
-fn Pipe.is_same_as(self, other: Pipe) -> Bool {
-  @id == other.id and @from == other.from and @to == other.to and @is_pumped == other.is_pumped
-}
+pub type PipeKey = (Str, Str, Str, Bool)
+
+// What a pipe is known by. If its two ends disagree on whether it's pumped, it's kept as both
+// kinds. Believing just one could hide either a pump or the pipes beyond it.
+pub fn Pipe.key(self) -> PipeKey { (@id, @from, @to, @is_pumped) }
 
 pub fn Survey.add_failure(edit self, id: Str, reason: Str) { @failures[id] = reason }
 

@@ -94,3 +94,11 @@ test "the order of pipes changes no likelihood where two ends disagree on a size
   for edit pipe in answers[each("A", "B")].1 { pipe.diameter = diameter }
   check_any_order("F", answers, samples.sensors(each("A=9.1", "A=9.8")), Visits {})
 }
+
+test "a pipe keeps the diameter that was sent first, or the smaller of two that came together" {
+  var answers = answers_of(samples.survey("F>A F>B A>B"))
+  for edit pipe in answers["A"].1 { pipe.diameter = 1.2 }
+  for edit pipe in answers["B"].1 { pipe.diameter = 0.15 }
+  survey = surveyed("F", answers, Reach { downstream: 1, up_branches: 0 })
+  expect survey.inlets("B").map(pipe => (pipe.id[..], pipe.diameter)) == [("FB", 0.3), ("AB", 0.15)]
+}

@@ -577,6 +577,34 @@ test "a short report doesn't say what full means if only a later step asks" {
     == ["1. Stretch A: open A, and work from there."]
 }
 
+const try_in_full = "If that doesn't find the blockage, run this again without --short."
+
+test "a short report says what to do if working from a dry overflow finds nothing" {
+  (survey, sensors) = (street_with_overflow(), [gauge("x", "X", 9.8)])
+  expect lines_under(shortened(survey, sensors, "M2=full"), "ORDER FOR OPENING MANHOLES")
+    == ["1. Stretch A: open X, and work from there.", try_in_full]
+  expect not reported(survey, sensors, "M2=full").contains("--short")
+}
+
+test "a short report says what to do if the pump is running" {
+  var survey = street()
+  survey.add(Manhole { ..survey.manholes["M5"], high_water: 9.3 }, [named("R", "M5^X")])
+  expect lines_under(shortened(survey, [gauge("w", "M5", 9.46)]), "ORDER FOR OPENING MANHOLES")
+    == ["1. Stretch A: check that the pump is running and delivering.", try_in_full]
+}
+
+test "a short report says what to do if none of Stretch A's manholes can be opened" {
+  var survey = street_with_m3_at(11.56)
+  expect not shortened(survey, [], "M3=low").contains("--short")
+
+  for id in ["M1", "M2", "M3"] {
+    survey.add(Manhole { ..survey.manholes[id], access: :barred("buried") }, [])
+  }
+
+  expect lines_under(shortened(survey, [], "M3=low"), "ORDER FOR OPENING MANHOLES")
+    == ["1. Stretch A: no manhole on it is known to be accessible.", try_in_full]
+}
+
 test "a short report's columns fit the pipes that it lists" {
   text = shortened(samples.survey("F>A F>Faraway"), samples.sensors("A=9.1"))
   expect lines_under(text, "PIPES FROM THE FLOOD") == ["FA  F to A  gravity  50 m  stretch A"]

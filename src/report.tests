@@ -787,6 +787,7 @@ fn cut_down(full: Str) -> Text {
       }
 
       if stays { kept.push(line) }
+      if line.starts_with("1. ") and others > 0 and not first_asks { kept.push(try_in_full) }
     }
 
     kept.push("")
@@ -843,4 +844,25 @@ test "a tangled map's short report is its full one cut down, even if a pump is d
 ) {
   survey = each(tangle.survey(), tangle.dispute(0, false).survey)
   check_short_report(survey, findings.diagnose(survey, tangle.sensors(), samples.freshness))
+}
+
+test "a crew that does as short reports say isn't left stuck on the wrong stretch" (seed: u64) {
+  flood = floods.generate(seed, each(floods.Layout.all))
+  var visits = samples.visits("")
+  loop {
+    found = findings.diagnose(flood.survey, flood.honest, samples.freshness, visits)
+    text = write(flood.survey, found, Map(), is_short: true)
+    rows = rows_under(text, "ORDER FOR OPENING MANHOLES")
+    some(["1", "Stretch", "A", "open", id]) = rows.last() else {
+      at = found.stretches.find_where(stretch => stretch.pipes.has(flood.blocked))
+      if at is some(number) and number > 0 {
+        expect text.contains("run this again without --short")
+      }
+
+      return
+    }
+
+    expect not visits.sights.has(id)
+    visits.sights[id] = if flood.full.has(id) { :full } else { :low }
+  }
 }

@@ -104,7 +104,9 @@ This is part of the second report:
 - **Only Stretch A is shown.** The others are still suspected, and a line counts them, such as
   `1 more stretch isn't shown, and the blockage may be in it.`
 - **Only step 1 is shown,** without its `If it's` lines. Do it, and run the command again with what you
-  found. The lines on what full means are only printed if that step asks for a look.
+  found. The lines on what full means are only printed if that step asks for a look. If it doesn't, and
+  stretches are left out, it's followed by
+  `If that doesn't find the blockage, run this again without --short.`
 - **The other stretches' pipes aren't listed,** unless they're needed to join Stretch A to the flood. In
   the demo, Stretch A lies below Stretch B, so P2 stays.
 - **SENSORS is left out.** The `Only sensor` and `INCOMPLETE` lines stay, as does everything else.

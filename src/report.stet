@@ -187,8 +187,9 @@ fn lone_sensor_lines(found: Findings) -> List<Text> {
 
 fn step_lines(survey: Survey, steps: [Step], is_short: Bool) -> List<Text> {
   shown = if is_short { steps.first_items(1) } else { steps }
+  asks_for_look = shown.any(step => step.task is :look(_, _, _))
   var lines = List<Text>()
-  if shown.any(step => step.task is :look(_, _, _)) {
+  if asks_for_look {
     lines.push(
       "Full means water over the top of the outgoing pipe, or standing deep and still in it."
     )
@@ -210,6 +211,11 @@ fn step_lines(survey: Survey, steps: [Step], is_short: Bool) -> List<Text> {
       :check_pump => lines.push("{start} check that the pump is running and delivering.")
       :get_access => lines.push("{start} no manhole on it is known to be accessible.")
     }
+  }
+
+  // Only a look gives the crew something to report, so after any other step a rerun says the same.
+  if is_short and not asks_for_look and steps.any(step => step.stretch > 0) {
+    lines.push("If that doesn't find the blockage, run this again without --short.")
   }
 
   lines

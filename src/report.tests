@@ -574,7 +574,7 @@ test "a short report doesn't say what full means if only a later step asks" {
   sensors = samples.sensors("A=9.1")
   expect reported(survey, sensors).contains("\nFull means")
   expect lines_under(shortened(survey, sensors), "ORDER FOR OPENING MANHOLES")
-    == ["1. Stretch A: open A, and work from there."]
+    == ["1. Stretch A: open A, and work from there.", try_in_full]
 }
 
 const try_in_full = "If that doesn't find the blockage, run this again without --short."

@@ -4,6 +4,8 @@ import server/scenarios {
   CommandResult, FakeResponse, PeerRequest, Peers, peer_address, run_command, set_peer,
 }
 import ./samples
+import ./sewer { Manhole, Survey }
+import ./streets { street }
 
 with scenarios
 
@@ -12,10 +14,13 @@ with scenarios
 // The blockage is in BC, so that A is backed up and D isn't.
 const town = "F>A A>B B>C C>D D>E S>C"
 const addresses = [("12 Quay Street", "F"), ("112 Quay Street", "S"), ("Fish & Chips", "F")]
-const depths = [("A", 2950), ("D", 60)]
+
+// A sensor's id, its manhole, and the water's depth in millimetres.
+type Depth = (Text, Text, Int)
 
 shared type Servers {
-  sketch: Text = town,
+  map: Survey = sketched(town),
+  depths: List<Depth> = [("sA", "A", 2950), ("sD", "D", 60)],
   offered: List<Address>? = none,  // The map's matches, whatever is typed.
   reading_age: Duration = 5m,
   broken_manhole: Text = "",
@@ -26,7 +31,12 @@ shared type Servers {
 
 fn Servers.take_requests(edit self) -> List<Text> { replace(edit @requests, []) }
 
-fn Servers.map_out(edit self, sketch: Str) { @sketch = sketch }
+fn Servers.map_out(edit self, sketch: Str) { @map = sketched(sketch) }
+
+fn Servers.serve(edit self, take map: Survey, take depths: List<Depth> = []) {
+  @map = map
+  @depths = depths
+}
 
 fn Servers.offer(edit self, matches: [(Str, Str)]) {
   @offered = matches.map(((address, manhole)) => Address { address, manhole })
@@ -50,10 +60,11 @@ Servers is Peers {
       ("map", ["GET", "addresses"]) => FakeResponse { body: matches_json(request.query["q"]) }
       ("map", ["GET", "manhole"]) if request.query["id"] == @broken_manhole => @breakdown
       ("map", ["GET", "manhole"]) => {
-        FakeResponse { body: manhole_json(request.query["id"], @sketch) }
+        FakeResponse { body: manhole_json(request.query["id"], @map) }
       }
       ("sensors", ["GET", "sensors"]) => {
-        FakeResponse { body: sensors_json(request.query["manhole"], request.at - @reading_age) }
+        taken = request.at - @reading_age
+        FakeResponse { body: sensors_json(request.query["manhole"], @depths, taken) }
       }
       else => panic("no other request is ever made")
     }
@@ -69,8 +80,14 @@ fn matches_json(typed: Str) -> Text {
   json.object().raw_list("matches", matches).finish()
 }
 
-fn manhole_json(id: Str, sketch: Str = town) -> Text {
-  map = samples.survey(sketch)
+fn sketched(sketch: Str) -> Survey {
+  var map = samples.survey(sketch)
+  map.add(Manhole { ..samples.manhole("C"), access: :barred("buried") }, [])
+  map
+}
+
+fn manhole_json(id: Str, map: Survey) -> Text {
+  manhole = map.manholes[id]
   pipes = (map.inlets(id) + map.outlets(id)).map(pipe => {
     json.object()
       .put("id", pipe.id)
@@ -84,15 +101,16 @@ fn manhole_json(id: Str, sketch: Str = town) -> Text {
 
   json.object()
     .put("id", id)
-    .put("access", if id == "C" { "buried" } else { "accessible" })
-    .put("cover_m", 12)
-    .put("invert_m", 9)
+    .put("access", if manhole.access is :barred(reason) { reason[..] } else { "accessible" })
+    .put("cover_m", manhole.cover)
+    .put("invert_m", manhole.invert)
+    .put("outfall", manhole.is_outfall)
     .raw_list("pipes", pipes)
     .finish()
 }
 
-fn sensors_json(id: Str, taken: Moment) -> Text {
-  entries = depths.filter(((at, _)) => at == id).map(((_, depth)) => {
+fn sensors_json(id: Str, depths: [Depth], taken: Moment) -> Text {
+  entries = depths.filter(((_, at, _)) => at == id).map(((sensor, _, depth)) => {
     reading = json.object()
       .put("status", "ok")
       .put("time", "{taken}")
@@ -100,7 +118,7 @@ fn sensors_json(id: Str, taken: Moment) -> Text {
       .put("unit", "mm")
       .put("measured", "above_invert")
       .finish()
-    "\"s{id}\": {reading}"
+    "\"{sensor}\": {reading}"
   })
 
   "\{\"manhole\": \"{id}\", \"sensors\": \{{entries.join(",")}\}\}"
@@ -230,6 +248,18 @@ test "--reach decides where the walk stops" {
   with_servers(() => {
     run = run_command("--manhole F --reach 1")
     expect run.exit_code == 0 and run.stdout.contains("B, by AB: unexplored, as the walk stopped")
+  })
+}
+
+test "the water is found by its height, where each channel is lower than the last" {
+  Peers.serve(street(), [("a", "M2", 2200), ("b", "M4", 50)])
+  with_servers(() => {
+    expect run_command("--manhole M1").stdout.ends_with("""
+      SENSORS
+      a  in M2  12.000 m, backed up level with the flood
+      b  in M4  9.450 m, flowing normally
+
+      """)
   })
 }
 
@@ -445,7 +475,7 @@ test "however a map request fails, its manhole is unexplored and not a dead end"
   breakdown = each(
     FakeResponse { status: each(0, 204, 302, 404, 429, 500) },
     FakeResponse { body: each("", "<html>", `{"id": "B"}`) },
-    FakeResponse { body: manhole_json("B"), delay_ms: 6000 },
+    FakeResponse { body: manhole_json("B", sketched(town)), delay_ms: 6000 },
   )
   Peers.break_down("B", breakdown)
   with_servers(() => {

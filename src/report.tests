@@ -2,6 +2,7 @@ import ./floods
 import ./readings { Sensor }
 import ./samples
 import ./sewer { Height, Manhole }
+import ./streets { chamber, gauge, named, street, street_with_overflow }
 import ./tangles { Tangle }
 
 fn written(survey: Survey, heights: Str = "") -> Text {
@@ -111,26 +112,6 @@ test "the crew is warned of each pump that feeds the flood's routes" {
 }
 
 // ## A street of five manholes, flooded at M1
-
-fn chamber(id: Str, cover: Height, invert: Height) -> Manhole {
-  Manhole { ..samples.manhole(id), cover, invert }
-}
-
-fn named(id: Str, sketch: Str) -> Pipe { Pipe { ..samples.pipe(sketch), id } }
-
-fn gauge(id: Str, at: Str, water: Height, age: Duration = 0s) -> Sensor {
-  Sensor { ..samples.sensor(at, water, age), id }
-}
-
-fn street(listed_first: [Pipe] = []) -> Survey {
-  var survey = Survey.new("M1")
-  survey.add(chamber("M1", 12, 10), listed_first)
-  survey.add(chamber("M2", 12.5, 9.8), [named("P1", "M1>M2")])
-  survey.add(chamber("M3", 12.5, 9.6), [named("P2", "M2>M3")])
-  survey.add(chamber("M4", 12.5, 9.4), [named("P3", "M3>M4")])
-  survey.add(chamber("M5", 12.5, 9.2), [named("P4", "M4>M5")])
-  survey
-}
 
 fn reported(survey: Survey, sensors: [Sensor], visits: Str = "") -> Text {
   found = findings.diagnose(survey, sensors, samples.freshness, samples.visits(visits))
@@ -439,14 +420,6 @@ test "a look beyond what may be a pump isn't used, and isn't asked for again" {
   expect lines_under(text, "WHAT THE CREW FOUND")
     == ["X: full, not used: not below the flood by gravity"]
   expect not text.contains("ruled out") and not text.contains("open X.")
-}
-
-// Q runs from M2 to the outfall X.
-fn street_with_overflow(is_listed_first: Bool = false) -> Survey {
-  overflow = named("Q", "M2>X")
-  var survey = if is_listed_first { street([overflow]) } else { street() }
-  survey.add(Manhole { ..chamber("X", 12.5, 9.8), is_outfall: true }, [overflow])
-  survey
 }
 
 test "twin pipes above a full manhole are unlikely, however near an overflow's normal flow is" {

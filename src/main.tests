@@ -4,8 +4,8 @@ import server/scenarios {
   CommandResult, FakeResponse, PeerRequest, Peers, peer_address, run_command, set_peer,
 }
 import ./samples
-import ./sewer { Manhole, Survey }
-import ./streets { street }
+import ./sewer { Manhole, Pipe, Survey }
+import ./streets { chamber, named, street }
 
 with scenarios
 
@@ -21,6 +21,8 @@ type Depth = (Text, Text, Int)
 shared type Servers {
   map: Survey = sketched(town),
   depths: List<Depth> = [("sA", "A", 2950), ("sD", "D", 60)],
+  // The pipes that these manholes list, whatever `map` has.
+  misdrawn: Map<Text, List<Pipe>> = Map(),
   offered: List<Address>? = none,  // The map's matches, whatever is typed.
   reading_age: Duration = 5m,
   broken_manhole: Text = "",
@@ -37,6 +39,8 @@ fn Servers.serve(edit self, take map: Survey, take depths: List<Depth> = []) {
   @map = map
   @depths = depths
 }
+
+fn Servers.misdraw(edit self, id: Str, take pipes: List<Pipe>) { @misdrawn[id] = pipes }
 
 fn Servers.offer(edit self, matches: [(Str, Str)]) {
   @offered = matches.map(((address, manhole)) => Address { address, manhole })
@@ -60,7 +64,9 @@ Servers is Peers {
       ("map", ["GET", "addresses"]) => FakeResponse { body: matches_json(request.query["q"]) }
       ("map", ["GET", "manhole"]) if request.query["id"] == @broken_manhole => @breakdown
       ("map", ["GET", "manhole"]) => {
-        FakeResponse { body: manhole_json(request.query["id"], @map) }
+        id = request.query["id"]
+        pipes = copy @misdrawn.get(id) else (@map.inlets(id) + @map.outlets(id))
+        FakeResponse { body: manhole_json(@map.manholes[id], pipes) }
       }
       ("sensors", ["GET", "sensors"]) => {
         taken = request.at - @reading_age
@@ -86,9 +92,8 @@ fn sketched(sketch: Str) -> Survey {
   map
 }
 
-fn manhole_json(id: Str, map: Survey) -> Text {
-  manhole = map.manholes[id]
-  pipes = (map.inlets(id) + map.outlets(id)).map(pipe => {
+fn manhole_json(manhole: Manhole, listed: [Pipe]) -> Text {
+  pipes = listed.map(pipe => {
     json.object()
       .put("id", pipe.id)
       .put("from", pipe.from)
@@ -100,7 +105,7 @@ fn manhole_json(id: Str, map: Survey) -> Text {
   })
 
   json.object()
-    .put("id", id)
+    .put("id", manhole.id)
     .put("access", if manhole.access is :barred(reason) { reason[..] } else { "accessible" })
     .put("cover_m", manhole.cover)
     .put("invert_m", manhole.invert)
@@ -248,6 +253,43 @@ test "--reach decides where the walk stops" {
   with_servers(() => {
     run = run_command("--manhole F --reach 1")
     expect run.exit_code == 0 and run.stdout.contains("B, by AB: unexplored, as the walk stopped")
+  })
+}
+
+fn unexplored(printed: Str) -> List<Str> {
+  printed.lines().filter(line => line.contains(": unexplored, as "))
+}
+
+test "the walk goes on past a pipe that one end has backwards" {
+  Peers.serve(street(8), [("a", "M6", 3000), ("b", "M7", 50)])
+  Peers.misdraw("M3", [named("P2", "M2>M3"), named("P3", "M4>M3")])
+  with_servers(() => {
+    run = run_command("--manhole M1")
+    expect run.exit_code == 0 and unexplored(run.stdout).is_empty()
+    expect run.stdout.contains("WHERE TO LOOK\nStretch A, likely: M6 to M7, 50 m along P6\n")
+    a = "SENSORS\na  in M6  12.000 m, backed up level with the flood\n"
+    expect run.stdout.ends_with("{a}b  in M7  8.850 m, flowing normally\n")
+
+    cut = run_command("--manhole M1 --reach 5")
+    expect cut.exit_code == 0 and cut.stdout.ends_with(a)
+    expect unexplored(cut.stdout) == [
+      "M7, by P6: unexplored, as the walk stopped here (see --reach). The blockage may be beyond it.",
+    ]
+  })
+}
+
+test "the walk goes on past a failed request, if a bypass shows what lies beyond it" {
+  var map = street()
+  map.add(chamber("Y", 12.5, 9.6), [named("Q1", "M2>Y"), named("Q2", "Y>M5")])
+  map.add(Manhole { ..chamber("Z", 12.5, 9.2), is_outfall: true }, [named("Q3", "M4>Z")])
+  Peers.serve(map)
+  Peers.break_down("M3", FakeResponse { status: 503 })
+  with_servers(() => {
+    run = run_command("--manhole M1")
+    expect run.exit_code == 1
+    expect unexplored(run.stdout).map(line => line.cut(',').0) == ["M3"]
+    expect run.stdout.cut_text("\nWHERE THE MAP ENDS\n").1 is some(ends)
+      and ends.contains("Z: an outfall.")
   })
 }
 
@@ -475,7 +517,10 @@ test "however a map request fails, its manhole is unexplored and not a dead end"
   breakdown = each(
     FakeResponse { status: each(0, 204, 302, 404, 429, 500) },
     FakeResponse { body: each("", "<html>", `{"id": "B"}`) },
-    FakeResponse { body: manhole_json("B", sketched(town)), delay_ms: 6000 },
+    FakeResponse {
+      body: manhole_json(samples.manhole("B"), ["A>B", "B>C"].map(sketch => samples.pipe(sketch))),
+      delay_ms: 6000,
+    },
   )
   Peers.break_down("B", breakdown)
   with_servers(() => {

@@ -6,7 +6,7 @@ import ./readings { Sensor }
 import ./samples
 import ./sewer { Length }
 import ./stretches { Likelihood }
-import ./tangles { Tangle }
+import ./tangles { Spot, Tangle }
 
 // The manholes that were fetched, and then those that failed. Requests for X always fail.
 fn walked(sketch: Str, downstream: Size, up_branches: Size) -> Text {
@@ -101,4 +101,51 @@ test "a pipe keeps the diameter that was sent first, or the smaller of two that 
   for edit pipe in answers["B"].1 { pipe.diameter = 0.15 }
   survey = surveyed("F", answers, Reach { downstream: 1, up_branches: 0 })
   expect survey.inlets("B").map(pipe => (pipe.id[..], pipe.diameter)) == [("FB", 0.3), ("AB", 0.15)]
+}
+
+// ## How far the walk goes
+
+type Slip = omitted | reversed | pumped | request_fails
+
+// One manhole's answer gets one of its pipes wrong, or never comes.
+fn add_slip(edit answers: Answers, id: Str, number: u8, slip: Slip) {
+  edit fetched = answers.get(id) else return
+  if fetched.1.is_empty() { return }
+
+  at = Int(number) % fetched.1.size
+  pipe = fetched.1[at]
+  match slip {
+    :omitted => _ = fetched.1.remove(at)
+    :reversed => fetched.1[at] = Pipe { ..pipe, from: pipe.to, to: pipe.from }
+    :pumped => fetched.1[at].is_pumped = true
+    :request_fails => _ = answers.swap_remove(id)
+  }
+}
+
+// These manholes, and those that at most `limit` gravity pipes lead to.
+fn within(limit: Int, starts: [Text], pipes: [Pipe]) -> List<Text> {
+  if limit == 0 { return copy starts }
+
+  next = pipes.filter(pipe => not pipe.is_pumped and starts.has(pipe.from)).map(pipe => pipe.to)
+  within(limit - 1, starts + next, pipes)
+}
+
+test "it asks for just what the answers put within reach, and blames --reach for no more" (
+  tangle: Tangle,
+  slips: List<(Spot, u8, Slip)>,
+) {
+  line: List<(Spot, Spot)> = [(:a, :b), (:b, :c), (:c, :d)]
+  var answers = answers_of(tangle.with_links(line[..each(0, 3)]).survey())
+  for (spot, number, slip) in slips { add_slip(edit answers, spot.id(), number, slip) }
+  reach = Reach { downstream: each(1..=4), up_branches: each(1, 2) }
+  survey = surveyed("F", answers, reach)
+
+  sent = survey.manholes.keys().flat_map(id => answers[id].1)
+  below = within(reach.downstream, ["F"], sent)
+  uphill = sent.map(pipe => Pipe { ..pipe, from: pipe.to, to: pipe.from })
+  expect Set.of(survey.manholes.keys() + survey.failures.keys())
+    == Set.of(within(reach.up_branches, below, uphill))
+  for branch in findings.diagnose(survey, [], samples.freshness).unexplored {
+    if branch.obstacle is :out_of_reach { expect not below.has(branch.manhole) }
+  }
 }

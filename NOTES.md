@@ -24,12 +24,15 @@
 13. The short report always says how many stretches it doesn't show, if there are any.
 14. `--short` changes no request and no exit code, and no report that's made without it.
 15. The order in which the map lists pipes never changes how likely a stretch is.
+16. The report never blames `--reach` for a manhole that's within it.
 
 ## Other rules
 - An address's extra spaces are those at its ends or before a comma, and all but one in a run. The map
   is asked for the address as it was typed.
 - A server gets at most four requests at a time. Each has 5 seconds, and a second try if that may help.
   If the server asks for a wait that ends within the time limit, the whole walk waits.
+- The walk asks for every manhole that known pipes put within `--reach` below the flood, or within
+  `--branch-reach` above one of those, whichever answer showed the pipes.
 - The walk never crosses a pump. A 404 for a manhole is a failed request, like any answer that can't be
   read or that the time limit cuts off.
 - A pipe is known by its id, its ends and its kind. So one that's gravity at one end and pumped at the

@@ -113,6 +113,8 @@ pub fn Survey.add_failure(edit self, id: Str, reason: Str) { @failures[id] = rea
 
 pub fn Survey.has_asked_for(self, id: Str) -> Bool { @manholes.has(id) or @failures.has(id) }
 
+pub fn Survey.asked_count(self) -> Int { @manholes.size + @failures.size }
+
 pub fn Survey.is_accessible(self, id: Str) -> Bool {
   @manholes.get(id) is some(manhole) and manhole.access is :accessible
 }

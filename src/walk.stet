@@ -37,40 +37,48 @@ pub fn explore(
   claim every id, manhole in result.manholes { manhole.id == id and was_sent(manhole) }
 
   var survey = Survey.new(flooded)
-  var ring: List<Text> = [flooded]
-  fetch_ring(edit survey, ring, fetch)
-  for _ in 0..reach.downstream {
-    ring = not_yet_asked(survey, ring.flat_map(id => survey.next_below(id)))
-    if ring.is_empty() { break }
-    fetch_ring(edit survey, ring, fetch)
-  }
+  start: List<Text> = [flooded]
 
-  ring = survey.manholes.keys()
-  for _ in 0..reach.up_branches {
-    ring = not_yet_asked(survey, ring.flat_map(id => survey.next_above(id)))
-    if ring.is_empty() { break }
-    fetch_ring(edit survey, ring, fetch)
-  }
+  // An answer can show a pipe from a manhole that the walk has already left, if that one's own
+  // answer failed or had it wrong. So it goes over the map again until it finds nothing to ask for.
+  loop {
+    invariant has_every_failure(survey) and has_every_answer(survey)
+    invariant every id, manhole in survey.manholes { manhole.id == id and was_sent(manhole) }
 
-  survey
+    asked = survey.asked_count()
+    below = fetch_rings(edit survey, start, reach.downstream, Survey.next_below, fetch)
+    _ = fetch_rings(edit survey, below, reach.up_branches, Survey.next_above, fetch)
+    if survey.asked_count() == asked { return survey }
+  }
 }
 
-fn not_yet_asked(survey: Survey, ids: [Text]) -> List<Text> {
-  Set.of(ids).filter(id => not survey.has_asked_for(id)).into_list()
-}
-
-fn fetch_ring(
+// Returns `starts` and the manholes that are at most `limit` pipes from them, nearest first. It
+// asks for those that haven't been asked for, and goes on through the others.
+fn fetch_rings(
   edit survey: Survey,
-  ring: [Text],
+  starts: [Text],
+  limit: Size,
+  next: fn(Survey, Str) -> List<Text>,
   fetch: concurrent fn(Str) -> Fetched fails RequestFailed,
-) {
+) -> List<Text> {
   claim has_every_failure(survey) and has_every_answer(survey)
   claim adds_to(survey, old survey)
   claim every id, manhole in survey.manholes {
     (old survey).manholes.get(id) == manhole or (manhole.id == id and was_sent(manhole))
   }
 
-  record(edit survey, remote.ask_each(ring, fetch))
+  var reached = Set<Text>(), ring = copy starts
+  for _ in 0..=limit {
+    if ring.is_empty() { break }
+
+    unasked = ring.filter(id => not survey.has_asked_for(id))
+    record(edit survey, remote.ask_each(unasked, fetch))
+    reached.extend(ring)
+    ring =
+      Set.of(ring.flat_map(id => next(survey, id))).filter(id => not reached.has(id)).into_list()
+  }
+
+  reached.into_list()
 }
 
 fn record(edit survey: Survey, answers: [(Text, Answer<Fetched>)]) {

@@ -5,7 +5,7 @@ import server/scenarios {
 }
 import ./samples
 import ./sewer { Manhole, Pipe, Survey }
-import ./streets { chamber, named, street }
+import ./streets { chamber, named, street, street_with_overflow }
 
 with scenarios
 
@@ -18,6 +18,9 @@ const addresses = [("12 Quay Street", "F"), ("112 Quay Street", "S"), ("Fish & C
 // A sensor's id, its manhole, and the water's depth in millimetres.
 type Depth = (Text, Text, Int)
 
+// This server answers `count` requests in any `seconds`, and asks the others to wait that long.
+data Rate { server: Text, count: Int = 1, seconds: Int = 1 }
+
 shared type Servers {
   map: Survey = sketched(town),
   depths: List<Depth> = [("sA", "A", 2950), ("sD", "D", 60)],
@@ -27,8 +30,10 @@ shared type Servers {
   reading_age: Duration = 5m,
   broken_manhole: Text = "",
   breakdown: FakeResponse = FakeResponse {},
-  asked: List<Text> = [],     // The manhole of each map request.
-  requests: List<Text> = [],  // Every request, to either server.
+  rate: Rate? = none,
+  answered_at: List<Moment> = [],  // By the server that has a rate.
+  asked: List<Text> = [],          // The manhole of each map request.
+  requests: List<Text> = [],       // Every request, to either server.
 }
 
 fn Servers.take_requests(edit self) -> List<Text> { replace(edit @requests, []) }
@@ -53,10 +58,29 @@ fn Servers.break_down(edit self, id: Str, take response: FakeResponse) {
   @breakdown = response
 }
 
+fn Servers.limit(edit self, take rate: Rate?) { @rate = rate }
+
+fn Servers.over_limit(edit self, request: PeerRequest) -> FakeResponse? {
+  rate = try @rate
+  if request.peer != rate.server { return none }
+
+  recent = @answered_at.count(at => request.at - at < Duration.from_seconds(rate.seconds))
+  if recent >= rate.count { return wait_for(rate.seconds) }
+
+  @answered_at.push(request.at)
+  none
+}
+
+fn wait_for(seconds: Int) -> FakeResponse {
+  FakeResponse { status: 429, headers: [("Retry-After", "{seconds}")] }
+}
+
 Servers is Peers {
   fn respond(edit self, request: PeerRequest) -> FakeResponse {
     @requests.push("{request.peer} {request.route} {request.query}")
     if request.route is ["GET", "manhole"] { @asked.push(request.query["id"]) }
+    if @over_limit(request) is some(refused) { return refused }
+
     match (request.peer, request.route) {
       ("map", ["GET", "addresses"]) if @offered is some(matches) => {
         FakeResponse { body: "\{\"matches\": {json.encode(matches)}\}" }
@@ -592,5 +616,46 @@ test "whatever is lost, the blocked pipe is suspected or lies beyond an unexplor
     })
 
     expect printed.lines().all(line => line.starts_with("E:") or not line.contains("dead end"))
+  })
+}
+
+// ## Servers that ask for a wait
+
+test "a sensor server that allows one request a second loses no answers" {
+  Peers.serve(street(each(6, 12)), [("a", "M4", 2600), ("b", "M5", 50)])
+  with_servers(() => {
+    unlimited = run_command("--manhole M1")
+    expect unlimited.exit_code == 0 and unlimited.stdout.contains("Stretch A, likely: M4 to M5,")
+
+    Peers.limit(Rate { server: "sensors" })
+    expect run_command("--manhole M1") == unlimited
+  })
+}
+
+test "a long wait is kept if it ends within the time limit" {
+  seconds = each(31, 70, 100_000)
+  Peers.serve(street())
+  Peers.limit(Rate { server: "map", count: 3, seconds })
+  with_servers(() => {
+    start = Clock.now()
+    run = run_command("--manhole M1 --time-limit {if seconds < 120 { "2m" } else { "48h" }}")
+    expect run.exit_code == 0 and run.stdout.contains("Stretch A, possible: M1 to M5,")
+    expect (Clock.now() - start).seconds() == seconds
+  })
+}
+
+test "a manhole that's refused every time fails, and the rest are fetched" {
+  (seconds, longest) = each((1, 10s), (45, 50ms))
+  Peers.serve(street_with_overflow())
+  Peers.break_down("X", wait_for(seconds))
+  with_servers(() => {
+    start = Clock.now()
+    run = run_command("--manhole M1")
+    expect Clock.now() - start < longest
+    expect run.exit_code == 1 and run.stdout.contains("\nM5: a dead end.")
+    expect unexplored(run.stdout) == [
+      "X, by Q: unexplored, as the map request failed (the server answered 429)."
+        + " The blockage may be beyond it.",
+    ]
   })
 }

@@ -21,6 +21,14 @@ type Depth = (Text, Text, Int)
 // This server answers `count` requests in any `seconds`, and asks the others to wait that long.
 data Rate { server: Text, count: Int = 1, seconds: Int = 1 }
 
+// What a server does with every request for one manhole.
+type Trouble = slow | broken | refused(Seconds) | unavailable(Seconds)
+
+type Seconds = Int where 0 <= it <= 3
+
+// A request, and the wait that it was answered with.
+data Arrival { server: Text, at: Moment, wait: Duration? }
+
 shared type Servers {
   map: Survey = sketched(town),
   depths: List<Depth> = [("sA", "A", 2950), ("sD", "D", 60)],
@@ -30,7 +38,9 @@ shared type Servers {
   reading_age: Duration = 5m,
   broken_manhole: Text = "",
   breakdown: FakeResponse = FakeResponse {},
+  troubles: Map<(Text, Text), Trouble> = Map(),  // By the server and the manhole.
   rate: Rate? = none,
+  arrivals: List<Arrival> = [],
   answered_at: List<Moment> = [],  // By the server that has a rate.
   asked: List<Text> = [],          // The manhole of each map request.
   requests: List<Text> = [],       // Every request, to either server.
@@ -75,29 +85,52 @@ fn wait_for(seconds: Int) -> FakeResponse {
   FakeResponse { status: 429, headers: [("Retry-After", "{seconds}")] }
 }
 
+fn Servers.trouble(edit self, server: Str, id: Str, trouble: Trouble) {
+  @troubles[(server, id)] = trouble
+}
+
 Servers is Peers {
   fn respond(edit self, request: PeerRequest) -> FakeResponse {
     @requests.push("{request.peer} {request.route} {request.query}")
     if request.route is ["GET", "manhole"] { @asked.push(request.query["id"]) }
-    if @over_limit(request) is some(refused) { return refused }
 
-    match (request.peer, request.route) {
-      ("map", ["GET", "addresses"]) if @offered is some(matches) => {
-        FakeResponse { body: "\{\"matches\": {json.encode(matches)}\}" }
+    response = @over_limit(request)
+      else match @troubles.get((request.peer, request.query.values()[0])) {
+        none => @reply(request)
+        some(:slow) => FakeResponse { ..@reply(request), delay_ms: 2500 }
+        some(:broken) => FakeResponse { status: 500 }
+        some(:refused(seconds)) => wait_for(seconds)
+        some(:unavailable(seconds)) => FakeResponse { ..wait_for(seconds), status: 503 }
       }
-      ("map", ["GET", "addresses"]) => FakeResponse { body: matches_json(request.query["q"]) }
-      ("map", ["GET", "manhole"]) if request.query["id"] == @broken_manhole => @breakdown
-      ("map", ["GET", "manhole"]) => {
-        id = request.query["id"]
-        pipes = copy @misdrawn.get(id) else (@map.inlets(id) + @map.outlets(id))
-        FakeResponse { body: manhole_json(@map.manholes[id], pipes) }
-      }
-      ("sensors", ["GET", "sensors"]) => {
-        taken = request.at - @reading_age
-        FakeResponse { body: sensors_json(request.query["manhole"], @depths, taken) }
-      }
-      else => panic("no other request is ever made")
+
+    wait = if response.headers is [(_, seconds)] { seconds.to_int() } else { none }
+    @arrivals.push(Arrival {
+      server: request.peer,
+      at: request.at,
+      wait: wait.map(Duration.from_seconds),
+    })
+
+    response
+  }
+}
+
+fn Servers.reply(edit self, request: PeerRequest) -> FakeResponse {
+  match (request.peer, request.route) {
+    ("map", ["GET", "addresses"]) if @offered is some(matches) => {
+      FakeResponse { body: "\{\"matches\": {json.encode(matches)}\}" }
     }
+    ("map", ["GET", "addresses"]) => FakeResponse { body: matches_json(request.query["q"]) }
+    ("map", ["GET", "manhole"]) if request.query["id"] == @broken_manhole => @breakdown
+    ("map", ["GET", "manhole"]) => {
+      id = request.query["id"]
+      pipes = copy @misdrawn.get(id) else (@map.inlets(id) + @map.outlets(id))
+      FakeResponse { body: manhole_json(@map.manholes[id], pipes) }
+    }
+    ("sensors", ["GET", "sensors"]) => {
+      taken = request.at - @reading_age
+      FakeResponse { body: sensors_json(request.query["manhole"], @depths, taken) }
+    }
+    else => panic("no other request is ever made")
   }
 }
 
@@ -658,4 +691,62 @@ test "a manhole that's refused every time fails, and the rest are fetched" {
         + " The blockage may be beyond it.",
     ]
   })
+}
+
+test "a manhole that's refused every time doesn't hold up a long queue of others" {
+  Peers.serve(street(31))
+  Peers.trouble("sensors", "M2", :refused(1))
+  with_servers(() => {
+    start = Clock.now()
+    printed = run_command("--manhole M1").stdout
+    expect Clock.now() - start < 5s
+    expect printed.ends_with("\nCouldn't ask about M2: the server answered 429.\n")
+  })
+}
+
+// Several requests are under way at once in each ring of this sewer, and for its sensors.
+const fan = "F>A F>B F>C F>D F>E A>G B>H"
+
+type Count = Int where 1 <= it <= 3
+
+fn without_wait(trouble: Trouble) -> Trouble {
+  match trouble {
+    :slow | :broken => trouble
+    :refused(_) => :refused(0)
+    :unavailable(_) => :unavailable(0)
+  }
+}
+
+test "waits change no report, nothing is sent during one, and no manhole causes many" (
+  troubles: [Trouble?; 5],
+  rate: (Count, Count)?,
+) {
+  server = each("map", "sensors")
+  var drawn = List<(Str, Trouble)>()
+  for at, id in ["A", "C", "D", "E", "H"] {
+    if troubles[at] is some(trouble) { drawn.push((id, trouble)) }
+  }
+
+  Peers.map_out(fan)
+  with_servers(() => {
+    for (id, trouble) in drawn { Peers.trouble(server, id, without_wait(trouble)) }
+    unhindered = run_command("--manhole F --time-limit 10m")
+
+    for (id, trouble) in drawn { Peers.trouble(server, id, trouble) }
+    Peers.limit(rate.map(((count, seconds)) => Rate { server, count, seconds }))
+    run = run_command("--manhole F --time-limit 10m")
+    expect run == unhindered
+  })
+
+  // A request that's already on its way can't be held back.
+  arrivals = Peers.arrivals.filter(arrival => arrival.server == server)
+  for refusal in arrivals {
+    wait = refusal.wait else continue
+    expect not arrivals.any(other => refusal.at + 20ms < other.at < refusal.at + wait)
+  }
+
+  if rate is none {
+    refused = drawn.count(((_, trouble)) => trouble is :refused(1..) | :unavailable(1..))
+    expect arrivals.count(arrival => arrival.wait is some(wait) and wait > 0s) <= 5 * refused
+  }
 }

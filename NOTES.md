@@ -30,7 +30,12 @@
 - An address's extra spaces are those at its ends or before a comma, and all but one in a run. The map
   is asked for the address as it was typed.
 - A server gets at most four requests at a time. Each has 5 seconds, and a second try if that may help.
-  If the server asks for a wait that ends within the time limit, the whole walk waits.
+- If a server refuses a request with a `Retry-After` that ends within the time limit, it's sent nothing
+  new until that's over. The refused requests then go first, one at a time. A wait that would end after
+  the limit fails that request at once, and holds back no other. If `MAP_URL` and `SENSORS_URL` are the
+  same, they share their waits.
+- A request that's told to wait only fails once the server has refused it twice running, and answered
+  nothing else meanwhile. Even then it gets a third try, unless the server has refused three in a row.
 - The walk asks for every manhole that known pipes put within `--reach` below the flood, or within
   `--branch-reach` above one of those, whichever answer showed the pipes.
 - The walk never crosses a pump. A 404 for a manhole is a failed request, like any answer that can't be

@@ -666,12 +666,12 @@ test "a sensor server that allows one request a second loses no answers" {
 }
 
 test "a long wait is kept if it ends within the time limit" {
-  seconds = each(31, 70, 100_000)
+  seconds = each(31, 70, 80_000)
   Peers.serve(street())
   Peers.limit(Rate { server: "map", count: 3, seconds })
   with_servers(() => {
     start = Clock.now()
-    run = run_command("--manhole M1 --time-limit {if seconds < 120 { "2m" } else { "48h" }}")
+    run = run_command("--manhole M1 --time-limit {if seconds < 120 { "2m" } else { "23h" }}")
     expect run.exit_code == 0 and run.stdout.contains("Stretch A, possible: M1 to M5,")
     expect (Clock.now() - start).seconds() == seconds
   })
@@ -701,6 +701,17 @@ test "a manhole that's refused every time doesn't hold up a long queue of others
     printed = run_command("--manhole M1").stdout
     expect Clock.now() - start < 5s
     expect printed.ends_with("\nCouldn't ask about M2: the server answered 429.\n")
+  })
+}
+
+test "a server that refuses everything takes little more than one wait for each manhole" {
+  Peers.serve(street(12))
+  Peers.limit(Rate { server: "sensors", count: 0 })
+  with_servers(() => {
+    start = Clock.now()
+    printed = run_command("--manhole M1").stdout
+    expect Clock.now() - start < 16s
+    expect printed.ends_with(", M11, M12: the server answered 429.\n")
   })
 }
 

@@ -1,12 +1,20 @@
 // How both servers are called.
+import backoff
 import json { Json }
 import tasks
 import web
+import ./traffic { Traffic }
 
 // How many requests a server gets at a time.
 const max_requests = 4
 
-pub type Server { api: web.Client }
+// A request that's told to wait is only given up once it has been refused this often, or the server
+// has refused this many in a row.
+const min_refusals = 3
+
+const call = web.Request { decompress: true }
+
+pub type Server { url: Text, api: web.Client }
 
 // The reason is worded for the report.
 pub data RequestFailed { reason: Text }
@@ -14,8 +22,8 @@ pub data RequestFailed { reason: Text }
 pub type Answer<T> = answered(T) | failed(reason: Text)
 
 pub fn server(url: Url) -> Server {
-  retry = web.Retry { max_attempts: 2, statuses: [429, 500, 502, 503, 504] }
-  Server { api: web.Client { site: web.site(url), timeout: 5s, retry } }
+  // The client has no `retry`, as its second try wouldn't keep the waits of other requests.
+  Server { url: Str(url), api: web.Client { site: web.site(url), timeout: 5s } }
 }
 
 pub fn Server.get<T: Json + Owned>(self, path: Url) -> T {
@@ -23,7 +31,10 @@ pub fn Server.get<T: Json + Owned>(self, path: Url) -> T {
     last web.Client.send returned :response(answer) and answer.status == 200
   }
 
-  match @api.send(path, web.Request { decompress: true }) {
+  var sent = @send_in_turn(path), pause = backoff.Backoff.new(max_attempts: 2)
+  if may_try_again(sent) and pause.wait() { sent = @send_in_turn(path) }
+
+  match sent {
     :response(response) => {
       if response.status != 200 {
         fail RequestFailed { reason: "the server answered {response.status}" }
@@ -34,6 +45,50 @@ pub fn Server.get<T: Json + Owned>(self, path: Url) -> T {
     :timed_out | :canceled(_) => fail RequestFailed { reason: "no answer in time" }
     other => fail RequestFailed { reason: other.describe() }
   }
+}
+
+// Whether a second try may help. A request that was told to wait has had all of its tries.
+fn may_try_again(sent: web.SendResult) -> Bool {
+  sent.status() is none | some(200 | 429 | 500 | 502..=504)
+    and asked_wait(sent) is none
+    and web.verdict(call, sent) is :retry(_) | :busy(_)
+}
+
+fn asked_wait(sent: web.SendResult) -> Duration? {
+  :response(response) = sent else return none
+  wait = try response.retry_after(Clock.now(), limit: forever)
+  if response.status >= 400 and wait > 0s { wait } else { none }
+}
+
+// Sends the request again after each wait that the server asks for, if that ends in time.
+fn Server.send_in_turn(self, path: Url) -> web.SendResult {
+  claim if result is :response(_) {
+    last web.Client.send returned sent and identical(sent, result)
+  }
+
+  var refusals = 0, answers_at_last_try: Int? = none
+  while traffic.take_turn(@url, is_resend: refusals > 0) {
+    answers = Traffic.lane(@url).answers
+    sent = @api.send(path, call)
+    if asked_wait(sent) is some(wait) and wait < tasks.deadline_left() {
+      Traffic.finish(@url, Clock.monotonic() + wait)
+    } else {
+      Traffic.finish(@url, none)
+      return sent
+    }
+
+    refusals += 1
+
+    // If nothing has been answered since the last try, no other request took this one's place.
+    lane = Traffic.lane(@url)
+    if lane.answers == answers_at_last_try and max(refusals, lane.refusals) >= min_refusals {
+      return sent
+    }
+
+    answers_at_last_try = answers
+  }
+
+  :timed_out
 }
 
 pub fn bad_answer(problem: Str) -> RequestFailed {

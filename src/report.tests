@@ -191,6 +191,20 @@ test "a second sensor only bears the first out if it's trusted" {
   expect reported(street(), [b, gauge("c", "M3", 9.66, age: 1h)]).contains("\n{only_b}\n\n")
 }
 
+test "a second sensor only bears the first out if it's level with the flood too" {
+  a = gauge("a", "M4", 11.9)
+  text = reported(street(), [a, gauge("b", "M4", 11.76)])
+  expect text.count("ruled out: M4 is level with the flood\n") == 3
+  expect starting_with(text, "Only sensor")
+    == ["Only sensor a says that M4 is level with the flood. If M4 is low, look upstream of it."]
+  expect lines_under(text, "SENSORS")
+    == ["a  in M4  11.900 m, backed up level with the flood", "b  in M4  11.760 m, backed up"]
+
+  both = reported(street(), [a, gauge("b", "M4", 11.88)])
+  expect both.count(" m, backed up level with the flood\n") == 2
+  expect not both.contains("Only sensor")
+}
+
 test "a lone sensor that rules out two pipes is named once" {
   text = reported(street(), [gauge("a", "M3", 12)])
   expect text.count("ruled out: M3 is level with the flood\n") == 2

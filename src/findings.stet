@@ -155,18 +155,25 @@ spec fn Findings.rest_on(self, id: Str) -> Bool {
     or any _, witnesses in @ruled_out { witnesses.nearest == id and witnesses.second is none }
 }
 
-spec fn trusted_in(sensors: [Checked], id: Str) -> Int {
-  sensors.count(checked => checked.sensor.manhole == id and checked.verdict is :trusted(_))
+// Whether this sensor is trusted, and its own reading shows the normal flow or the level water that
+// counts for its manhole.
+spec fn Findings.could_rest_on(self, survey: Survey, checked: Checked) -> Bool {
+  id = checked.sensor.manhole
+  checked.verdict is :trusted(height)
+    and ((has_water(@levels, id, :normal) and is_normal(survey, id, height))
+      or (has_water(@levels, id, :at_flood_height) and is_level_with_flood(survey, id, height)))
 }
 
 // The sensors that rule pipes out with nothing else to bear them out, in their order.
-pub fn Findings.lone_witnesses(self) -> List<Checked> {
+pub fn Findings.lone_witnesses(self, survey: Survey) -> List<Checked> {
+  // **Another sensor only bears one out if it would rule out the same pipes by itself.**
   claim every checked: Checked {
+    id = checked.sensor.manhole
     result.has(checked)
       == (@sensors.has(checked)
-        and checked.verdict is :trusted(_)
-        and @rest_on(checked.sensor.manhole)
-        and trusted_in(@sensors, checked.sensor.manhole) == 1)
+        and @rest_on(id)
+        and @could_rest_on(survey, checked)
+        and @sensors.count(other => other.sensor.manhole == id and @could_rest_on(survey, other)) == 1)
   }
 
   deciding = @deciding_manholes()
@@ -193,7 +200,10 @@ fn Findings.deciding_manholes(self) -> Set<Text> {
 }
 
 fn count_trusted(sensors: [Checked]) -> Map<Text, Int> {
-  claim every id: Text { (result.get(id) else 0) == trusted_in(sensors, id) }
+  claim every id: Text {
+    (result.get(id) else 0)
+      == sensors.count(checked => checked.sensor.manhole == id and checked.verdict is :trusted(_))
+  }
 
   var counts = Map<Text, Int>()
   for checked in sensors {

@@ -142,8 +142,9 @@ test "parallel pipes upstream aren't a fork, as they spill nowhere new" {
 }
 
 fn lone_witnesses(pipes: Str, heights: Str) -> Text {
-  found = diagnose(samples.survey(pipes), samples.sensors(heights), freshness)
-  found.lone_witnesses().map(checked => checked.sensor.manhole).join(" ")
+  survey = samples.survey(pipes)
+  found = diagnose(survey, samples.sensors(heights), freshness)
+  found.lone_witnesses(survey).map(checked => checked.sensor.manhole).join(" ")
 }
 
 test lone_witnesses {
@@ -308,7 +309,7 @@ test "used looks rule out and rank just as sensors in their manholes would" (
   expect (found.pipes, found.ruled_out) == (sensed.pipes, sensed.ruled_out)
   expect (found.unexplored, found.dead_ends) == (sensed.unexplored, sensed.dead_ends)
   expect found.stretches == sensed.stretches or found.looks.values().has(:weak_low)
-  expect found.lone_witnesses().is_empty()
+  expect found.lone_witnesses(survey).is_empty()
 }
 
 // Whether level water in `witness` can only have come through this pipe, in a sewer of these pipes.

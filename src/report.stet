@@ -24,7 +24,10 @@ pub fn write(
   pipes = if is_short { found.pipes_for_first_stretch(survey) } else { found.pipes }
   paragraph(summary(survey, found, unread))
     + section("WHAT THE CREW FOUND", visit_lines(survey, found))
-    + section("WHERE TO LOOK", stretch_lines(survey, found, is_short) + lone_sensor_lines(found))
+    + section(
+      "WHERE TO LOOK",
+      stretch_lines(survey, found, is_short) + lone_sensor_lines(survey, found),
+    )
     + section("ORDER FOR OPENING MANHOLES", step_lines(survey, steps, is_short))
     + section("PUMPS UPSTREAM", found.feeding_pumps.map(pipe => pump_line(pipe)))
     + section("UNEXPLORED BRANCHES", found.unexplored.map(branch => branch_line(survey, branch)))
@@ -171,8 +174,8 @@ table sign_words(sign: Sign) -> Str {
   :normal          => "flowing normally"
 }
 
-fn lone_sensor_lines(found: Findings) -> List<Text> {
-  found.lone_witnesses().map(checked => {
+fn lone_sensor_lines(survey: Survey, found: Findings) -> List<Text> {
+  found.lone_witnesses(survey).map(checked => {
     id = checked.sensor.manhole
     start = "Only sensor {checked.sensor.id} says that {id} is"
     if has_water(found.levels, id, :normal) {

@@ -3,7 +3,7 @@ import ./readings { Sensor }
 import ./samples
 import ./sewer { Height, Manhole }
 import ./streets { chamber, gauge, named, street, street_with_overflow }
-import ./tangles { Tangle }
+import ./tangles { Depth, Spot, Tangle }
 
 fn written(survey: Survey, heights: Str = "") -> Text {
   write(survey, findings.diagnose(survey, samples.sensors(heights), samples.freshness), Map())
@@ -685,6 +685,56 @@ test "if a stuck sensor hides the blocked pipe, the report says which way to loo
       expect text.contains("\nOnly sensor s says that {id} is {advice} of it.\n")
     }
   }
+}
+
+fn suspected(found: Findings) -> Set<Pipe> {
+  Set.of(found.stretches.flat_map(stretch => stretch.pipes))
+}
+
+// Takes each sensor away in turn, to see whether any pipe comes back.
+fn check_lone_sensors(survey: Survey, given: [Sensor]) {
+  sensors = List.filled_by(given.size, n => Sensor { ..given[n], id: "s{n}" })
+  found = findings.diagnose(survey, sensors, samples.freshness)
+  text = write(survey, found, Map())
+  for sensor in sensors {
+    id = sensor.manhole
+    is_off_routes = not found.pipes.any(pipe => pipe.to == id and not pipe.is_pumped)
+    if is_off_routes and has_water(found.levels, id, :normal) { continue }
+
+    others = sensors.filter(other => other != sensor)
+    if not suspected(found)
+        .has_all(suspected(findings.diagnose(survey, others, samples.freshness))) {
+      expect text.contains("\nOnly sensor {sensor.id} says")
+    }
+  }
+}
+
+test "a sensor is named if a pipe would be suspected without it, on a tangled map" (
+  tangle: Tangle,
+  spot: Spot,
+  first: Depth,
+) {
+  // Many sensors tend to discredit each other, so two in one manhole are also tried by themselves.
+  pair = [first, each(Depth.all)].map(depth => samples.sensor(spot.id(), depth.height))
+  check_lone_sensors(tangle.survey(), pair + tangle.sensors().first_items(each(0, 2)))
+}
+
+test "a sensor is named if a pipe would be suspected without it, in a made-up flood" (seed: u64) {
+  flood = floods.generate(seed, each(floods.Layout.all))
+  lower = flood.honest.filter_map(sensor => {
+    manhole = flood.survey.manholes[sensor.manhole]
+    :trusted(water) = readings.judge(sensor, manhole, samples.freshness) else return none
+    samples.sensor(sensor.manhole, Height(water - 0.14))
+  })
+
+  check_lone_sensors(flood.survey, flood.honest + lower)
+}
+
+test "a sensor is described in the same words, whatever else is trusted in its manhole" {
+  sensors = [gauge("a", "A", each(Depth.all).height), gauge("b", "A", each(Depth.all).height)]
+  survey = samples.survey("F>A A>B")
+  row = rows_under(reported(survey, sensors), "SENSORS")[0]
+  expect row[3] == "not" or row == rows_under(reported(survey, sensors[..1]), "SENSORS")[0]
 }
 
 // Does as the printed steps say, from one of them, and returns the words of the last instruction.

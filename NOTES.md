@@ -14,8 +14,9 @@
 6. The crew is only sent to open a manhole that the map says is accessible.
 7. There's never a report for an address that only resembles the one typed.
 8. Whenever one sensor alone rules pipes out, the report names it and says where to look if it's wrong.
-   Level water isn't alone if other manholes' sensors or looks would rule out all the same pipes. Nor
-   is a sensor named if its normal flow only closes a way round, off the listed routes.
+   It isn't alone if another in its manhole would rule out the same pipes by itself, and level water
+   isn't if other manholes' sensors or looks would. Nor is a sensor named if its normal flow only closes
+   a way round, off the listed routes.
 9. With one blockage, a true look never rules out the blocked pipe. This covers the same pipes as rule 4.
 10. No sensor outweighs a look that's used.
 11. The crew is never asked again about a manhole that they've looked in, or sent to one that they
@@ -54,7 +55,8 @@
 - A manhole flows freely under the top of its smallest outlet (or inlet, if it has no outlet), and a wet
   well under its high-water mark. It's backed up from 0.15 m over that, and inconclusive in between. So
   is free flow as high as the flood. Water is only level with the flood if it's at least 0.6 m deep.
-- Heights within 0.15 m are level. Of a manhole's trusted sensors, the highest counts.
+- Heights within 0.15 m are level. Of a manhole's trusted sensors, the highest counts, but SENSORS
+  describes each by its own reading.
 - A reading isn't used if the map lacks its manhole's cover or channel height. A cover that isn't above
   its channel makes both unknown.
 - If water reads over 0.15 m higher than in the same manhole, or than in one that drains to it by

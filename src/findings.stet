@@ -164,24 +164,35 @@ spec fn Findings.could_rest_on(self, survey: Survey, checked: Checked) -> Bool {
       or (has_water(@levels, id, :at_flood_height) and is_level_with_flood(survey, id, height)))
 }
 
+spec fn Findings.witnesses_in(self, survey: Survey, id: Str) -> Int {
+  @sensors.count(checked => checked.sensor.manhole == id and @could_rest_on(survey, checked))
+}
+
 // The sensors that rule pipes out with nothing else to bear them out, in their order.
 pub fn Findings.lone_witnesses(self, survey: Survey) -> List<Checked> {
   // **Another sensor only bears one out if it would rule out the same pipes by itself.**
   claim every checked: Checked {
-    id = checked.sensor.manhole
     result.has(checked)
       == (@sensors.has(checked)
-        and @rest_on(id)
+        and @rest_on(checked.sensor.manhole)
         and @could_rest_on(survey, checked)
-        and @sensors.count(other => other.sensor.manhole == id and @could_rest_on(survey, other)) == 1)
+        and @witnesses_in(survey, checked.sensor.manhole) == 1)
   }
 
   deciding = @deciding_manholes()
-  counts = count_trusted(@sensors)
+  counts = @count_witnesses(survey)
   @sensors.filter(checked => {
     id = checked.sensor.manhole
-    checked.verdict is :trusted(_) and deciding.has(id) and counts.get(id) == 1
+    @is_witness(survey, checked) and deciding.has(id) and counts.get(id) == 1
   })
+}
+
+fn Findings.is_witness(self, survey: Survey, checked: Checked) -> Bool {
+  claim result == @could_rest_on(survey, checked)
+
+  :trusted(height) = checked.verdict else return false
+  water = levels.water_in(survey, checked.sensor.manhole, height)
+  water is :normal | :at_flood_height and has_water(@levels, checked.sensor.manhole, water)
 }
 
 fn Findings.deciding_manholes(self) -> Set<Text> {
@@ -199,15 +210,12 @@ fn Findings.deciding_manholes(self) -> Set<Text> {
   ids
 }
 
-fn count_trusted(sensors: [Checked]) -> Map<Text, Int> {
-  claim every id: Text {
-    (result.get(id) else 0)
-      == sensors.count(checked => checked.sensor.manhole == id and checked.verdict is :trusted(_))
-  }
+fn Findings.count_witnesses(self, survey: Survey) -> Map<Text, Int> {
+  claim every id: Text { (result.get(id) else 0) == @witnesses_in(survey, id) }
 
   var counts = Map<Text, Int>()
-  for checked in sensors {
-    if checked.verdict is :trusted(_) { counts.increment(checked.sensor.manhole) }
+  for checked in @sensors {
+    if @is_witness(survey, checked) { counts.increment(checked.sensor.manhole) }
   }
 
   counts

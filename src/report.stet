@@ -33,7 +33,10 @@ pub fn write(
     + section("UNEXPLORED BRANCHES", found.unexplored.map(branch => branch_line(survey, branch)))
     + section("WHERE THE MAP ENDS", found.dead_ends.map(id => dead_end_line(survey, id)))
     + section("PIPES FROM THE FLOOD", pipe_lines(found, pipes))
-    + section("SENSORS", if is_short { [] } else { sensor_lines(found) + unread_lines(unread) })
+    + section(
+      "SENSORS",
+      if is_short { [] } else { sensor_lines(survey, found) + unread_lines(unread) },
+    )
 }
 
 fn section(title: Str, lines: [Text]) -> Text {
@@ -282,14 +285,14 @@ fn pipe_row(pipe: Pipe, verdict: Str) -> List<Text> {
   [pipe.id, "{pipe.from} to {pipe.to}", kind, length(pipe.length), verdict]
 }
 
-fn sensor_lines(found: Findings) -> List<Text> {
-  columns(found.sensors.map(checked => sensor_row(found, checked)))
+fn sensor_lines(survey: Survey, found: Findings) -> List<Text> {
+  columns(found.sensors.map(checked => sensor_row(survey, checked)))
 }
 
-fn sensor_row(found: Findings, checked: Checked) -> List<Text> {
+fn sensor_row(survey: Survey, checked: Checked) -> List<Text> {
   id = checked.sensor.manhole
   verdict = match checked.verdict {
-    :trusted(water) => "{height(water)}, {water_words(found.levels[id].water)}"
+    :trusted(water) => "{height(water)}, {water_words(levels.water_in(survey, id, water))}"
     :set_aside(distrust) => "not used: {distrust_words(distrust)}"
   }
 

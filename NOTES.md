@@ -35,8 +35,8 @@
   new until that's over. The refused requests then go first, one at a time. A wait that would end after
   the limit fails that request at once, and holds back no other. If `MAP_URL` and `SENSORS_URL` are the
   same, they share their waits.
-- A request that's told to wait only fails once the server has refused it twice running, and answered
-  nothing else meanwhile. Even then it gets a third try, unless the server has refused three in a row.
+- A request that's told to wait fails at its third refusal. It fails at its second if the server has
+  just made another fail with the same wait, and has answered nothing since.
 - The walk asks for every manhole that known pipes put within `--reach` below the flood, or within
   `--branch-reach` above one of those, whichever answer showed the pipes.
 - The walk never crosses a pump. A 404 for a manhole is a failed request, like any answer that can't be

@@ -22,7 +22,7 @@ type Depth = (Text, Text, Int)
 data Rate { server: Text, count: Int = 1, seconds: Int = 1 }
 
 // What a server does with every request for one manhole.
-type Trouble = slow | broken | refused(Seconds) | unavailable(Seconds)
+type Trouble = slow | broken | refused(Seconds)
 
 type Seconds = Int where 0 <= it <= 3
 
@@ -40,6 +40,7 @@ shared type Servers {
   breakdown: FakeResponse = FakeResponse {},
   troubles: Map<(Text, Text), Trouble> = Map(),  // By the server and the manhole.
   rate: Rate? = none,
+  refusal_status: Int = 429,
   arrivals: List<Arrival> = [],
   answered_at: List<Moment> = [],  // By the server that has a rate.
   asked: List<Text> = [],          // The manhole of each map request.
@@ -75,14 +76,16 @@ fn Servers.over_limit(edit self, request: PeerRequest) -> FakeResponse? {
   if request.peer != rate.server { return none }
 
   recent = @answered_at.count(at => request.at - at < Duration.from_seconds(rate.seconds))
-  if recent >= rate.count { return wait_for(rate.seconds) }
+  if recent >= rate.count { return wait_for(rate.seconds, @refusal_status) }
 
   @answered_at.push(request.at)
   none
 }
 
-fn wait_for(seconds: Int) -> FakeResponse {
-  FakeResponse { status: 429, headers: [("Retry-After", "{seconds}")] }
+fn Servers.refuse_with(edit self, status: Int) { @refusal_status = status }
+
+fn wait_for(seconds: Int, status: Int = 429) -> FakeResponse {
+  FakeResponse { status, headers: [("Retry-After", "{seconds}")] }
 }
 
 fn Servers.trouble(edit self, server: Str, id: Str, trouble: Trouble) {
@@ -99,8 +102,7 @@ Servers is Peers {
         none => @reply(request)
         some(:slow) => FakeResponse { ..@reply(request), delay_ms: 2500 }
         some(:broken) => FakeResponse { status: 500 }
-        some(:refused(seconds)) => wait_for(seconds)
-        some(:unavailable(seconds)) => FakeResponse { ..wait_for(seconds), status: 503 }
+        some(:refused(seconds)) => wait_for(seconds, @refusal_status)
       }
 
     wait = if response.headers is [(_, seconds)] { seconds.to_int() } else { none }
@@ -704,6 +706,19 @@ test "a manhole that's refused every time doesn't hold up a long queue of others
   })
 }
 
+// Several requests are under way at once in each ring of this sewer, and for its sensors.
+const fan = "F>A F>B F>C F>D F>E A>G B>H"
+
+// A's requests use up the rate too, and its waits are too short for the next request.
+test "a manhole that's refused every time doesn't make a rate limit lose another" {
+  Peers.map_out(fan)
+  Peers.trouble("map", "A", :refused(1))
+  Peers.limit(Rate { server: "map", seconds: 2 })
+  with_servers(() => {
+    expect unexplored(run_command("--manhole F").stdout).map(line => line.cut(',').0) == ["A"]
+  })
+}
+
 test "a server that refuses everything takes little more than one wait for each manhole" {
   Peers.serve(street(12))
   Peers.limit(Rate { server: "sensors", count: 0 })
@@ -715,23 +730,14 @@ test "a server that refuses everything takes little more than one wait for each 
   })
 }
 
-// Several requests are under way at once in each ring of this sewer, and for its sensors.
-const fan = "F>A F>B F>C F>D F>E A>G B>H"
-
 type Count = Int where 1 <= it <= 3
-
-fn without_wait(trouble: Trouble) -> Trouble {
-  match trouble {
-    :slow | :broken => trouble
-    :refused(_) => :refused(0)
-    :unavailable(_) => :unavailable(0)
-  }
-}
 
 test "waits change no report, nothing is sent during one, and no manhole causes many" (
   troubles: [Trouble?; 5],
   rate: (Count, Count)?,
+  is_unavailable: Bool,
 ) {
+  if is_unavailable { Peers.refuse_with(503) }
   server = each("map", "sensors")
   var drawn = List<(Str, Trouble)>()
   for at, id in ["A", "C", "D", "E", "H"] {
@@ -740,7 +746,10 @@ test "waits change no report, nothing is sent during one, and no manhole causes 
 
   Peers.map_out(fan)
   with_servers(() => {
-    for (id, trouble) in drawn { Peers.trouble(server, id, without_wait(trouble)) }
+    for (id, trouble) in drawn {
+      Peers.trouble(server, id, if trouble is :refused(_) { :refused(0) } else { trouble })
+    }
+
     unhindered = run_command("--manhole F --time-limit 10m")
 
     for (id, trouble) in drawn { Peers.trouble(server, id, trouble) }
@@ -757,7 +766,7 @@ test "waits change no report, nothing is sent during one, and no manhole causes 
   }
 
   if rate is none {
-    refused = drawn.count(((_, trouble)) => trouble is :refused(1..) | :unavailable(1..))
-    expect arrivals.count(arrival => arrival.wait is some(wait) and wait > 0s) <= 5 * refused
+    refused = drawn.count(((_, trouble)) => trouble is :refused(1..))
+    expect arrivals.count(arrival => arrival.wait is some(wait) and wait > 0s) <= 3 * refused
   }
 }

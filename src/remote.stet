@@ -8,10 +8,6 @@ import ./traffic { Traffic }
 // How many requests a server gets at a time.
 const max_requests = 4
 
-// A request that's told to wait is only given up once it has been refused this often, or the server
-// has refused this many in a row.
-const min_refusals = 3
-
 const call = web.Request { decompress: true }
 
 pub type Server { url: Text, api: web.Client }
@@ -60,32 +56,23 @@ fn asked_wait(sent: web.SendResult) -> Duration? {
   if response.status >= 400 and wait > 0s { wait } else { none }
 }
 
-// Sends the request again after each wait that the server asks for, if that ends in time.
+fn wait_to_keep(sent: web.SendResult) -> Duration? {
+  wait = try asked_wait(sent)
+  if wait < tasks.deadline_left() { wait } else { none }
+}
+
+// Keeps every wait that the server has asked for, and sends the request again if it's refused with
+// one.
 fn Server.send_in_turn(self, path: Url) -> web.SendResult {
   claim if result is :response(_) {
     last web.Client.send returned sent and identical(sent, result)
   }
 
-  var refusals = 0, answers_at_last_try: Int? = none
-  while traffic.take_turn(@url, is_resend: refusals > 0) {
-    answers = Traffic.lane(@url).answers
+  while traffic.take_turn(@url, Str(path)) {
     sent = @api.send(path, call)
-    if asked_wait(sent) is some(wait) and wait < tasks.deadline_left() {
-      Traffic.finish(@url, Clock.monotonic() + wait)
-    } else {
-      Traffic.finish(@url, none)
+    if Traffic.finish(@url, Str(path), wait_to_keep(sent), Clock.monotonic()) is :done {
       return sent
     }
-
-    refusals += 1
-
-    // If nothing has been answered since the last try, no other request took this one's place.
-    lane = Traffic.lane(@url)
-    if lane.answers == answers_at_last_try and max(refusals, lane.refusals) >= min_refusals {
-      return sent
-    }
-
-    answers_at_last_try = answers
   }
 
   :timed_out

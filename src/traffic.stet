@@ -1,80 +1,84 @@
 // Decides when a server may be sent a request, so that all of its requests keep the waits that it
 // asks for.
+//
+// A request that's refused goes before any new one, and has the server to itself until it's
+// answered or given up. Its second try can still find a rate used up by the requests before it. But
+// nothing is sent between its second and its third, so no rate limit has a reason to refuse that.
 import tasks
 
-pub shared port Traffic = Lanes { lane, queue, start, finish }
-
-default Traffic = Lanes {}
+const max_tries = 3
 
 const changed = tasks.Notify.new()
+
+pub shared port Traffic = Lanes { start, finish, withdraw }
+
+default Traffic = Lanes {}
 
 // By the server's URL.
 type Lanes { by_server: Map<Text, Lane> = Map() }
 
-pub type Lane {
+type Lane {
   quiet_until: MonotonicTime? = none,
   under_way: Int = 0,
-  resends_waiting: Int = 0,
-  is_resending: Bool = false,
-  pub readonly answers: Int = 0,   // How many requests have ended without a wait.
-  pub readonly refusals: Int = 0,  // How many have ended with one, since the last of those.
+  refusals: Map<Text, Int> = Map(),  // Of each request that's to be sent again, oldest first.
+  failing_wait: Duration? = none,  // What it has asked for each time since a request was given up.
 }
 
-// A request that was refused goes before any new one, and goes alone. So a rate limit has no reason
-// to keep refusing it, and it isn't crowded out.
-fn Lane.has_room(self, is_resend: Bool) -> Bool {
-  if is_resend { @under_way == 0 } else { @resends_waiting == 0 and not @is_resending }
-}
+pub type Turn = now | after(Duration) | after_others
 
-fn Lanes.lane(self, server: Str) -> Lane { @by_server.get(server) else Lane {} }
+pub type Next = done | send_again
 
-fn Lanes.queue(edit self, server: Str, change: Int) {
-  @by_server.get_or_insert(server, Lane {}).resends_waiting += change
-}
-
-fn Lanes.start(edit self, server: Str, is_resend: Bool) {
+// If it's this request's turn, it counts as under way until `finish`.
+fn Lanes.start(edit self, server: Str, request: Str, now: MonotonicTime) -> Turn {
   edit lane = @by_server.get_or_insert(server, Lane {})
-  lane.under_way += 1
-  lane.is_resending = is_resend
-}
-
-// `quiet_until` is when the wait that this request was answered with ends.
-fn Lanes.finish(edit self, server: Str, quiet_until: MonotonicTime?) {
-  edit lane = @by_server.get_or_insert(server, Lane {})
-  lane.under_way -= 1
-  lane.is_resending = false
-  if quiet_until is some(end) {
-    lane.quiet_until = max(end, lane.quiet_until else end)
-    lane.refusals += 1
-  } else {
-    lane.answers += 1
-    lane.refusals = 0
+  if lane.quiet_until is some(end) and now < end { return :after(end - now) }
+  if lane.refusals.keys().first() is some(first) and (first != request or lane.under_way > 0) {
+    return :after_others
   }
 
+  lane.under_way += 1
+  :now
+}
+
+// `wait` is the one that the request was refused with, if that's to be kept.
+fn Lanes.finish(edit self, server: Str, request: Str, wait: Duration?, now: MonotonicTime) -> Next {
+  edit lane = @by_server[server]
+  lane.under_way -= 1
+  changed.wake_all()
+  if lane.failing_wait != wait { lane.failing_wait = none }
+
+  if wait is some(asked) {
+    lane.quiet_until = max(now + asked, lane.quiet_until else now)
+    lane.refusals.increment(request)
+
+    // If the request before this one failed at the same wait, that wait was kept before this one's
+    // second try. So a server that refuses everything needn't cost two waits for each request.
+    tries = if lane.failing_wait is none { max_tries } else { max_tries - 1 }
+    if lane.refusals[request] < tries { return :send_again }
+    lane.failing_wait = asked
+  }
+
+  @withdraw(server, request)
+  :done
+}
+
+fn Lanes.withdraw(edit self, server: Str, request: Str) {
+  @by_server[server].refusals.retain((other, _) => other != request)
   changed.wake_all()
 }
 
-// Waits until a request may be sent, and counts it as under way until `Traffic.finish`. Returns
-// false if time runs out first.
-pub fn take_turn(server: Str, is_resend: Bool) -> Bool {
-  if is_resend { Traffic.queue(server, 1) }
-  has_turn = wait_for_room(server, is_resend)
-  if is_resend { Traffic.queue(server, -1) }
-  if has_turn { Traffic.start(server, is_resend) }
-  has_turn
-}
-
-fn wait_for_room(server: Str, is_resend: Bool) -> Bool {
+// Waits until this request may be sent. Returns false if time runs out first.
+pub fn take_turn(server: Str, request: Str) -> Bool {
   loop {
-    (lane, now) = (Traffic.lane(server), Clock.monotonic())
-    woken = if lane.quiet_until is some(end) and now < end {
-      tasks.sleep(end - now)
-    } else if lane.has_room(is_resend) {
-      return true
-    } else {
-      changed.wait()
+    woken = match Traffic.start(server, request, Clock.monotonic()) {
+      :now => return true
+      :after(wait) => tasks.sleep(wait)
+      :after_others => changed.wait()
     }
 
-    if woken is not :woke { return false }
+    if woken is not :woke {
+      Traffic.withdraw(server, request)
+      return false
+    }
   }
 }

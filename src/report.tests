@@ -715,7 +715,10 @@ test "a sensor is named if a pipe would be suspected without it, on a tangled ma
   first: Depth,
 ) {
   // Many sensors tend to discredit each other, so two in one manhole are also tried by themselves.
-  pair = [first, each(Depth.all)].map(depth => samples.sensor(spot.id(), depth.height))
+  id = each(Spot.a, spot).id()
+  pair = [each(Depth.nearly_level, first), each(Depth.all)].map(
+    depth => samples.sensor(id, depth.height)
+  )
   check_lone_sensors(tangle.survey(), pair + tangle.sensors().first_items(each(0, 2)))
 }
 

@@ -8,7 +8,8 @@ import ./traffic { Traffic }
 // How many requests a server gets at a time.
 const max_requests = 4
 
-const call = web.Request { decompress: true }
+// Without `truncate_body`, a refusal whose body broke off would lose its Retry-After.
+const call = web.Request { decompress: true, truncate_body: true }
 
 pub type Server { url: Text, api: web.Client }
 
@@ -36,6 +37,7 @@ pub fn Server.get<T: Json + Owned>(self, path: Url) -> T {
         fail RequestFailed { reason: "the server answered {response.status}" }
       }
 
+      if response.truncated { fail bad_answer("it's too large") }
       json.decode<T>(response.body) catch e { fail bad_answer("{e}") }
     }
     :timed_out | :canceled(_) => fail RequestFailed { reason: "no answer in time" }

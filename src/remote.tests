@@ -49,3 +49,21 @@ test "a request that got no answer, or no wait to keep, has a second try" {
     expect fetched() == if failures == 1 { 7 } else { none }
   }
 }
+
+test "a refusal's wait is kept even if its body can't be read, but an answer has to be whole" {
+  body: List<u8> = ['7'] + List.filled(call.max_body, u8(' '))
+  :response(refused) = refusal(5) else panic("a refusal is a response")
+  replies: List<web.SendResult> = [
+    :response(web.Response { ..refused, body }),
+    :response(web.Response { status: 200, body }),
+  ]
+
+  start = Clock.now()
+  with Http = web.FakeHttp { replies } {
+    expect server("https://map.example").get<Int>("/") fails RequestFailed {
+      reason: "bad answer: it's too large",
+    }
+  }
+
+  expect (Clock.now() - start).seconds() == 5
+}

@@ -95,8 +95,26 @@ def test_city(size=5000):
     assert text.count("ruled out:") == blocked
 
 
+def test_forked_city(size=5000):
+    """Each manhole of the trunk has a dry overflow, and the last but one was found full."""
+    town = Town()
+    for n in range(size):
+        town.add_manhole(f"T{n}", None, 12, 9)
+        town.add_manhole(f"X{n}", None, 12, 9, outfall=True)
+        town.add_pipe(f"Q{n}", f"T{n}", f"X{n}", 20)
+        town.add_sensor(f"L{n}", f"X{n}", 9.1, "m", "above_datum")
+        if n > 0:
+            town.add_pipe(f"P{n - 1}", f"T{n - 1}", f"T{n}", 50)
+    town.add_pipe("twin", "T0", "T1", 50)
+    full = f"T{size - 2}"
+    options = ["--manhole", "T0", "--reach", str(size), "--time-limit", "2m", "--full", full]
+    text = report(town, 0, *options)
+    assert text.count(", unlikely: T0 to T1, ") == text.count(f"Below: {full} was found full.") == 2
+
+
 test_demo()
 test_second_run()
 test_short_report()
 test_a_few_requests_at_a_time()
 test_city()
+test_forked_city()

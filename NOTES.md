@@ -1,5 +1,11 @@
 # Notes
 
+## Open question
+Should a way down from a stretch count if it only loops back up to the water above that stretch? Take
+pipes A to B to C, with A found full and normal flow in C, where B's answer has the first pipe backwards.
+Both directions are kept, so there's a way down from B to A. Today any way counts, so A to B is unlikely
+and its Below line names A, though it may well be the blocked pipe. It's still listed.
+
 ## Rules that must always hold
 1. A stale or faulty sensor never rules out a pipe. One that's stuck at a believable level, with nothing
    to contradict it, can't be told from a good one, and comes under rule 8.

@@ -44,6 +44,10 @@ all that comes before one of a match's commas, so "12 Quay Street" finds "12 Qua
 If no match is that close, or those that are drain to different manholes, they're listed for you to
 choose one with `--manhole`.
 
+If a server refuses a request with a `Retry-After` that ends within the time limit, it's sent nothing
+new until the wait is over, and then the request is sent again. So a rate limit only slows the command
+down while there's time left. A request that's refused three times fails.
+
 | Option | What it sets | Default |
 |-|-|-|
 | `--manhole ID` | The flooded manhole, in place of an address | |
@@ -148,10 +152,11 @@ The rules:
   end calls pumped (src/cross_check.stet). That the other sensors aren't compared across such a pipe is
   only tested, and so is a pipe whose ends also disagree on which way it runs.
 - **A sensor that rules pipes out alone is picked for an `Only sensor` line, in just two cases**
-  (src/findings.stet). In both, it's the only trusted one in its manhole. Either its normal flow ends a
-  listed route, or its level water rules out a pipe that has no second witness. A second witness is
-  always another manhole that's level with the flood or was found full. Which pipes have one is only
-  tested. A sensor that only closes a way round isn't picked (see [Limits](#limits)).
+  (src/findings.stet). Either its normal flow ends a listed route, or its level water rules out a pipe
+  that has no second witness. In both, no other trusted sensor in its manhole shows that water by its own
+  reading. A second witness is always another manhole that's level with the flood or was found full.
+  Which pipes have one is only tested. A sensor that only closes a way round isn't picked (see
+  [Limits](#limits)).
 - **No sensor outweighs a look that's used** (src/findings.stet). That manhole's water is what the crew
   found, and no sensor there is trusted. Nor is one that shows normal flow upstream of a full manhole,
   or one that's level with the flood downstream of a low one. These parts are only tested: which looks
@@ -178,8 +183,8 @@ The rules:
 
 ## What's only tested
 
-All the rest, including the ranking, the forks upstream, the options' defaults, and that the blocked
-pipe is never dropped, whether by a sensor or by a true look.
+All the rest, including the ranking, how far the walk goes, the servers' waits, the forks upstream, the
+options' defaults, and that the blocked pipe is never dropped, whether by a sensor or by a true look.
 
 - Made-up floods block a pipe in a sewer with pumps, forks, parallel pipes and overflows, or in one with
   shallow manholes, pipes of many sizes and gaps in its map. They add failed requests, buried manholes,
@@ -191,13 +196,17 @@ pipe is never dropped, whether by a sensor or by a true look.
   manholes all over those sewers, and must never lose the pipe.
 - Small tangled maps compare the routes, what's ruled out and the sensors' conflicts with slow models,
   also where a request failed or a pipe's ends disagree about a pump. Other models say which looks are
-  used, and which sensors give way to them.
+  used, which sensors give way to them, how each stretch ranks, and which manholes are within reach
+  when answers fail or get pipes wrong.
+- Those floods and maps are walked with their pipes listed in several orders, which must change no
+  stretch's likelihood. Each sensor is taken away in turn, and if a pipe comes back, the report has to
+  name it, unless it only closed a way round.
 - The short reports of those floods and maps are compared with their full ones: they have to give the
-  same Stretch A and the same first step, and to count the stretches that they leave out.
+  same Stretch A and the same first step, and to count the stretches that they leave out. A crew that
+  only reads short reports must be told how to go on if the blocked pipe isn't shown.
 - Addresses are drawn from parts that resemble each other, and spelled tidily or not.
-- The whole command is run against servers that fail, stall or garble, and the built one on 10,000
-  manholes. A sewer that size with a fork at every manhole and no sensors takes far longer, as ranking
-  it is quadratic.
+- The whole command is run against servers that fail, stall, garble or limit their rate, and the built
+  one on 10,000 manholes, with and without forks.
 
 ## Limits
 
@@ -205,11 +214,14 @@ pipe is never dropped, whether by a sensor or by a true look.
   side branch.
 - Heights within 0.15 m count as level, and water has to be 0.6 m deep to be level with the flood.
 - A sensor that says it's working, and is stuck at a fresh, believable level that nothing contradicts, is
-  believed. If it rules pipes out alone, an `Only sensor` line says where to look if it's wrong. Level
-  water gets no such line if other manholes' sensors or looks would rule out all the same pipes.
+  believed. If it rules pipes out alone, an `Only sensor` line says where to look if it's wrong. It
+  gets no such line if another in its manhole would rule out the same pipes by itself. Nor does level
+  water if other manholes' sensors or looks would.
 - A sensor whose normal flow only closes a way round, off the listed routes, gets no `Only sensor` line.
   With that way closed, a full look or level water can rule a pipe out, so if the sensor is stuck, the
   blocked pipe can be ruled out with no warning about that sensor.
+- Every wait that ends in time is kept, so a manhole that's refused every time costs up to three. Many
+  such manholes, or a server that refuses everything, can still use up the time limit between them.
 - A look that's used is believed, however long ago it was made, and gets no such line.
 - Only the pipes that were fetched are considered. The report doesn't list side branches that were cut
   short, so it misses a spill from a fork beyond them. Nor does it allow for a way round between two of

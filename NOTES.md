@@ -1,37 +1,29 @@
 # Notes
 
-## Open question
-Should a way down from a stretch count if it only loops back up to the water above that stretch? Take
-pipes A to B to C, with A found full and normal flow in C, where B's answer has the first pipe backwards.
-Both directions are kept, so there's a way down from B to A. Today any way counts, so A to B is unlikely
-and its Below line names A, though it may well be the blocked pipe. It's still listed.
-
 ## Rules that must always hold
 1. A stale or faulty sensor never rules out a pipe. One that's stuck at a believable level, with nothing
    to contradict it, can't be told from a good one, and comes under rule 8.
 2. Every suggested stretch is connected to the flooded manhole by pipes listed in the report. In a
    short report, that goes for Stretch A.
 3. A map request that failed is shown as an unexplored branch, and never as a dead end.
-4. The blocked pipe is never dropped: it's in a suggested stretch, or beyond an unexplored branch. This
-   covers the pipes that were fetched, and not a fork or a way round beyond side branches that were cut
-   short. A stretch that a short report doesn't show is still suspected, and comes under rule 13.
+4. With one blockage, the blocked pipe is never dropped, whether by a sensor or by a true look: it's in
+   a suggested stretch, or beyond an unexplored branch. This covers the pipes that were fetched, and not
+   a fork or a way round beyond side branches that were cut short. A stretch that a short report doesn't
+   show is still suspected, and comes under rule 10.
 5. Water levels are never compared across a pipe that either end calls pumped, whether to rule out,
    rank or discredit.
-6. The crew is only sent to open a manhole that the map says is accessible.
+6. The crew is only sent to open a manhole that the map says is accessible, and never one that they
+   couldn't open. They're never asked again about one that they've looked in.
 7. There's never a report for an address that only resembles the one typed.
 8. Whenever one sensor alone rules pipes out, the report names it and says where to look if it's wrong.
    It isn't alone if another in its manhole would rule out the same pipes by itself, and level water
    isn't if other manholes' sensors or looks would. Nor is a sensor named if its normal flow only closes
    a way round, off the listed routes.
-9. With one blockage, a true look never rules out the blocked pipe. This covers the same pipes as rule 4.
-10. No sensor outweighs a look that's used.
-11. The crew is never asked again about a manhole that they've looked in, or sent to one that they
-    couldn't open.
-12. The short report gives the same Stretch A, and the same thing to do first, as the full one.
-13. The short report always says how many stretches it doesn't show, if there are any.
-14. `--short` changes no request and no exit code, and no report that's made without it.
-15. The order in which the map lists pipes never changes how likely a stretch is.
-16. The report never blames `--reach` for a manhole that's within it.
+9. No sensor outweighs a look that's used.
+10. A short report has the same Stretch A, the same thing to do first, the same requests and the same
+    exit code as the full one. It always says how many stretches it doesn't show, if there are any.
+11. The order in which the map lists pipes never changes how likely a stretch is.
+12. The report never blames `--reach` for a manhole that's within it.
 
 ## Other rules
 - An address's extra spaces are those at its ends or before a comma, and all but one in a run. The map
@@ -79,7 +71,8 @@ and its Below line names A, though it may well be the blocked pipe. It's still l
   up. It's *unlikely* below normal flow. Otherwise it's *possible*. Among equals, the one that's fewest
   pipes from the flood comes first. If the flood's height is unknown, any free flow ranks as normal flow.
 - A gravity stretch is also unlikely if, on any way down from it, the first water that's known is level
-  with the flood or was found full. Its Below line names the nearest such manhole. Otherwise the nearest
+  with the flood or was found full. Its Below line names the nearest such manhole. Even a way that loops
+  back counts, since a map that contradicts itself can't settle it. With no such water, the nearest
   signs count, and of those that are equally near, the one that ranks the stretch higher.
 - Each stretch has its own steps, so a manhole that two share can be in the order twice.
 - A manhole isn't accessible if the map doesn't say, or if it wasn't fetched.

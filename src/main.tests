@@ -1,191 +1,24 @@
-// These tests run the real main against two fake servers, on a simulated network and clock.
-import json
-import server/scenarios {
-  CommandResult, FakeResponse, PeerRequest, Peers, peer_address, run_command, set_peer,
-}
+// These tests run the real main against the fakes in servers.tests, on a simulated network and
+// clock.
+import server/scenarios { CommandResult, FakeResponse, Peers, peer_address, run_command, set_peer }
 import ./samples
-import ./sewer { Manhole, Pipe, Survey }
+import ./servers { Rate, Servers, Trouble, manhole_json, wait_for }
+import ./sewer { Manhole, Survey }
 import ./streets { chamber, named, street, street_with_overflow }
 
 with scenarios
 
-// ## The fake servers
+// Unless a test serves another map, the blockage is in BC, so that A is backed up and D isn't.
+with Peers = Servers(
+  town_with_c_buried(),
+  depths: [("sA", "A", 2950), ("sD", "D", 60)],
+  addresses: [("12 Quay Street", "F"), ("112 Quay Street", "S"), ("Fish & Chips", "F")],
+)
 
-// The blockage is in BC, so that A is backed up and D isn't.
-const town = "F>A A>B B>C C>D D>E S>C"
-const addresses = [("12 Quay Street", "F"), ("112 Quay Street", "S"), ("Fish & Chips", "F")]
-
-// A sensor's id, its manhole, and the water's depth in millimetres.
-type Depth = (Text, Text, Int)
-
-// This server answers `count` requests in any `seconds`, and asks the others to wait that long.
-data Rate { server: Text, count: Int = 1, seconds: Int = 1 }
-
-// What a server does with every request for one manhole.
-type Trouble = slow | broken | refused(Seconds)
-
-type Seconds = Int where 0 <= it <= 3
-
-// A request, and the wait that it was answered with.
-data Arrival { server: Text, at: Moment, wait: Duration? }
-
-shared type Servers {
-  map: Survey = sketched(town),
-  depths: List<Depth> = [("sA", "A", 2950), ("sD", "D", 60)],
-  // The pipes that these manholes list, whatever `map` has.
-  misdrawn: Map<Text, List<Pipe>> = Map(),
-  offered: List<Address>? = none,  // The map's matches, whatever is typed.
-  reading_age: Duration = 5m,
-  broken_manhole: Text = "",
-  breakdown: FakeResponse = FakeResponse {},
-  troubles: Map<(Text, Text), Trouble> = Map(),  // By the server and the manhole.
-  rate: Rate? = none,
-  refusal_status: Int = 429,
-  arrivals: List<Arrival> = [],
-  answered_at: List<Moment> = [],  // By the server that has a rate.
-  asked: List<Text> = [],          // The manhole of each map request.
-  requests: List<Text> = [],       // Every request, to either server.
-}
-
-fn Servers.take_requests(edit self) -> List<Text> { replace(edit @requests, []) }
-
-fn Servers.map_out(edit self, sketch: Str) { @map = sketched(sketch) }
-
-fn Servers.serve(edit self, take map: Survey, take depths: List<Depth> = []) {
-  @map = map
-  @depths = depths
-}
-
-fn Servers.misdraw(edit self, id: Str, take pipes: List<Pipe>) { @misdrawn[id] = pipes }
-
-fn Servers.offer(edit self, matches: [(Str, Str)]) {
-  @offered = matches.map(((address, manhole)) => Address { address, manhole })
-}
-
-fn Servers.age_readings(edit self, age: Duration) { @reading_age = age }
-
-fn Servers.break_down(edit self, id: Str, take response: FakeResponse) {
-  @broken_manhole = id
-  @breakdown = response
-}
-
-fn Servers.limit(edit self, take rate: Rate?) { @rate = rate }
-
-fn Servers.over_limit(edit self, request: PeerRequest) -> FakeResponse? {
-  rate = try @rate
-  if request.peer != rate.server { return none }
-
-  recent = @answered_at.count(at => request.at - at < Duration.from_seconds(rate.seconds))
-  if recent >= rate.count { return wait_for(rate.seconds, @refusal_status) }
-
-  @answered_at.push(request.at)
-  none
-}
-
-fn Servers.refuse_with(edit self, status: Int) { @refusal_status = status }
-
-fn wait_for(seconds: Int, status: Int = 429) -> FakeResponse {
-  FakeResponse { status, headers: [("Retry-After", "{seconds}")] }
-}
-
-fn Servers.trouble(edit self, server: Str, id: Str, trouble: Trouble) {
-  @troubles[(server, id)] = trouble
-}
-
-Servers is Peers {
-  fn respond(edit self, request: PeerRequest) -> FakeResponse {
-    @requests.push("{request.peer} {request.route} {request.query}")
-    if request.route is ["GET", "manhole"] { @asked.push(request.query["id"]) }
-
-    response = @over_limit(request)
-      else match @troubles.get((request.peer, request.query.values()[0])) {
-        none => @reply(request)
-        some(:slow) => FakeResponse { ..@reply(request), delay_ms: 2500 }
-        some(:broken) => FakeResponse { status: 500 }
-        some(:refused(seconds)) => wait_for(seconds, @refusal_status)
-      }
-
-    wait = if response.headers is [(_, seconds)] { seconds.to_int() } else { none }
-    @arrivals.push(Arrival {
-      server: request.peer,
-      at: request.at,
-      wait: wait.map(Duration.from_seconds),
-    })
-
-    response
-  }
-}
-
-fn Servers.reply(edit self, request: PeerRequest) -> FakeResponse {
-  match (request.peer, request.route) {
-    ("map", ["GET", "addresses"]) if @offered is some(matches) => {
-      FakeResponse { body: "\{\"matches\": {json.encode(matches)}\}" }
-    }
-    ("map", ["GET", "addresses"]) => FakeResponse { body: matches_json(request.query["q"]) }
-    ("map", ["GET", "manhole"]) if request.query["id"] == @broken_manhole => @breakdown
-    ("map", ["GET", "manhole"]) => {
-      id = request.query["id"]
-      pipes = copy @misdrawn.get(id) else (@map.inlets(id) + @map.outlets(id))
-      FakeResponse { body: manhole_json(@map.manholes[id], pipes) }
-    }
-    ("sensors", ["GET", "sensors"]) => {
-      taken = request.at - @reading_age
-      FakeResponse { body: sensors_json(request.query["manhole"], @depths, taken) }
-    }
-    else => panic("no other request is ever made")
-  }
-}
-
-with Peers = Servers {}
-
-fn matches_json(typed: Str) -> Text {
-  matches = addresses
-    .filter(((address, _)) => address.lower_ascii().contains(typed.lower_ascii()))
-    .map(((address, id)) => json.object().put("address", address).put("manhole", id).finish())
-  json.object().raw_list("matches", matches).finish()
-}
-
-fn sketched(sketch: Str) -> Survey {
-  var map = samples.survey(sketch)
+fn town_with_c_buried() -> Survey {
+  var map = samples.survey("F>A A>B B>C C>D D>E S>C")
   map.add(Manhole { ..samples.manhole("C"), access: :barred("buried") }, [])
   map
-}
-
-fn manhole_json(manhole: Manhole, listed: [Pipe]) -> Text {
-  pipes = listed.map(pipe => {
-    json.object()
-      .put("id", pipe.id)
-      .put("from", pipe.from)
-      .put("to", pipe.to)
-      .put("kind", "gravity")
-      .put("length_m", 50)
-      .put("diameter_mm", 300)
-      .finish()
-  })
-
-  json.object()
-    .put("id", manhole.id)
-    .put("access", if manhole.access is :barred(reason) { reason[..] } else { "accessible" })
-    .put("cover_m", manhole.cover)
-    .put("invert_m", manhole.invert)
-    .put("outfall", manhole.is_outfall)
-    .raw_list("pipes", pipes)
-    .finish()
-}
-
-fn sensors_json(id: Str, depths: [Depth], taken: Moment) -> Text {
-  entries = depths.filter(((_, at, _)) => at == id).map(((sensor, _, depth)) => {
-    reading = json.object()
-      .put("status", "ok")
-      .put("time", "{taken}")
-      .put("value", depth)
-      .put("unit", "mm")
-      .put("measured", "above_invert")
-      .finish()
-    "\"{sensor}\": {reading}"
-  })
-
-  "\{\"manhole\": \"{id}\", \"sensors\": \{{entries.join(",")}\}\}"
 }
 
 fn with_servers(scene: fn()) {
@@ -193,7 +26,13 @@ fn with_servers(scene: fn()) {
   scenarios.run(main, autostart: false, settings: urls, scene)
 }
 
-// ## Tests
+fn unexplored(printed: Str) -> List<Str> {
+  printed.lines().filter(line => line.contains(": unexplored, as "))
+}
+
+const unavailable: Trouble = :always(FakeResponse { status: 503 })
+
+// ## From the options to the report
 
 test "a report, from the address to the order for opening" {
   stdout = """
@@ -290,15 +129,15 @@ fn long_town() -> Text {
 
 test "by default, the walk goes 30 pipes downstream and 3 up a branch" {
   (options, last, highest) = each(("", 30, 3), ("--reach 2 --branch-reach 4", 2, 4))
-  Peers.map_out(long_town())
+  Peers.serve(samples.survey(long_town()))
   with_servers(() => { expect run_command("--manhole F {options}").exit_code == 0 })
 
-  expect Peers.asked
+  expect Peers.asked()
     == ["F"] + List.filled_by(last, n => "M{n + 1}") + List.filled_by(highest, n => "U{n + 1}")
 }
 
 test "by default, the walk is cut off after 30 seconds" {
-  Peers.map_out(long_town())
+  Peers.serve(samples.survey(long_town()))
   with_servers(() => {
     set_peer("map", :slow(4s))
     start = Clock.now()
@@ -313,10 +152,6 @@ test "--reach decides where the walk stops" {
     run = run_command("--manhole F --reach 1")
     expect run.exit_code == 0 and run.stdout.contains("B, by AB: unexplored, as the walk stopped")
   })
-}
-
-fn unexplored(printed: Str) -> List<Str> {
-  printed.lines().filter(line => line.contains(": unexplored, as "))
 }
 
 test "the walk goes on past a pipe that one end has backwards" {
@@ -342,7 +177,7 @@ test "the walk goes on past a failed request, if a bypass shows what lies beyond
   map.add(chamber("Y", 12.5, 9.6), [named("Q1", "M2>Y"), named("Q2", "Y>M5")])
   map.add(Manhole { ..chamber("Z", 12.5, 9.2), is_outfall: true }, [named("Q3", "M4>Z")])
   Peers.serve(map)
-  Peers.break_down("M3", FakeResponse { status: 503 })
+  Peers.trouble("map", "M3", unavailable)
   with_servers(() => {
     run = run_command("--manhole M1")
     expect run.exit_code == 1
@@ -412,7 +247,7 @@ test "the full manholes are listed, then the low and then the inaccessible, each
       """)
   })
 
-  expect Peers.asked == ["F", "A", "B", "C", "D", "E", "S"]
+  expect Peers.asked() == ["F", "A", "B", "C", "D", "E", "S"]
 }
 
 test "a manhole can't be both full and low" {
@@ -424,8 +259,8 @@ test "a manhole can't be both full and low" {
 }
 
 test "a look isn't used if its manhole's request failed" {
-  Peers.map_out("F>M3 M3>M4 M4>M5")
-  Peers.break_down("M4", FakeResponse { status: 503 })
+  Peers.serve(samples.survey("F>M3 M3>M4 M4>M5"))
+  Peers.trouble("map", "M4", unavailable)
   with_servers(() => {
     run = run_command("--manhole F --full M4")
     expect run.exit_code == 1 and not run.stdout.contains("ruled out")
@@ -453,7 +288,7 @@ test "--short changes no request and no exit code, whatever else is given or fai
     "--manhole F --reach 2 --branch-reach 0 --max-age 1m --time-limit 5s",
   )
   failing = each("nothing", "a manhole", "the sensors")
-  if failing == "a manhole" { Peers.break_down("B", FakeResponse { status: 503 }) }
+  if failing == "a manhole" { Peers.trouble("map", "B", unavailable) }
   with_servers(() => {
     if failing == "the sensors" { set_peer("sensors", :status(404)) }
     full = run_command(options)
@@ -581,7 +416,7 @@ test "however a map request fails, its manhole is unexplored and not a dead end"
       delay_ms: 6000,
     },
   )
-  Peers.break_down("B", breakdown)
+  Peers.trouble("map", "B", :always(breakdown))
   with_servers(() => {
     run = run_command("--manhole F")
     expect run.exit_code == 1 and run.stderr == ""
@@ -593,10 +428,10 @@ test "however a map request fails, its manhole is unexplored and not a dead end"
 
 test "a request gets a second try if that may help" {
   (status, tries) = each((each(429, 500, 502, 503, 504), 2), (404, 1))
-  Peers.break_down("B", FakeResponse { status: u16(status) })
+  Peers.trouble("map", "B", :always(FakeResponse { status: u16(status) }))
   with_servers(() => { expect run_command("--manhole F").exit_code == 1 })
 
-  expect Peers.asked.count(id => id == "B") == tries
+  expect Peers.asked().count(id => id == "B") == tries
 }
 
 test "with no map, an address gets no report, and a manhole is unexplored" {
@@ -682,7 +517,7 @@ test "a long wait is kept if it ends within the time limit" {
 test "a manhole that's refused every time fails, and the rest are fetched" {
   (seconds, longest) = each((1, 10s), (45, 50ms))
   Peers.serve(street_with_overflow())
-  Peers.break_down("X", wait_for(seconds))
+  Peers.trouble("map", "X", :always(wait_for(seconds)))
   with_servers(() => {
     start = Clock.now()
     run = run_command("--manhole M1")
@@ -697,7 +532,7 @@ test "a manhole that's refused every time fails, and the rest are fetched" {
 
 test "a manhole that's refused every time doesn't hold up a long queue of others" {
   Peers.serve(street(31))
-  Peers.trouble("sensors", "M2", :refused(1))
+  Peers.trouble("sensors", "M2", :always(wait_for(1)))
   with_servers(() => {
     start = Clock.now()
     printed = run_command("--manhole M1").stdout
@@ -711,8 +546,8 @@ const fan = "F>A F>B F>C F>D F>E A>G B>H"
 
 // A's requests use up the rate too, and its waits are too short for the next request.
 test "a manhole that's refused every time doesn't make a rate limit lose another" {
-  Peers.map_out(fan)
-  Peers.trouble("map", "A", :refused(1))
+  Peers.serve(samples.survey(fan))
+  Peers.trouble("map", "A", :always(wait_for(1)))
   Peers.limit(Rate { server: "map", seconds: 2 })
   with_servers(() => {
     expect unexplored(run_command("--manhole F").stdout).map(line => line.cut(',').0) == ["A"]
@@ -732,28 +567,42 @@ test "a server that refuses everything takes little more than one wait for each 
 
 type Count = Int where 1 <= it <= 3
 
+type Seconds = Int where 0 <= it <= 3
+
+// The kinds of trouble that the next test draws from.
+type Mishap = slow | broken | refused(Seconds)
+
+fn Mishap.trouble(self, refusal_status: Int) -> Trouble {
+  match self {
+    :slow => :slow
+    :broken => :always(FakeResponse { status: 500 })
+    :refused(seconds) => :always(wait_for(seconds, refusal_status))
+  }
+}
+
 test "waits change no report, nothing is sent during one, and no manhole causes many" (
-  troubles: [Trouble?; 5],
+  mishaps: [Mishap?; 5],
   rate: (Count, Count)?,
   is_unavailable: Bool,
 ) {
-  if is_unavailable { Peers.refuse_with(503) }
+  status = if is_unavailable { 503 } else { 429 }
   server = each("map", "sensors")
-  var drawn = List<(Str, Trouble)>()
+  var drawn = List<(Str, Mishap)>()
   for at, id in ["A", "C", "D", "E", "H"] {
-    if troubles[at] is some(trouble) { drawn.push((id, trouble)) }
+    if mishaps[at] is some(mishap) { drawn.push((id, mishap)) }
   }
 
-  Peers.map_out(fan)
+  Peers.serve(samples.survey(fan), [("sA", "A", 2950), ("sD", "D", 60)])
   with_servers(() => {
-    for (id, trouble) in drawn {
-      Peers.trouble(server, id, if trouble is :refused(_) { :refused(0) } else { trouble })
+    for (id, mishap) in drawn {
+      without_wait: Mishap = if mishap is :refused(_) { :refused(0) } else { mishap }
+      Peers.trouble(server, id, without_wait.trouble(status))
     }
 
     unhindered = run_command("--manhole F --time-limit 10m")
 
-    for (id, trouble) in drawn { Peers.trouble(server, id, trouble) }
-    Peers.limit(rate.map(((count, seconds)) => Rate { server, count, seconds }))
+    for (id, mishap) in drawn { Peers.trouble(server, id, mishap.trouble(status)) }
+    Peers.limit(rate.map(((count, seconds)) => Rate { server, count, seconds, status }))
     run = run_command("--manhole F --time-limit 10m")
     expect run == unhindered
   })
@@ -766,7 +615,7 @@ test "waits change no report, nothing is sent during one, and no manhole causes 
   }
 
   if rate is none {
-    refused = drawn.count(((_, trouble)) => trouble is :refused(1..))
+    refused = drawn.count(((_, mishap)) => mishap is :refused(1..))
     expect arrivals.count(arrival => arrival.wait is some(wait) and wait > 0s) <= 3 * refused
   }
 }

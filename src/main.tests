@@ -1,9 +1,11 @@
 // These tests run the real main against the fakes in servers.tests, on a simulated network and
 // clock.
+import time
 import server/scenarios { CommandResult, FakeResponse, Peers, peer_address, run_command, set_peer }
+import ./printed { lines_under, starting_with }
 import ./samples
 import ./servers { Rate, Servers, Trouble, manhole_json, wait_for }
-import ./sewer { Manhole, Survey }
+import ./sewer { Manhole, Pipe, Survey }
 import ./streets { chamber, named, street, street_with_overflow }
 
 with scenarios
@@ -26,8 +28,8 @@ fn with_servers(scene: fn()) {
   scenarios.run(main, autostart: false, settings: urls, scene)
 }
 
-fn unexplored(printed: Str) -> List<Str> {
-  printed.lines().filter(line => line.contains(": unexplored, as "))
+fn unexplored(text: Str) -> List<Str> {
+  text.lines().filter(line => line.contains(": unexplored, as "))
 }
 
 const unavailable: Trouble = :always(FakeResponse { status: 503 })
@@ -108,9 +110,9 @@ test "a wrong command line or setting exits with 2" {
 
 test "--max-age decides what's stale" {
   with_servers(() => {
-    printed = run_command("--manhole F --max-age 4m").stdout
-    expect printed.contains("Stretch A, possible: F to E, 250 m along FA, AB, BC, CD, DE\n")
-    expect printed.contains("sD  in D  not used: stale (5 min old)\n")
+    text = run_command("--manhole F --max-age 4m").stdout
+    expect text.contains("Stretch A, possible: F to E, 250 m along FA, AB, BC, CD, DE\n")
+    expect text.contains("sD  in D  not used: stale (5 min old)\n")
   })
 }
 
@@ -141,9 +143,9 @@ test "by default, the walk is cut off after 30 seconds" {
   with_servers(() => {
     set_peer("map", :slow(4s))
     start = Clock.now()
-    printed = run_command("--manhole F").stdout
+    text = run_command("--manhole F").stdout
     expect 30s <= Clock.now() - start < 31s
-    expect printed.contains("\nM7, by M6M7: unexplored, as the map request failed (no answer in")
+    expect text.contains("\nM7, by M6M7: unexplored, as the map request failed (no answer in")
   })
 }
 
@@ -196,6 +198,59 @@ test "the water is found by its height, where each channel is lower than the las
       b  in M4  9.450 m, flowing normally
 
       """)
+  })
+}
+
+test "the pipe above a fork ranks by the overflow's normal flow, whichever outlet is listed first" {
+  map = street_with_overflow(is_listed_first: each(true, false))
+  Peers.serve(map, [("x", "X", 50), ("b", "M3", 1400)])
+  with_servers(() => {
+    run = run_command("--manhole M1")
+    expect run.exit_code == 0
+    expect starting_with(run.stdout, "Stretch") == [
+      "Stretch A, likely: M1 to M2, 50 m along P1",
+      "Stretch B, likely: M2 to X, 50 m along Q",
+      "Stretch C, possible: M2 to M3, 50 m along P2",
+      "Stretch D, possible: M3 to M5, 100 m along P3, P4",
+    ]
+    expect starting_with(run.stdout, "   Below:")[0] == "   Below: X is flowing normally."
+  })
+}
+
+test "a way down counts even if it loops back, by a pipe that one end has backwards" {
+  Peers.serve(street(), [("a", "M3", 2400), ("b", "M5", 50)])
+  Peers.misdraw("M4", [named("P3", "M4>M3"), named("P4", "M4>M5")])
+  with_servers(() => {
+    run = run_command("--manhole M1")
+    expect run.exit_code == 0
+    expect starting_with(run.stdout, "Stretch") == [
+      "Stretch A, likely: M4 to M5, 50 m along P4",
+      "Stretch B, unlikely: M2 to M3, 50 m along P2",
+      "Stretch C, unlikely: M3 to M4, 50 m along P3",
+      "Stretch D, unlikely: M4 to M3, 50 m along P3",
+    ]
+    expect starting_with(run.stdout, "   Below:")[1..]
+      == List.filled(3, "   Below: M3 is backed up level with the flood.")
+    expect run.stdout.count("ruled out") == 1
+    expect run.stdout.contains("\nP1  M1 to M2  gravity  50 m  ruled out")
+  })
+}
+
+test "a pipe's length is rounded half up, and a stretch's only after they're added" {
+  pipes = [Pipe { ..named("P1", "M1>M2"), length: 50.5 }]
+    + List.filled_by(3, n => Pipe { ..named("P{n + 2}", "M{n + 2}>M{n + 3}"), length: 50.4 })
+  Peers.serve(street(listed_first: pipes))
+  with_servers(() => {
+    run = run_command("--manhole M1")
+    expect run.exit_code == 0
+    expect starting_with(run.stdout, "Stretch")
+      == ["Stretch A, possible: M1 to M5, 202 m along P1, P2, P3, P4"]
+    expect lines_under(run.stdout, "PIPES FROM THE FLOOD") == [
+      "P1  M1 to M2  gravity  51 m  stretch A",
+      "P2  M2 to M3  gravity  50 m  stretch A",
+      "P3  M3 to M4  gravity  50 m  stretch A",
+      "P4  M4 to M5  gravity  50 m  stretch A",
+    ]
   })
 }
 
@@ -255,6 +310,31 @@ test "a manhole can't be both full and low" {
   stderr = "which-manhole: M3 can't be both full and low\n"
   with_servers(() => {
     expect run_command("{start} --full M3 --low M3") == CommandResult { exit_code: 2, stderr }
+  })
+}
+
+test "of several that are both, the first --low is named, before any request is made" {
+  stderr = "which-manhole: M3 can't be both full and low\n"
+  with_servers(() => {
+    expect run_command("--manhole M1 --full M2 --full M3 --low M3 --low M2")
+      == CommandResult { exit_code: 2, stderr }
+  })
+
+  expect Peers.arrivals.is_empty()
+}
+
+test "a pump is still to be checked if its wet well can't be opened" {
+  var map = street()
+  map.add(Manhole { ..map.manholes["M5"], high_water: 9.3 }, [named("R", "M5^X")])
+  Peers.serve(map)
+  with_servers(() => {
+    run = run_command("--manhole M1 --full M5 --no-access M5")
+    expect run.exit_code == 0
+    expect starting_with(run.stdout, "Stretch")
+      == ["Stretch A, likely: the pump at M5, or its rising main R"]
+    expect run.stdout.contains("\n   M5 can't be opened: the crew says so.\n")
+    expect lines_under(run.stdout, "ORDER FOR OPENING MANHOLES")
+      == ["1. Stretch A: check that the pump is running and delivering."]
   })
 }
 
@@ -331,8 +411,8 @@ test "a street with a longer name gets no report" {
 test "case, extra spaces and the town can be left to the map" {
   Peers.offer([("112 Quay Street, Eastport", "A"), ("12 Quay Street, Eastport", "F")])
   with_servers(() => {
-    printed = run_command("'12  quay STREET'").stdout
-    expect printed.starts_with("12 Quay Street, Eastport drains to F.\n")
+    text = run_command("'12  quay STREET'").stdout
+    expect text.starts_with("12 Quay Street, Eastport drains to F.\n")
   })
 }
 
@@ -460,9 +540,9 @@ test "slow servers can't hold the report past the time limit" {
     set_peer("map", :slow(2s))
     set_peer("sensors", :stall)
     start = Clock.now()
-    printed = run_command("--manhole F --time-limit 5s").stdout
+    text = run_command("--manhole F --time-limit 5s").stdout
     expect Clock.now() - start < 11s
-    expect printed.contains("B, by AB: unexplored, as the map request failed (no answer in time)")
+    expect text.contains("B, by AB: unexplored, as the map request failed (no answer in time)")
   })
 }
 
@@ -478,14 +558,14 @@ test "whatever is lost, the blocked pipe is suspected or lies beyond an unexplor
   with_servers(() => {
     set_peer("map", :flaky(40))
     set_peer("sensors", :flaky(40), optional: true)
-    printed = simulate(only: [], () => run_command("--manhole F")).stdout
-    expect printed.lines().any(line => {
+    text = simulate(only: [], () => run_command("--manhole F")).stdout
+    expect text.lines().any(line => {
       (line.starts_with("BC ") and line.contains("stretch"))
         or (["F:", "A,", "B,"].any(id => line.starts_with(id))
           and line.ends_with("may be beyond it."))
     })
 
-    expect printed.lines().all(line => line.starts_with("E:") or not line.contains("dead end"))
+    expect text.lines().all(line => line.starts_with("E:") or not line.contains("dead end"))
   })
 }
 
@@ -514,6 +594,51 @@ test "a long wait is kept if it ends within the time limit" {
   })
 }
 
+test "a shorter wait doesn't cut a longer one short" {
+  var map = street()
+  map.add(Manhole { ..chamber("X", 12.5, 9.8), is_outfall: true }, [named("Q", "M1>X")])
+  Peers.serve(map)
+  Peers.trouble("map", "M2", :once(FakeResponse { ..wait_for(3), delay_ms: 200 }))
+  Peers.trouble("map", "X", :once(FakeResponse { ..wait_for(1), delay_ms: 500 }))
+  with_servers(() => {
+    run = run_command("--manhole M1")
+    expect Set.of(Peers.asked()[..3]) == Set.of(["M1", "M2", "X"])
+
+    refused_at = Peers.times_asked("M2")[0] + 200ms
+    expect Peers.arrivals[3..].all(arrival => arrival.at >= refused_at + 3s)
+    expect run.exit_code == 0 and run == run_command("--manhole M1")
+  })
+}
+
+test "a wait can be given as a date" {
+  Peers.serve(street())
+  with_servers(() => {
+    // Such a date has no fraction of a second.
+    until = Moment.from_seconds(Clock.now().seconds() + 3)
+    refused = FakeResponse { status: 429, headers: [("Retry-After", time.format_http(until))] }
+    Peers.trouble("map", "M3", :once(refused))
+    run = run_command("--manhole M1")
+    expect run.exit_code == 0 and run.stdout.contains("Stretch A, possible: M1 to M5,")
+    expect Peers.times_asked("M3") is [_, again] and until <= again < until + 1.1s
+  })
+}
+
+test "a refusal whose wait can't be read only has a second try" {
+  Peers.serve(street())
+  Peers.trouble("map", "M3", :always(FakeResponse {
+    status: 429,
+    headers: [("Retry-After", "soon")],
+  }))
+
+  with_servers(() => {
+    run = run_command("--manhole M1")
+    expect run.exit_code == 1 and run.stdout.contains("Stretch A, possible: M1 to M3,")
+    expect unexplored(run.stdout).map(line => line.cut(',').0) == ["M3"]
+  })
+
+  expect Peers.times_asked("M3").size == 2
+}
+
 test "a manhole that's refused every time fails, and the rest are fetched" {
   (seconds, longest) = each((1, 10s), (45, 50ms))
   Peers.serve(street_with_overflow())
@@ -535,9 +660,9 @@ test "a manhole that's refused every time doesn't hold up a long queue of others
   Peers.trouble("sensors", "M2", :always(wait_for(1)))
   with_servers(() => {
     start = Clock.now()
-    printed = run_command("--manhole M1").stdout
+    text = run_command("--manhole M1").stdout
     expect Clock.now() - start < 5s
-    expect printed.ends_with("\nCouldn't ask about M2: the server answered 429.\n")
+    expect text.ends_with("\nCouldn't ask about M2: the server answered 429.\n")
   })
 }
 
@@ -559,9 +684,9 @@ test "a server that refuses everything takes little more than one wait for each 
   Peers.limit(Rate { server: "sensors", count: 0 })
   with_servers(() => {
     start = Clock.now()
-    printed = run_command("--manhole M1").stdout
+    text = run_command("--manhole M1").stdout
     expect Clock.now() - start < 16s
-    expect printed.ends_with(", M11, M12: the server answered 429.\n")
+    expect text.ends_with(", M11, M12: the server answered 429.\n")
   })
 }
 

@@ -1,4 +1,5 @@
 import ./floods
+import ./printed { lines_under, printed_steps, rows_under, starting_with }
 import ./readings { Sensor }
 import ./samples
 import ./sewer { Height, Manhole }
@@ -249,15 +250,6 @@ test "the steps begin by saying what full and low mean, once, if any of them ask
 
 // ## What the crew found in that street
 
-fn lines_under(text: Str, title: Str) -> List<Text> {
-  (_, some(rest)) = text.cut_text("\n{title}\n") else return []
-  rest.cut_text("\n\n").0.lines().map(line => copy line)
-}
-
-fn starting_with(text: Str, start: Str) -> List<Text> {
-  text.lines().filter(line => line.starts_with(start)).map(line => copy line)
-}
-
 test "two looks bound the stretch" {
   expect reported(street(), [], "M2=full M4=low") == """
     Flood at M1.
@@ -485,10 +477,6 @@ test "a short report has one step, and doesn't say what follows it" {
     """
 }
 
-fn printed_steps(text: Str) -> List<Text> {
-  lines_under(text, "ORDER FOR OPENING MANHOLES").filter(line => line.contains(". Stretch "))
-}
-
 const p1_and_p2: List<Text> = [
   "P1  M1 to M2  gravity  50 m  stretch A",
   "P2  M2 to M3  gravity  50 m  stretch A",
@@ -626,13 +614,6 @@ test "a short report shows a failed map request as an unexplored branch" {
 }
 
 // ## The rules, read back from the printed report
-
-// The words of each line under a title.
-fn rows_under(text: Str, title: Str) -> List<List<Text>> {
-  lines_under(text, title).map(line => line.words().map(word => copy word.trim_chars(punctuation)))
-}
-
-const punctuation = ascii_set(",.:")
 
 test "the printed report keeps the rules" (seed: u64) {
   flood = floods.generate(seed, each(floods.Layout.all))

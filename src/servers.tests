@@ -12,7 +12,7 @@ pub type Depth = (Text, Text, Int)
 pub data Rate { server: Text, count: Int = 1, seconds: Int = 1, status: Int = 429 }
 
 // What a server does when it's asked about one manhole, in place of answering at once.
-pub type Trouble = slow | always(FakeResponse)
+pub type Trouble = slow | once(FakeResponse) | always(FakeResponse)
 
 // A request, and the wait that it was answered with. `about` is its manhole or address.
 pub data Arrival { server: Text, route: Text, about: Text, at: Moment, wait: Duration? }
@@ -71,6 +71,13 @@ pub fn Servers.asked(self) -> List<Text> {
   @arrivals.filter(arrival => arrival.route == "GET manhole").map(arrival => arrival.about)
 }
 
+// When each map request for this manhole came.
+pub fn Servers.times_asked(self, id: Str) -> List<Moment> {
+  @arrivals
+    .filter(arrival => arrival.server == "map" and arrival.about == id)
+    .map(arrival => arrival.at)
+}
+
 // Every request to either server since the last call.
 pub fn Servers.take_requests(edit self) -> List<Text> {
   replace(edit @arrivals, []).map(arrival => "{arrival.server} {arrival.route} {arrival.about}")
@@ -81,10 +88,10 @@ pub fn Servers.take_requests(edit self) -> List<Text> {
 pub Servers is Peers {
   fn respond(edit self, request: PeerRequest) -> FakeResponse {
     [about] = request.query.values() else panic("a request is about one manhole or address")
-    response = @over_limit(request) else match @troubles.get((request.peer, about)) {
+    response = @over_limit(request) else match @next_trouble(request.peer, about) {
       none => @reply(request)
       some(:slow) => FakeResponse { ..@reply(request), delay_ms: 2500 }
-      some(:always(instead)) => copy instead
+      some(:once(instead) | :always(instead)) => instead
     }
 
     wait = if response.headers is [(_, seconds)] { seconds.to_int() } else { none }
@@ -98,6 +105,12 @@ pub Servers is Peers {
 
     response
   }
+}
+
+fn Servers.next_trouble(edit self, server: Str, id: Str) -> Trouble? {
+  trouble = copy try @troubles.get((server, id))
+  if trouble is :once(_) { _ = @troubles.swap_remove((server, id)) }
+  trouble
 }
 
 fn Servers.over_limit(edit self, request: PeerRequest) -> FakeResponse? {
@@ -138,9 +151,9 @@ pub fn manhole_json(manhole: Manhole, listed: [Pipe]) -> Text {
       .put("id", pipe.id)
       .put("from", pipe.from)
       .put("to", pipe.to)
-      .put("kind", "gravity")
-      .put("length_m", 50)
-      .put("diameter_mm", 300)
+      .put("kind", if pipe.is_pumped { "pumped" } else { "gravity" })
+      .put("length_m", pipe.length)
+      .put("diameter_mm", pipe.diameter?.units)
       .finish()
   })
 
@@ -149,6 +162,7 @@ pub fn manhole_json(manhole: Manhole, listed: [Pipe]) -> Text {
     .put("access", if manhole.access is :barred(reason) { reason[..] } else { "accessible" })
     .put("cover_m", manhole.cover)
     .put("invert_m", manhole.invert)
+    .put("high_water_m", manhole.high_water)
     .put("outfall", manhole.is_outfall)
     .raw_list("pipes", pipes)
     .finish()

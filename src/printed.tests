@@ -1,4 +1,19 @@
-// Reads a printed report back, for the tests of the report and of the whole command.
+// Writes a report and reads it back, for the tests of the report and of the whole command.
+import ./crew { Visits }
+import ./readings { Sensor }
+import ./report
+import ./samples
+import ./sewer { Survey }
+
+pub fn reported(
+  survey: Survey,
+  sensors: [Sensor] = [],
+  visits: Visits = Visits {},
+  is_short: Bool = false,
+  unread: Map<Text, Text> = Map(),
+) -> Text {
+  report.write(survey, samples.diagnosed(survey, sensors, visits), unread, is_short)
+}
 
 pub fn lines_under(text: Str, title: Str) -> List<Text> {
   (_, some(rest)) = text.cut_text("\n{title}\n") else return []

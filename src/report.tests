@@ -1,17 +1,16 @@
+import ./crew { Visits }
 import ./floods
-import ./printed { lines_under, printed_steps, rows_under, starting_with }
+import ./printed { lines_under, printed_steps, reported, rows_under, starting_with }
 import ./readings { Sensor }
-import ./samples
+import ./samples { diagnosed }
 import ./sewer { Height, Manhole }
-import ./streets { chamber, gauge, named, street, street_with_overflow }
+import ./streets {
+  chamber, gauge, named, street, street_with_disputed_pump, street_with_m3_at, street_with_overflow,
+}
 import ./tangles { Depth, Spot, Tangle }
 
-fn written(survey: Survey, heights: Str = "") -> Text {
-  write(survey, findings.diagnose(survey, samples.sensors(heights), samples.freshness), Map())
-}
-
 test "a failed pump" {
-  expect written(samples.survey("F>W W^A"), "W=12") == """
+  expect reported(samples.survey("F>W W^A"), samples.sensors("W=12")) == """
     Flood at F.
     The water stands at its cover, at a height of 12.000 m.
 
@@ -36,7 +35,7 @@ test "a failed pump" {
 test "each way that a route can stop has its own words" {
   var survey = samples.survey("F>A F>B F>C F>D", failed: ["A"], unfetched: ["B"])
   survey.add(Manhole { ..samples.manhole("D"), is_outfall: true }, [])
-  expect written(survey).contains("""
+  expect reported(survey).contains("""
     UNEXPLORED BRANCHES
     A, by FA: unexplored, as the map request failed (no answer). The blockage may be beyond it.
     B, by FB: unexplored, as the walk stopped here (see --reach). The blockage may be beyond it.
@@ -48,20 +47,21 @@ test "each way that a route can stop has its own words" {
 }
 
 test "the crew is told of a fork that may be spilling into the flood" {
-  expect written(samples.survey("U>F U>K F>A")).contains(
+  expect reported(samples.survey("U>F U>K F>A")).contains(
     "\nU, by UF, UK: unexplored, as it's a fork upstream, which may be spilling this way."
       + " The blockage may be beyond it.\n"
   )
 }
 
 test "the crew is told if the flooded manhole's own sensor reads low" {
-  expect written(samples.survey("F>A"), "F=9.1").contains("Check that this is the right manhole")
+  expect reported(samples.survey("F>A"), samples.sensors("F=9.1"))
+    .contains("Check that this is the right manhole")
 }
 
 test "with no height for the flood, normal flow only ranks the stretches" {
   var survey = samples.survey("F>A A>B")
   survey.add(Manhole { ..samples.manhole("F"), cover: none }, [])
-  text = written(survey, "A=9.1")
+  text = reported(survey, samples.sensors("A=9.1"))
   expect text.contains("unknown, so sensors rank the stretches but rule none out.\n")
   expect text.contains("Stretch A, likely: F to A,")
   expect text.contains("Stretch B, unlikely: A to B,")
@@ -72,7 +72,7 @@ test "each sensor that isn't used has its reason" {
   var survey = samples.survey("F>A A>B B>C C>D")
   survey.add(Manhole { ..samples.manhole("D"), invert: none }, [])
   sensors = [samples.sensor("F", 9.1, age: 1h)] + samples.sensors("A=9.1 B=12 C=30 D=9.1")
-  expect write(survey, findings.diagnose(survey, sensors, samples.freshness), Map()).ends_with("""
+  expect reported(survey, sensors).ends_with("""
     SENSORS
     sF  in F  not used: stale (60 min old)
     sA  in A  not used: conflicts with the water in B
@@ -86,7 +86,7 @@ test "each sensor that isn't used has its reason" {
 test "a server's text can't add a line or an escape code" {
   var survey = samples.survey("F>A")
   survey.add(Manhole { ..samples.manhole("F"), location: "x\nSENSORS\u{1b}[2J" }, [])
-  text = written(survey)
+  text = reported(survey)
   expect not text.contains("\nSENSORS") and not text.contains("\u{1b}")
 }
 
@@ -97,13 +97,13 @@ test letter {
 }
 
 test "a clue from a side branch says so, and its junction is still opened" {
-  text = written(samples.survey("F>J J>N S>J"), "S=12 N=9.1")
+  text = reported(samples.survey("F>J J>N S>J"), samples.sensors("S=12 N=9.1"))
   expect text.contains("J seems to be backed up level with the flood, going by S on a side branch")
   expect text.contains("1. Stretch A: open J.\n")
 }
 
 test "the crew is warned of each pump that feeds the flood's routes" {
-  expect written(samples.survey("P^F F>A S>A Q^S A^B")).contains("""
+  expect reported(samples.survey("P^F F>A S>A Q^S A^B")).contains("""
     PUMPS UPSTREAM
     P pumps into F by PF, and can start without warning.
     Q pumps into S by QS, and can start without warning.
@@ -113,11 +113,6 @@ test "the crew is warned of each pump that feeds the flood's routes" {
 }
 
 // ## A street of five manholes, flooded at M1
-
-fn reported(survey: Survey, sensors: [Sensor], visits: Str = "") -> Text {
-  found = findings.diagnose(survey, sensors, samples.freshness, samples.visits(visits))
-  write(survey, found, Map())
-}
 
 test "ordinary flow at the top of what may be a rising main discredits no sensor below it" {
   survey = street_with_disputed_pump(22, 20)
@@ -146,16 +141,6 @@ test "ordinary flow at the top of what may be a rising main discredits no sensor
     x  in X   not used: across a pipe that may be pumped
 
     """
-}
-
-// M5 calls R gravity, and X calls it pumped. The outfall Y lies 0.2 m under X.
-fn street_with_disputed_pump(cover: Height, invert: Height) -> Survey {
-  var survey = street()
-  survey.add(Manhole { ..survey.manholes["M5"], high_water: 10 }, [named("R", "M5>X")])
-  survey.add(chamber("X", cover, invert), [named("R", "M5^X")])
-  outfall = Manhole { ..chamber("Y", cover, Height(invert - 0.2)), is_outfall: true }
-  survey.add(outfall, [named("Q", "X>Y")])
-  survey
 }
 
 // S drains to both M4 and X, which is why x is trusted.
@@ -209,13 +194,13 @@ test "a second sensor only bears the first out if it's level with the flood too"
 test "a lone sensor that rules out two pipes is named once" {
   text = reported(street(), [gauge("a", "M3", 12)])
   expect text.count("ruled out: M3 is level with the flood\n") == 2
-  expect text.lines().filter(line => line.starts_with("Only sensor"))
+  expect starting_with(text, "Only sensor")
     == ["Only sensor a says that M3 is level with the flood. If M3 is low, look upstream of it."]
 }
 
 test "level water isn't alone if the next manhole's rules out the same pipes" {
   text = reported(street(), [gauge("a", "M2", 12), gauge("c", "M3", 12)])
-  expect text.lines().filter(line => line.starts_with("Only sensor"))
+  expect starting_with(text, "Only sensor")
     == ["Only sensor c says that M3 is level with the flood. If M3 is low, look upstream of it."]
 }
 
@@ -231,7 +216,8 @@ test "a lone sensor is named even if it leaves no stretch" {
 }
 
 test "a lone sensor that rules nothing out isn't named" {
-  text = written(samples.survey("F>J J>N S>J"), each("F=12", "J=11", "S=12", "S=9.1"))
+  text =
+    reported(samples.survey("F>J J>N S>J"), samples.sensors(each("F=12", "J=11", "S=12", "S=9.1")))
   expect not text.contains("Only sensor")
 }
 
@@ -251,7 +237,7 @@ test "the steps begin by saying what full and low mean, once, if any of them ask
 // ## What the crew found in that street
 
 test "two looks bound the stretch" {
-  expect reported(street(), [], "M2=full M4=low") == """
+  expect reported(street(), [], samples.visits("M2=full M4=low")) == """
     Flood at M1.
     The water stands at its cover, at a height of 12.000 m.
 
@@ -281,7 +267,7 @@ test "two looks bound the stretch" {
 }
 
 test "a third look leaves one pipe, and the crew works from a manhole that it has looked in" {
-  text = reported(street(), [], "M2=full M3=full M4=low")
+  text = reported(street(), [], samples.visits("M2=full M3=full M4=low"))
   expect starting_with(text, "Stretch") == ["Stretch A, likely: M3 to M4, 50 m along P3"]
   expect lines_under(text, "ORDER FOR OPENING MANHOLES")
     == ["1. Stretch A: open M4, and work from there."]
@@ -289,7 +275,7 @@ test "a third look leaves one pipe, and the crew works from a manhole that it ha
 
 test "a look counts where there's no access, and gives none" {
   var survey = street()
-  visits = "M2=full M4=low M3=shut M4=shut"
+  visits = samples.visits("M2=full M4=low M3=shut M4=shut")
   expect reported(survey, [], visits).contains("""
     WHAT THE CREW FOUND
     M2: full
@@ -322,12 +308,12 @@ const gave_way = "not used: the crew's look counts instead"
 test "a look counts instead of a stuck sensor" {
   (age, verdict) = each((0s, gave_way), (1h, "not used: stale (60 min old)"))
   sensors = [gauge("b", "M3", 9.65, age)]
-  full = reported(street(), sensors, "M4=full")
+  full = reported(street(), sensors, samples.visits("M4=full"))
   expect lines_under(full, "SENSORS") == ["b  in M3  {verdict}"]
   expect full.count("ruled out: M4 was found full\n") == 3
   expect starting_with(full, "Stretch") == ["Stretch A, possible: M4 to M5, 50 m along P4"]
 
-  low = reported(street(), sensors, "M3=low")
+  low = reported(street(), sensors, samples.visits("M3=low"))
   expect lines_under(low, "SENSORS") == ["b  in M3  {verdict}"]
   expect starting_with(low, "Stretch") == ["Stretch A, likely: M1 to M3, 100 m along P1, P2"]
   expect not low.contains("Only sensor") and not full.contains("Only sensor")
@@ -337,32 +323,26 @@ test "a look settles a conflict between two sensors" {
   sensors = [gauge("a", "M2", 9.85), gauge("b", "M4", 12)]
   expect reported(street(), sensors).count("not used: conflicts") == 2
 
-  full = reported(street(), sensors, "M2=full")
+  full = reported(street(), sensors, samples.visits("M2=full"))
   expect lines_under(full, "SENSORS")
     == ["a  in M2  {gave_way}", "b  in M4  12.000 m, backed up level with the flood"]
   expect starting_with(full, "Stretch") == ["Stretch A, possible: M4 to M5, 50 m along P4"]
   expect starting_with(full, "Only sensor")
     == ["Only sensor b says that M4 is level with the flood. If M4 is low, look upstream of it."]
 
-  low = reported(street(), sensors, "M2=low")
+  low = reported(street(), sensors, samples.visits("M2=low"))
   expect lines_under(low, "SENSORS") == ["a  in M2  {gave_way}", "b  in M4  {gave_way}"]
   expect starting_with(low, "Stretch") == ["Stretch A, likely: M1 to M2, 50 m along P1"]
 }
 
-fn street_with_m3_at(invert: Height?) -> Survey {
-  var survey = street()
-  survey.add(Manhole { ..survey.manholes["M3"], invert }, [])
-  survey
-}
-
 test "a low ends the route if the top of its outlet is 0.15 m below the flood" {
-  text = reported(street_with_m3_at(11.55), [], "M3=low")
+  text = reported(street_with_m3_at(11.55), [], samples.visits("M3=low"))
   expect lines_under(text, "WHAT THE CREW FOUND") == ["M3: low"]
   expect starting_with(text, "Stretch") == ["Stretch A, likely: M1 to M3, 100 m along P1, P2"]
 }
 
 test "any other low only ranks the stretches" {
-  text = reported(street_with_m3_at(each(11.551, 11.56, none)), [], "M3=low")
+  text = reported(street_with_m3_at(each(11.551, 11.56, none)), [], samples.visits("M3=low"))
   expect lines_under(text, "WHAT THE CREW FOUND") == ["M3: low, but rules nothing out"]
   expect starting_with(text, "Stretch") == [
     "Stretch A, likely: M1 to M3, 100 m along P1, P2",
@@ -376,20 +356,21 @@ test "any other low only ranks the stretches" {
 test "a full manhole rules pipes out even where heights are unknown" {
   var survey = street_with_m3_at(each(9.6, none))
   survey.add(Manhole { ..survey.manholes["M1"], cover: each(12, none) }, [])
-  expect reported(survey, [], "M3=full").count("ruled out: M3 was found full\n") == 2
+  expect reported(survey, [], samples.visits("M3=full")).count("ruled out: M3 was found full\n")
+    == 2
 }
 
 test "a full wet well leaves only its pump" {
   var survey = street()
   survey.add(Manhole { ..survey.manholes["M5"], high_water: 10 }, [named("R", "M5^X")])
-  text = reported(survey, [], "M5=full")
+  text = reported(survey, [], samples.visits("M5=full"))
   expect text.count("ruled out: M5 was found full\n") == 4
   expect starting_with(text, "Stretch")
     == ["Stretch A, likely: the pump at M5, or its rising main R"]
 }
 
 test "a look bears out the level sensors above it, and each pipe names the nearest manhole" {
-  text = reported(street(), [gauge("a", "M2", 12), gauge("c", "M3", 12)], "M4=full")
+  text = reported(street(), [gauge("a", "M2", 12), gauge("c", "M3", 12)], samples.visits("M4=full"))
   expect not text.contains("not used") and not text.contains("Only sensor")
   expect lines_under(text, "PIPES FROM THE FLOOD") == [
     "P1  M1 to M2  gravity  50 m  ruled out: M2 is level with the flood",
@@ -401,15 +382,15 @@ test "a look bears out the level sensors above it, and each pipe names the neare
 
 test "a sensor whose normal flow only closes a way round isn't named" {
   survey = samples.survey("F>A A>J U>F U>K K>J")
-  expect not reported(survey, [], "A=full").contains("ruled out")
+  expect not reported(survey, [], samples.visits("A=full")).contains("ruled out")
 
-  text = reported(survey, samples.sensors("K=9.1"), "A=full")
+  text = reported(survey, samples.sensors("K=9.1"), samples.visits("A=full"))
   expect text.contains("\nFA  F to A  gravity  50 m  ruled out: A was found full\n")
   expect not text.contains("Only sensor")
 }
 
 test "a look isn't used at the flood, or if it's full below a low one" {
-  text = reported(street(), [], "M4=full M2=low M1=low")
+  text = reported(street(), [], samples.visits("M4=full M2=low M1=low"))
   expect lines_under(text, "WHAT THE CREW FOUND") == [
     "M4: full, not used: below a low manhole, so there may be a second blockage",
     "M2: low",
@@ -420,9 +401,9 @@ test "a look isn't used at the flood, or if it's full below a low one" {
 
 test "a look beyond what may be a pump isn't used, and isn't asked for again" {
   survey = street_with_disputed_pump(22, 20)
-  expect reported(survey, []).contains("open X.")
+  expect reported(survey).contains("open X.")
 
-  text = reported(survey, [], "X=full")
+  text = reported(survey, [], samples.visits("X=full"))
   expect lines_under(text, "WHAT THE CREW FOUND")
     == ["X: full, not used: not below the flood by gravity"]
   expect not text.contains("ruled out") and not text.contains("open X.")
@@ -432,7 +413,8 @@ test "twin pipes above a full manhole are unlikely, however near an overflow's n
   var survey = street_with_overflow(is_listed_first: each(true, false))
   survey.add(survey.manholes["M1"], [named("T", "M1>M2")])
   (full, rest) = each(("M3", "100 m along P3, P4"), ("M4", "50 m along P4"))
-  text = reported(survey, [gauge("x", "X", 9.85), gauge("b", "M5", 9.25)], "{full}=full")
+  text =
+    reported(survey, [gauge("x", "X", 9.85), gauge("b", "M5", 9.25)], samples.visits("{full}=full"))
   expect starting_with(text, "Stretch") == [
     "Stretch A, likely: M2 to X, 50 m along Q",
     "Stretch B, likely: {full} to M5, {rest}",
@@ -444,13 +426,8 @@ test "twin pipes above a full manhole are unlikely, however near an overflow's n
 
 // ## The short report
 
-fn shortened(survey: Survey, sensors: [Sensor], visits: Str = "") -> Text {
-  found = findings.diagnose(survey, sensors, samples.freshness, samples.visits(visits))
-  write(survey, found, Map(), is_short: true)
-}
-
 test "a short report has one step, and doesn't say what follows it" {
-  expect shortened(street(), []) == """
+  expect reported(street(), is_short: true) == """
     Flood at M1.
     The water stands at its cover, at a height of 12.000 m.
 
@@ -483,7 +460,7 @@ const p1_and_p2: List<Text> = [
 ]
 
 test "a short report says that one stretch isn't shown" {
-  text = shortened(street_with_m3_at(11.56), [], "M3=low")
+  text = reported(street_with_m3_at(11.56), [], samples.visits("M3=low"), is_short: true)
   expect lines_under(text, "WHAT THE CREW FOUND") == ["M3: low, but rules nothing out"]
   expect lines_under(text, "WHERE TO LOOK") == [
     "Stretch A, likely: M1 to M3, 100 m along P1, P2",
@@ -499,7 +476,7 @@ test "a short report counts the other stretches before it names a lone sensor" {
   var survey = street()
   survey.add(Manhole { ..chamber("X", 12.5, 9.8), is_outfall: true }, [named("Q1", "M1>X")])
   survey.add(Manhole { ..chamber("Y", 12.5, 9.8), is_outfall: true }, [named("Q2", "M1>Y")])
-  text = shortened(survey, [gauge("b", "M3", 9.65)])
+  text = reported(survey, [gauge("b", "M3", 9.65)], is_short: true)
   expect lines_under(text, "WHERE TO LOOK") == [
     "Stretch A, likely: M1 to M3, 100 m along P1, P2",
     "   Above: M1 is overflowing.",
@@ -514,7 +491,7 @@ test "a short report counts the other stretches before it names a lone sensor" {
 
 test "a short report names the lone sensors and the failed requests, but lists no sensors" {
   sensors = [gauge("a", "M2", 12), gauge("b", "M4", 9.45)]
-  text = shortened(street(), sensors)
+  text = reported(street(), sensors, is_short: true)
   expect lines_under(text, "WHERE TO LOOK") == [
     "Stretch A, likely: M2 to M4, 100 m along P2, P3",
     "   Above: M2 is backed up level with the flood.",
@@ -531,16 +508,15 @@ test "a short report names the lone sensors and the failed requests, but lists n
 
     """)
 
-  found = findings.diagnose(street(), sensors, samples.freshness)
-  expect write(street(), found, Map.of_pairs([("M5", "no answer")]), is_short: true)
+  expect reported(street(), sensors, is_short: true, unread: Map.of_pairs([("M5", "no answer")]))
     == text.replace("12.000 m.\n", "12.000 m.\nINCOMPLETE: 1 sensor request failed.\n")
 }
 
 test "a report with nothing to leave out is the same when it's short" {
   (visits, order): (Str, List<Text>) =
     each(("M3=full M4=low", ["1. Stretch A: open M4, and work from there."]), ("M5=full", []))
-  text = shortened(street(), [], visits)
-  expect text == reported(street(), [], visits)
+  text = reported(street(), [], samples.visits(visits), is_short: true)
+  expect text == reported(street(), [], samples.visits(visits))
   expect lines_under(text, "ORDER FOR OPENING MANHOLES") == order
 }
 
@@ -548,7 +524,7 @@ test "a short report doesn't say what full means if only a later step asks" {
   survey = samples.survey("F>A F>B B>C")
   sensors = samples.sensors("A=9.1")
   expect reported(survey, sensors).contains("\nFull means")
-  expect lines_under(shortened(survey, sensors), "ORDER FOR OPENING MANHOLES")
+  expect lines_under(reported(survey, sensors, is_short: true), "ORDER FOR OPENING MANHOLES")
     == ["1. Stretch A: open A, and work from there.", try_in_full]
 }
 
@@ -556,37 +532,43 @@ const try_in_full = "If that doesn't find the blockage, run this again without -
 
 test "a short report says what to do if working from a dry overflow finds nothing" {
   (survey, sensors) = (street_with_overflow(), [gauge("x", "X", 9.8)])
-  expect lines_under(shortened(survey, sensors, "M2=full"), "ORDER FOR OPENING MANHOLES")
-    == ["1. Stretch A: open X, and work from there.", try_in_full]
-  expect not reported(survey, sensors, "M2=full").contains("--short")
+  expect lines_under(
+    reported(survey, sensors, samples.visits("M2=full"), is_short: true),
+    "ORDER FOR OPENING MANHOLES",
+  ) == ["1. Stretch A: open X, and work from there.", try_in_full]
+  expect not reported(survey, sensors, samples.visits("M2=full")).contains("--short")
 }
 
 test "a short report says what to do if the pump is running" {
   var survey = street()
   survey.add(Manhole { ..survey.manholes["M5"], high_water: 9.3 }, [named("R", "M5^X")])
-  expect lines_under(shortened(survey, [gauge("w", "M5", 9.46)]), "ORDER FOR OPENING MANHOLES")
-    == ["1. Stretch A: check that the pump is running and delivering.", try_in_full]
+  expect lines_under(
+    reported(survey, [gauge("w", "M5", 9.46)], is_short: true),
+    "ORDER FOR OPENING MANHOLES",
+  ) == ["1. Stretch A: check that the pump is running and delivering.", try_in_full]
 }
 
 test "a short report says what to do if none of Stretch A's manholes can be opened" {
   var survey = street_with_m3_at(11.56)
-  expect not shortened(survey, [], "M3=low").contains("--short")
+  expect not reported(survey, [], samples.visits("M3=low"), is_short: true).contains("--short")
 
   for id in ["M1", "M2", "M3"] {
     survey.add(Manhole { ..survey.manholes[id], access: :barred("buried") }, [])
   }
 
-  expect lines_under(shortened(survey, [], "M3=low"), "ORDER FOR OPENING MANHOLES")
-    == ["1. Stretch A: no manhole on it is known to be accessible.", try_in_full]
+  expect lines_under(
+    reported(survey, [], samples.visits("M3=low"), is_short: true),
+    "ORDER FOR OPENING MANHOLES",
+  ) == ["1. Stretch A: no manhole on it is known to be accessible.", try_in_full]
 }
 
 test "a short report's columns fit the pipes that it lists" {
-  text = shortened(samples.survey("F>A F>Faraway"), samples.sensors("A=9.1"))
+  text = reported(samples.survey("F>A F>Faraway"), samples.sensors("A=9.1"), is_short: true)
   expect lines_under(text, "PIPES FROM THE FLOOD") == ["FA  F to A  gravity  50 m  stretch A"]
 }
 
 test "a short report keeps the other stretches' pipes that join Stretch A to the flood" {
-  text = shortened(samples.survey("F>A F>X A>B B>C"), samples.sensors("B=11 C=9.1"))
+  text = reported(samples.survey("F>A F>X A>B B>C"), samples.sensors("B=11 C=9.1"), is_short: true)
   expect text.contains("\n2 more stretches aren't shown")
   expect lines_under(text, "PIPES FROM THE FLOOD") == [
     "FA  F to A  gravity  50 m  stretch B",
@@ -596,8 +578,11 @@ test "a short report keeps the other stretches' pipes that join Stretch A to the
 }
 
 test "a short report keeps one way through a fork, and every pipe that's ruled out" {
-  text =
-    shortened(samples.survey("F>A F>B A>J B>J J>K K>L J>X"), samples.sensors("K=12 X=12 L=9.1"))
+  text = reported(
+    samples.survey("F>A F>B A>J B>J J>K K>L J>X"),
+    samples.sensors("K=12 X=12 L=9.1"),
+    is_short: true,
+  )
   expect rows_under(text, "PIPES FROM THE FLOOD").map(row => row[0])
     == ["FA", "AJ", "JK", "JX", "KL"]
 }
@@ -606,7 +591,7 @@ test "a short report shows a failed map request as an unexplored branch" {
   var survey = Survey.new("M1")
   for id in ["M1", "M2", "M3"] { survey.add(street().manholes[id], street().outlets(id)) }
   survey.add_failure("M4", "no answer")
-  text = shortened(survey, [])
+  text = reported(survey, is_short: true)
   expect text.contains("\nINCOMPLETE: 1 map request failed.\n")
   expect starting_with(text, "Stretch") == ["Stretch A, possible: M1 to M4, 150 m along P1, P2, P3"]
   expect printed_steps(text) == ["1. Stretch A: open M3."]
@@ -618,8 +603,7 @@ test "a short report shows a failed map request as an unexplored branch" {
 test "the printed report keeps the rules" (seed: u64) {
   flood = floods.generate(seed, each(floods.Layout.all))
   survey = flood.survey
-  text =
-    write(survey, findings.diagnose(survey, flood.honest + flood.broken, samples.freshness), Map())
+  text = reported(survey, flood.honest + flood.broken)
 
   var reached: List<Text> = [survey.flooded], listed = List<Text>()
   for row in rows_under(text, "PIPES FROM THE FLOOD") {
@@ -660,9 +644,9 @@ test "if a stuck sensor hides the blocked pipe, the report says which way to loo
     }
 
     stuck_at = water else continue
-    found = findings.diagnose(survey, [gauge("s", id, stuck_at)], samples.freshness)
-    if not flood.is_covered_by(found) {
-      text = write(survey, found, Map())
+    sensors = [gauge("s", id, stuck_at)]
+    if not flood.is_covered_by(diagnosed(survey, sensors)) {
+      text = reported(survey, sensors)
       expect text.contains("\nOnly sensor s says that {id} is {advice} of it.\n")
     }
   }
@@ -675,16 +659,15 @@ fn suspected(found: Findings) -> Set<Pipe> {
 // Takes each sensor away in turn, to see whether any pipe comes back.
 fn check_lone_sensors(survey: Survey, given: [Sensor]) {
   sensors = List.filled_by(given.size, n => Sensor { ..given[n], id: "s{n}" })
-  found = findings.diagnose(survey, sensors, samples.freshness)
-  text = write(survey, found, Map())
+  found = diagnosed(survey, sensors)
+  text = reported(survey, sensors)
   for sensor in sensors {
     id = sensor.manhole
     is_off_routes = not found.pipes.any(pipe => pipe.to == id and not pipe.is_pumped)
     if is_off_routes and has_water(found.levels, id, :normal) { continue }
 
     others = sensors.filter(other => other != sensor)
-    if not suspected(found)
-        .has_all(suspected(findings.diagnose(survey, others, samples.freshness))) {
+    if not suspected(found).has_all(suspected(diagnosed(survey, others))) {
       expect text.contains("\nOnly sensor {sensor.id} says")
     }
   }
@@ -735,9 +718,9 @@ fn follow_steps(rows: [List<Text>], first: Int, full: [Text]) -> List<Text> {
 
 test "a crew that follows the printed steps closes in on the blocked pipe" (seed: u64) {
   flood = floods.generate(seed, each(floods.Layout.all))
-  found = findings.diagnose(flood.survey, flood.honest + flood.broken, samples.freshness)
-  rows = rows_under(write(flood.survey, found, Map()), "ORDER FOR OPENING MANHOLES")
-  for number, stretch in found.stretches {
+  sensors = flood.honest + flood.broken
+  rows = rows_under(reported(flood.survey, sensors), "ORDER FOR OPENING MANHOLES")
+  for number, stretch in diagnosed(flood.survey, sensors).stretches {
     first = rows.find_where(row => row[1] == "Stretch" and row[2] == letter(number))
       else panic("each stretch has a step")
     answer = follow_steps(rows, first, flood.full)
@@ -770,8 +753,8 @@ test "the printed steps repeat no look, and open no manhole that the crew couldn
 ) {
   flood = floods.generate(seed, each(floods.Layout.all))
   visits = flood.visit(crew_seed)
-  found = findings.diagnose(flood.survey, flood.honest + flood.broken, samples.freshness, visits)
-  for row in rows_under(write(flood.survey, found, Map()), "ORDER FOR OPENING MANHOLES") {
+  text = reported(flood.survey, flood.honest + flood.broken, visits)
+  for row in rows_under(text, "ORDER FOR OPENING MANHOLES") {
     if row is [_, "Stretch", _, "open", id] { expect not visits.sights.has(id) }
     if row is [_, "Stretch", _, "open", id, ..] {
       expect flood.survey.is_accessible(id) and not visits.no_access.has(id)
@@ -781,7 +764,8 @@ test "the printed steps repeat no look, and open no manhole that the crew couldn
 
 // ## The short report, checked against the full one's words
 
-// Cuts a full report down as the ticket says, but leaves its pipes as they are.
+// A slow model of the short report, which works on the full one's words. It keeps Stretch A and
+// step 1, counts the other stretches and drops SENSORS, but leaves the pipes as they are.
 fn cut_down(full: Str) -> Text {
   others = starting_with(full, "Stretch ").size - 1
   order = lines_under(full, "ORDER FOR OPENING MANHOLES")
@@ -829,9 +813,9 @@ fn join_stretch_a(rows: [List<Text>], flooded: Str) -> Bool {
   rows.all(row => not is_in_stretch_a(row) or reached.has(row[1]))
 }
 
-fn check_short_report(survey: Survey, found: Findings) {
-  full = write(survey, found, Map())
-  short = write(survey, found, Map(), is_short: true)
+fn check_short_report(survey: Survey, sensors: [Sensor], visits: Visits = Visits {}) {
+  full = reported(survey, sensors, visits)
+  short = reported(survey, sensors, visits, is_short: true)
   title = "\nPIPES FROM THE FLOOD\n"
   expect short.cut_text(title).0 == cut_down(full).cut_text(title).0
 
@@ -852,29 +836,25 @@ test "a flood's short report is its full one cut down, with Stretch A still join
   crew_seed: u64?,
 ) {
   flood = floods.generate(seed, each(floods.Layout.all))
-  visits = crew_seed.map(drawn => flood.visit(drawn)) else samples.visits("")
-  sensors = flood.honest + flood.broken
-  check_short_report(
-    flood.survey,
-    findings.diagnose(flood.survey, sensors, samples.freshness, visits),
-  )
+  visits = crew_seed.map(drawn => flood.visit(drawn)) else Visits {}
+  check_short_report(flood.survey, flood.honest + flood.broken, visits)
 }
 
 test "a tangled map's short report is its full one cut down, even if a pump is disputed" (
   tangle: Tangle,
 ) {
   survey = each(tangle.survey(), tangle.dispute(0, false).survey)
-  check_short_report(survey, findings.diagnose(survey, tangle.sensors(), samples.freshness))
+  check_short_report(survey, tangle.sensors())
 }
 
 test "a crew that does as short reports say isn't left stuck on the wrong stretch" (seed: u64) {
   flood = floods.generate(seed, each(floods.Layout.all))
-  var visits = samples.visits("")
+  var visits = Visits {}
   loop {
-    found = findings.diagnose(flood.survey, flood.honest, samples.freshness, visits)
-    text = write(flood.survey, found, Map(), is_short: true)
+    text = reported(flood.survey, flood.honest, visits, is_short: true)
     rows = rows_under(text, "ORDER FOR OPENING MANHOLES")
     some(["1", "Stretch", "A", "open", id]) = rows.last() else {
+      found = diagnosed(flood.survey, flood.honest, visits)
       at = found.stretches.find_where(stretch => stretch.pipes.has(flood.blocked))
       if at is some(number) and number > 0 {
         expect text.contains("run this again without --short")

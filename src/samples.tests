@@ -1,6 +1,7 @@
 // Small sewers for the tests of every module.
 import ./crew { Visits }
 import ./cross_check
+import ./findings { Findings }
 import ./levels
 import ./readings { Freshness, Reading, Sensor }
 import ./sewer { Height, Manhole, Metres, Pipe, Survey }
@@ -66,4 +67,8 @@ pub fn visits(sketch: Str) -> Visits {
 
 pub fn measured(sewer: Survey, heights: Str) -> levels.Levels {
   levels.measure(sewer, cross_check.check(sewer, sensors(heights), freshness))
+}
+
+pub fn diagnosed(sewer: Survey, read: [Sensor] = [], tried: Visits = Visits {}) -> Findings {
+  findings.diagnose(sewer, read, freshness, tried)
 }

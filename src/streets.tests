@@ -32,3 +32,19 @@ pub fn street_with_overflow(is_listed_first: Bool = false) -> Survey {
   survey.add(Manhole { ..chamber("X", 12.5, 9.8), is_outfall: true }, [overflow])
   survey
 }
+
+// M5 calls R gravity, and X calls it pumped. The outfall Y lies 0.2 m under X.
+pub fn street_with_disputed_pump(cover: Height, invert: Height) -> Survey {
+  var survey = street()
+  survey.add(Manhole { ..survey.manholes["M5"], high_water: 10 }, [named("R", "M5>X")])
+  survey.add(chamber("X", cover, invert), [named("R", "M5^X")])
+  outfall = Manhole { ..chamber("Y", cover, Height(invert - 0.2)), is_outfall: true }
+  survey.add(outfall, [named("Q", "X>Y")])
+  survey
+}
+
+pub fn street_with_m3_at(invert: Height?) -> Survey {
+  var survey = street()
+  survey.add(Manhole { ..survey.manholes["M3"], invert }, [])
+  survey
+}

@@ -30,7 +30,3 @@ pub fn rows_under(text: Str, title: Str) -> List<List<Text>> {
 }
 
 const punctuation = ascii_set(",.:")
-
-pub fn printed_steps(text: Str) -> List<Text> {
-  lines_under(text, "ORDER FOR OPENING MANHOLES").filter(line => line.contains(". Stretch "))
-}

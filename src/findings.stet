@@ -148,79 +148,6 @@ pub fn diagnose(
   }
 }
 
-// Whether normal flow in this manhole ends a listed route, or its level water is all that rules
-// some pipe out.
-spec fn Findings.rest_on(self, id: Str) -> Bool {
-  (has_water(@levels, id, :normal) and any pipe in @pipes { not pipe.is_pumped and pipe.to == id })
-    or any _, witnesses in @ruled_out { witnesses.nearest == id and witnesses.second is none }
-}
-
-// Whether this sensor is trusted, and its own reading shows the normal flow or the level water that
-// counts for its manhole.
-spec fn Findings.could_rest_on(self, survey: Survey, checked: Checked) -> Bool {
-  id = checked.sensor.manhole
-  checked.verdict is :trusted(height)
-    and ((has_water(@levels, id, :normal) and is_normal(survey, id, height))
-      or (has_water(@levels, id, :at_flood_height) and is_level_with_flood(survey, id, height)))
-}
-
-spec fn Findings.witnesses_in(self, survey: Survey, id: Str) -> Int {
-  @sensors.count(checked => checked.sensor.manhole == id and @could_rest_on(survey, checked))
-}
-
-// The sensors that rule pipes out with nothing else to bear them out, in their order.
-pub fn Findings.lone_witnesses(self, survey: Survey) -> List<Checked> {
-  // **Another sensor only bears one out if it would rule out the same pipes by itself.**
-  claim every checked: Checked {
-    result.has(checked)
-      == (@sensors.has(checked)
-        and @rest_on(checked.sensor.manhole)
-        and @could_rest_on(survey, checked)
-        and @witnesses_in(survey, checked.sensor.manhole) == 1)
-  }
-
-  deciding = @deciding_manholes()
-  counts = @count_witnesses(survey)
-  @sensors.filter(checked => {
-    id = checked.sensor.manhole
-    @is_witness(survey, checked) and deciding.has(id) and counts.get(id) == 1
-  })
-}
-
-fn Findings.is_witness(self, survey: Survey, checked: Checked) -> Bool {
-  claim result == @could_rest_on(survey, checked)
-
-  :trusted(height) = checked.verdict else return false
-  water = levels.water_in(survey, checked.sensor.manhole, height)
-  water is :normal | :at_flood_height and has_water(@levels, checked.sensor.manhole, water)
-}
-
-fn Findings.deciding_manholes(self) -> Set<Text> {
-  claim every id: Text { result.has(id) == @rest_on(id) }
-
-  var ids = Set<Text>()
-  for _, witnesses in @ruled_out {
-    if witnesses.second is none { ids.add(witnesses.nearest) }
-  }
-
-  for pipe in @pipes {
-    if not pipe.is_pumped and has_water(@levels, pipe.to, :normal) { ids.add(pipe.to) }
-  }
-
-  ids
-}
-
-fn Findings.count_witnesses(self, survey: Survey) -> Map<Text, Int> {
-  claim every id: Text { (result.get(id) else 0) == @witnesses_in(survey, id) }
-
-  var counts = Map<Text, Int>()
-  for checked in @sensors {
-    if @is_witness(survey, checked) { counts.increment(checked.sensor.manhole) }
-  }
-
-  counts
-}
-
 // The routes' pipes without those of the other stretches, unless they join the first to the flood.
 pub fn Findings.pipes_for_first_stretch(self, survey: Survey) -> List<Pipe> {
   claim every pipe in result { @pipes.has(pipe) }

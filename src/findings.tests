@@ -1,5 +1,6 @@
 import ./crew { Sight }
 import ./floods { Layout }
+import ./lone_sensors
 import ./readings { Reading, Reference }
 import ./samples { freshness, names }
 import ./sewer { Manhole }
@@ -139,24 +140,6 @@ test "parallel pipes upstream aren't a fork, as they spill nowhere new" {
   var survey = samples.survey("U>F F>A")
   survey.add(samples.manhole("U"), [Pipe { ..samples.pipe("U>F"), id: "twin" }])
   expect diagnose(survey, [], freshness).unexplored.is_empty()
-}
-
-fn lone_witnesses(pipes: Str, heights: Str) -> Text {
-  survey = samples.survey(pipes)
-  found = diagnose(survey, samples.sensors(heights), freshness)
-  found.lone_witnesses(survey).map(checked => checked.sensor.manhole).join(" ")
-}
-
-test lone_witnesses {
-  "F>A A>B B>C", "A=12 B=12 C=12"    => "C"
-  "F>A A>B B>C", "A=12 B=12 B=12"    => ""
-  "F>A A>B B>C", "A=12 B=11"         => "A"
-  "F>A A>B A>C", "A=12 B=12 C=12"    => "B C"
-  "F>A F>B", "A=12 B=12"             => "A B"
-  "F>A S>A", "A=12 S=12"             => "A"
-  "F>A A>B A>C B>J C>J", "B=12"      => "B"
-  "F>A A>B A>C B>J C>J", "B=12 C=12" => ""
-  "F>A A>B", "A=9.1 B=9.1"           => "A"
 }
 
 // ## Made-up floods
@@ -309,7 +292,7 @@ test "used looks rule out and rank just as sensors in their manholes would" (
   expect (found.pipes, found.ruled_out) == (sensed.pipes, sensed.ruled_out)
   expect (found.unexplored, found.dead_ends) == (sensed.unexplored, sensed.dead_ends)
   expect found.stretches == sensed.stretches or found.looks.values().has(:weak_low)
-  expect found.lone_witnesses(survey).is_empty()
+  expect lone_sensors.find(survey, found).is_empty()
 }
 
 // Whether level water in `witness` can only have come through this pipe, in a sewer of these pipes.

@@ -4,6 +4,7 @@ import unicode
 import ./crew { Objection }
 import ./findings { Branch, Findings }
 import ./levels { Water, has_water, is_from_look }
+import ./lone_sensors
 import ./openings { Next, Step }
 import ./readings { Checked, Distrust }
 import ./sewer { Metres, Pipe, Survey }
@@ -178,7 +179,7 @@ table sign_words(sign: Sign) -> Str {
 }
 
 fn lone_sensor_lines(survey: Survey, found: Findings) -> List<Text> {
-  found.lone_witnesses(survey).map(checked => {
+  lone_sensors.find(survey, found).map(checked => {
     id = checked.sensor.manhole
     start = "Only sensor {checked.sensor.id} says that {id} is"
     if has_water(found.levels, id, :normal) {

@@ -1,18 +1,13 @@
 // Joins the map to the sensors and the crew's looks, and says where the blockage can be.
-import graph
 import ./crew { Looks, Visits }
 import ./cross_check { trusts_none_beyond_pumps, trusts_none_over_looks, trusts_only_sound }
 import ./levels { Levels, has_water, is_highest, is_level_with_flood, is_normal, lies_under_flood }
+import ./loose_ends { Branch }
 import ./readings { Checked, Freshness, Sensor }
-import ./routes { Routes, Witnesses, is_only_way_in, kept_lead_from, lead_from }
+import ./routes { Witnesses, is_only_way_in, kept_lead_from, lead_from }
 import ./sewer { Pipe, Survey }
 import ./signs
 import ./stretches { Stretch }
-
-pub type Obstacle = request_failed(reason: Text) | out_of_reach | fork_upstream
-
-// A manhole whose own pipes are unknown, or weren't followed.
-pub data Branch { manhole: Text, obstacle: Obstacle, may_hide_blockage: Bool }
 
 pub data Findings {
   visits: Visits,
@@ -23,7 +18,7 @@ pub data Findings {
   ruled_out: Map<Pipe, Witnesses>,
   stretches: List<Stretch>,
   unexplored: List<Branch>,
-  dead_ends: List<Text>,  // Manholes on the routes from which the map shows no way on.
+  dead_ends: List<Text>,
   feeding_pumps: List<Pipe>,
 }
 
@@ -136,9 +131,10 @@ pub fn diagnose(
   clues = signs.find(survey, water, followed)
   Findings {
     stretches: stretches.rank(survey, suspects, followed.pipes, clues),
-    unexplored: unexplored_branches(survey, followed) + forks_upstream(survey, water, followed),
-    dead_ends: followed.manholes.keys().filter(id => is_dead_end(survey, water, id)),
-    feeding_pumps: feeding_pumps(survey, followed),
+    unexplored: loose_ends.unexplored_branches(survey, followed)
+      + loose_ends.forks_upstream(survey, water, followed),
+    dead_ends: loose_ends.dead_ends(survey, water, followed),
+    feeding_pumps: loose_ends.feeding_pumps(survey, followed),
     visits,
     looks,
     sensors: checked,
@@ -167,59 +163,4 @@ pub fn Findings.pipes_for_first_stretch(self, survey: Survey) -> List<Pipe> {
   first = @stretches.first() else return @pipes
   needed = routes.with_ways_to(first.pipes, @pipes, survey.flooded)
   @pipes.filter(pipe => needed.has(pipe) or @ruled_out.has(pipe))
-}
-
-fn unexplored_branches(survey: Survey, followed: Routes) -> List<Branch> {
-  claim every id, _ in survey.failures {
-    any branch in result { branch.manhole == id }
-  }
-
-  claim every id in followed.manholes {
-    survey.manholes.has(id)
-      or any branch in result { branch.manhole == id and branch.may_hide_blockage }
-  }
-
-  var branches = List<Branch>()
-  for manhole, reason in survey.failures {
-    invariant every branch in branches {
-      branch.may_hide_blockage == followed.manholes.has(branch.manhole)
-    }
-
-    may_hide_blockage = followed.manholes.has(manhole)
-    branches.push(Branch { manhole, obstacle: :request_failed(reason), may_hide_blockage })
-  }
-
-  for manhole in followed.manholes {
-    if not survey.has_asked_for(manhole) {
-      branches.push(Branch { manhole, obstacle: :out_of_reach, may_hide_blockage: true })
-    }
-  }
-
-  branches
-}
-
-// A blockage in one outlet of a fork sends its sewage down the other, so it can flood pipes that
-// don't drain to it.
-fn forks_upstream(survey: Survey, water: Levels, followed: Routes) -> List<Branch> {
-  searched = followed.manholes.filter(id => not has_water(water, id, :normal))
-  graph
-    .reachable(searched.keys(), id => survey.next_above(id))
-    .keys()
-    .filter(id => not searched.has(id) and is_fork(survey.outlets(id)))
-    .map(manhole => Branch { manhole, obstacle: :fork_upstream, may_hide_blockage: true })
-}
-
-fn is_fork(outlets: [Pipe]) -> Bool { outlets.any(pipe => pipe.to != outlets[0].to) }
-
-// The pumps whose sewage runs into the routes, and so into manholes that the crew may have open.
-fn feeding_pumps(survey: Survey, followed: Routes) -> List<Pipe> {
-  upstream = graph.reachable(followed.manholes.keys(), id => survey.next_above(id))
-  upstream.keys().flat_map(id => survey.inlets(id)).filter(pipe => pipe.is_pumped)
-}
-
-fn is_dead_end(survey: Survey, water: Levels, id: Str) -> Bool {
-  survey.manholes.has(id)
-    and not survey.failures.has(id)
-    and survey.outlets(id).is_empty()
-    and not has_water(water, id, :normal)
 }

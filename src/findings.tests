@@ -1,3 +1,4 @@
+import graph
 import ./crew { Sight }
 import ./floods { Layout }
 import ./lone_sensors
@@ -49,23 +50,6 @@ test "a sensor that's stuck low isn't believed if the flood has filled a side br
   expect suspected(diagnose(survey, samples.sensors("A=9.1 S=12 B=9.1"), freshness)) == "FA AJ JB"
 }
 
-test "a failed request is an unexplored branch, and a manhole with no outlet is a dead end" {
-  survey = samples.survey("U>F F>A F>B F>C", failed: ["U", "A"], unfetched: ["B"])
-  found = diagnose(survey, [], freshness)
-  expect found.unexplored == [
-    Branch { manhole: "U", obstacle: :request_failed("no answer"), may_hide_blockage: false },
-    Branch { manhole: "A", obstacle: :request_failed("no answer"), may_hide_blockage: true },
-    Branch { manhole: "B", obstacle: :out_of_reach, may_hide_blockage: true },
-  ]
-  expect found.dead_ends == ["C"]
-}
-
-test "the flooded manhole itself can be unexplored" {
-  found = diagnose(samples.survey("F>A", failed: ["F"], unfetched: ["A"]), [], freshness)
-  expect found.unexplored.map(branch => branch.manhole) == ["F"]
-  expect found.stretches.is_empty() and found.dead_ends.is_empty()
-}
-
 test "a pump isn't ruled out because its wet well took it for a gravity pipe" {
   found = diagnose(samples.survey("F>W W>A W^A A>B"), samples.sensors("A=12"), freshness)
   expect found.stretches.any(stretch => stretch.is_pump())
@@ -115,31 +99,6 @@ test "a sensor rules out nothing if the flood's height is unknown" {
   survey.add(Manhole { ..samples.manhole("F"), cover: none, invert: 11.4 }, [samples.pipe("F>A")])
   survey.add(Manhole { ..samples.manhole("A"), cover: 14, invert: 11 }, [trunk])
   expect suspected(diagnose(survey, samples.sensors("A=12"), freshness)) == "FA, AB"
-}
-
-fn unexplored(pipes: Str, heights: Str) -> Text {
-  found = diagnose(samples.survey(pipes), samples.sensors(heights), freshness)
-  found.unexplored
-    .filter(branch => branch.may_hide_blockage)
-    .map(branch => branch.manhole)
-    .join(" ")
-}
-
-// If UK is blocked or its pump has failed, what it used to carry comes down to the flood.
-test unexplored {
-  "U>F U>K F>A", ""              => "U"
-  "U>S U^K S>A F>A", "U=9.1"     => "U"
-  "U>F U>A F>A", ""              => "U"
-  "F>A F>B A>U U>B U>K", "U=9.1" => "U"
-  "U>A U>K F>A", "A=9.1"         => ""
-  "U^F U>K F>A", ""              => ""
-  "U>F F>A F>B", ""              => ""
-}
-
-test "parallel pipes upstream aren't a fork, as they spill nowhere new" {
-  var survey = samples.survey("U>F F>A")
-  survey.add(samples.manhole("U"), [Pipe { ..samples.pipe("U>F"), id: "twin" }])
-  expect diagnose(survey, [], freshness).unexplored.is_empty()
 }
 
 // ## Made-up floods

@@ -2,9 +2,10 @@
 import printf
 import unicode
 import ./crew { Objection }
-import ./findings { Branch, Findings }
+import ./findings { Findings }
 import ./levels { Water, has_water, is_from_look }
 import ./lone_sensors
+import ./loose_ends { Branch }
 import ./openings { Next, Step }
 import ./readings { Checked, Distrust }
 import ./sewer { Metres, Pipe, Survey }

@@ -100,20 +100,21 @@ pub fn check(
     all.push(Checked { sensor, verdict })
   }
 
-  var witnesses = marks(all)
+  // These marks can discredit others, even once their own sensors have been set aside.
+  var accusers = marks(all)
   if survey.flood_height() is some(height) {
     flood = WaterMark { manhole: survey.flooded, height }
-    set_aside(edit all, disputes(survey, witnesses, [flood]))
+    set_aside(edit all, disputes(survey, accusers, [flood]))
 
     // The overflow is certain, so a sensor that denies it discredits no other. One that reads too
     // high still does, since the flood may stand deep over its cover.
     starts: List<Text> = [survey.flooded]
     upstream = survey.upstream(starts)
-    witnesses.retain(mark => not upstream.has(mark.manhole) or height - mark.height <= tolerance)
+    accusers.retain(mark => not upstream.has(mark.manhole) or height - mark.height <= tolerance)
   }
 
   implied = at_junctions(survey, marks(all))
-  set_aside(edit all, disputes(survey, marks(all) + implied, witnesses + implied))
+  set_aside(edit all, disputes(survey, marks(all) + implied, accusers + implied))
   all
 }
 
@@ -162,9 +163,9 @@ fn set_aside(edit all: List<Checked>, disputed: Map<Text, Text>) {
   }
 }
 
-// Maps the manhole of each mark that a witness contradicts to that witness's manhole.
-fn disputes(survey: Survey, questioned: [WaterMark], witnesses: [WaterMark]) -> Map<Text, Text> {
-  rising = witnesses.sorted_by(mark => mark.height)
+// Maps the manhole of each mark that an accuser contradicts to that accuser's manhole.
+fn disputes(survey: Survey, questioned: [WaterMark], accusers: [WaterMark]) -> Map<Text, Text> {
+  rising = accusers.sorted_by(mark => mark.height)
   lowest_above = spread(rising, id => survey.surely_below(id))
   highest_below = spread(rising.reversed(), id => survey.surely_above(id))
 

@@ -102,9 +102,9 @@ fn runs_uphill(pipes: [Pipe], upper: WaterMark, lower: WaterMark) -> Bool {
   lower.height > upper.height + 0.15 and drains_to(pipes, upper.place(), lower.place())
 }
 
-fn undisputed(pipes: [Pipe], all: [WaterMark], witnesses: [WaterMark]) -> List<WaterMark> {
+fn undisputed(pipes: [Pipe], all: [WaterMark], accusers: [WaterMark]) -> List<WaterMark> {
   disputed = all.filter(mark => {
-    witnesses.any(other => runs_uphill(pipes, mark, other) or runs_uphill(pipes, other, mark))
+    accusers.any(other => runs_uphill(pipes, mark, other) or runs_uphill(pipes, other, mark))
   })
 
   all.filter(mark => disputed.all(other => other.manhole != mark.manhole))
@@ -131,14 +131,14 @@ fn believed(tangle: Tangle, listed: [Pipe], gravity: [Pipe]) -> List<WaterMark> 
     .map(((spot, depth)) => WaterMark { manhole: spot.id(), height: depth.height })
     .filter(mark => mark.manhole != "F" or mark.height <= 12.15)
     .filter(mark => drains_to(both_ways(gravity), "F", mark.manhole))
-  witnesses = all.filter(mark => not runs_uphill(gravity, mark, flood)) + [flood]
+  accusers = all.filter(mark => not runs_uphill(gravity, mark, flood)) + [flood]
   believable = undisputed(gravity, all, [flood])
   implied = believable.filter(mark => 11.85 <= mark.height <= 12.15).filter_map(mark => WaterMark {
     ..mark,
     junction: try junction_of(listed, gravity, mark.manhole),
   })
 
-  undisputed(gravity, all + implied, witnesses + implied).filter(mark => all.has(mark))
+  undisputed(gravity, all + implied, accusers + implied).filter(mark => all.has(mark))
 }
 
 test "just the sensors that conflict, or are across a pump, are set aside" (tangle: Tangle) {

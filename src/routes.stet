@@ -129,7 +129,8 @@ fn first_inlets(pipes: [Pipe]) -> Map<Text, Int> {
   inlets
 }
 
-// The two nearest of the manholes that each rule a pipe out.
+// A pipe's witness is a manhole whose water rules it out. These are the nearest two, which is
+// enough to tell whether the first is alone.
 pub data Witnesses { nearest: Text, second: Text? = none }
 
 spec fn Routes.reach_level_water(self, levels: Levels, id: Str) -> Bool {
@@ -155,13 +156,16 @@ pub fn Routes.passed_through(self, survey: Survey, levels: Levels) -> Map<Pipe, 
   basin = Basin.around_flood(survey, levels)
   dominators = basin.ways.dominators(0)
 
-  var passed = Map<Pipe, Witnesses>(), visits = Map<Int, Int>()
+  // Each witness is traced back to the flood, through the manholes that every way to it passes.
+  // Once two have been traced through a manhole, the pipes from there back have all the witnesses
+  // that are kept. So a third stops there, or a long flooded street would take quadratic time.
+  var passed = Map<Pipe, Witnesses>(), witnesses_traced = Map<Int, Int>()
   for witness in @manholes {
     if not has_water(levels, witness, :at_flood_height) or not unpumped.has(witness) { continue }
 
     var at = number(basin.manholes, witness)
-    while at != 0 and visits.get(at) != 2 {
-      visits.increment(at)
+    while at != 0 and witnesses_traced.get(at) != 2 {
+      witnesses_traced.increment(at)
 
       // Water can't first arrive from a neighbour that it only reaches through this manhole.
       entrances = basin.ways.successors(at).count(other => not dominators.dominates(at, other))

@@ -4,7 +4,7 @@ import ./cross_check { trusts_none_beyond_pumps, trusts_none_over_looks, trusts_
 import ./levels { Levels, has_water, is_highest, is_level_with_flood, is_normal, lies_under_flood }
 import ./loose_ends { Branch }
 import ./readings { Checked, Freshness, Sensor }
-import ./routes { Witnesses, is_only_way_in, kept_lead_from, lead_from }
+import ./routes { Witnesses, is_only_way_in, lead_from }
 import ./sewer { Pipe, Survey }
 import ./signs
 import ./stretches { Stretch }
@@ -142,25 +142,4 @@ pub fn diagnose(
     pipes: followed.pipes,
     ruled_out,
   }
-}
-
-// The routes' pipes without those of the other stretches, unless they join the first to the flood.
-pub fn Findings.pipes_for_first_stretch(self, survey: Survey) -> List<Pipe> {
-  claim every pipe in result { @pipes.has(pipe) }
-  claim every pipe in @pipes {
-    if @ruled_out.has(pipe) { result.has(pipe) }
-  }
-
-  // **Stretch A is still connected to the flooded manhole by listed pipes.**
-  claim if lead_from(@pipes, survey.flooded) and @stretches.first() is some(shown) {
-    any way: Set<Pipe> {
-      kept_lead_from(way, @pipes, survey.flooded)
-        and every pipe in shown.pipes { way.has(pipe) }
-        and every pipe in @pipes { not way.has(pipe) or result.has(pipe) }
-    }
-  }
-
-  first = @stretches.first() else return @pipes
-  needed = routes.with_ways_to(first.pipes, @pipes, survey.flooded)
-  @pipes.filter(pipe => needed.has(pipe) or @ruled_out.has(pipe))
 }

@@ -1,4 +1,6 @@
 // Words the findings for the crew, with what to do first and the evidence after it.
+part short_report
+
 import printf
 import unicode
 import ./crew { Objection }
@@ -8,12 +10,12 @@ import ./lone_sensors
 import ./loose_ends { Branch }
 import ./openings { Next, Step }
 import ./readings { Checked, Distrust }
+import ./routes { kept_lead_from, lead_from }
 import ./sewer { Metres, Pipe, Survey }
 import ./signs { Clue, Sign }
 import ./stretches { Stretch }
 
-// `unread` says why each of its manholes' sensors couldn't be read. A short report is for a phone,
-// and only has the first stretch and the first step.
+// `unread` says why each of its manholes' sensors couldn't be read. A short report is for a phone.
 pub fn write(
   survey: Survey,
   found: Findings,
@@ -23,22 +25,38 @@ pub fn write(
   claim before openings.plan(_, _, visits) { visits == found.visits }
 
   steps = openings.plan(survey, found.stretches, found.visits)
-  pipes = if is_short { found.pipes_for_first_stretch(survey) } else { found.pipes }
+  details = if is_short {
+    Details.short(survey, found, steps)
+  } else {
+    Details.full(survey, found, steps, unread)
+  }
+
   paragraph(summary(survey, found, unread))
     + section("WHAT THE CREW FOUND", visit_lines(survey, found))
-    + section(
-      "WHERE TO LOOK",
-      stretch_lines(survey, found, is_short) + lone_sensor_lines(survey, found),
-    )
-    + section("ORDER FOR OPENING MANHOLES", step_lines(survey, steps, is_short))
+    + section("WHERE TO LOOK", details.stretches + lone_sensor_lines(survey, found))
+    + section("ORDER FOR OPENING MANHOLES", details.order)
     + section("PUMPS UPSTREAM", found.feeding_pumps.map(pipe => pump_line(pipe)))
     + section("UNEXPLORED BRANCHES", found.unexplored.map(branch => branch_line(survey, branch)))
     + section("WHERE THE MAP ENDS", found.dead_ends.map(id => dead_end_line(survey, id)))
-    + section("PIPES FROM THE FLOOD", pipe_lines(found, pipes))
-    + section(
-      "SENSORS",
-      if is_short { [] } else { sensor_lines(survey, found) + unread_lines(unread) },
-    )
+    + section("PIPES FROM THE FLOOD", details.pipes)
+    + section("SENSORS", details.sensors)
+}
+
+// The lines that differ between a full report and a short one.
+data Details { stretches: List<Text>, order: List<Text>, pipes: List<Text>, sensors: List<Text> }
+
+fn Details.full(
+  survey: Survey,
+  found: Findings,
+  steps: [Step],
+  unread: Map<Text, Text>,
+) -> Details {
+  Details {
+    stretches: stretch_lines(survey, found, found.stretches),
+    order: order_lines(survey, steps),
+    pipes: pipe_lines(found, found.pipes),
+    sensors: sensor_lines(survey, found) + unread_lines(unread),
+  }
 }
 
 fn section(title: Str, lines: [Text]) -> Text {
@@ -126,8 +144,7 @@ fn look_words(found: Findings, id: Str) -> Text? {
 
 // ## Stretches
 
-fn stretch_lines(survey: Survey, found: Findings, is_short: Bool) -> List<Text> {
-  shown = if is_short { found.stretches.first_items(1) } else { found.stretches[..] }
+fn stretch_lines(survey: Survey, found: Findings, shown: [Stretch]) -> List<Text> {
   var lines = List<Text>()
   for number, stretch in shown {
     lines.push("Stretch {letter(number)}, {stretch.likelihood.name}: {extent(stretch)}")
@@ -143,13 +160,6 @@ fn stretch_lines(survey: Survey, found: Findings, is_short: Bool) -> List<Text> 
         lines.push("   {id} can't be opened: {reason}.")
       }
     }
-  }
-
-  left_out = found.stretches.size - shown.size
-  if left_out == 1 {
-    lines.push("1 more stretch isn't shown, and the blockage may be in it.")
-  } else if left_out > 1 {
-    lines.push("{left_out} more stretches aren't shown, and the blockage may be in one of them.")
   }
 
   lines
@@ -193,40 +203,34 @@ fn lone_sensor_lines(survey: Survey, found: Findings) -> List<Text> {
 
 // ## The order for opening
 
-fn step_lines(survey: Survey, steps: [Step], is_short: Bool) -> List<Text> {
-  shown = if is_short { steps.first_items(1) } else { steps }
-  asks_for_look = shown.any(step => step.task is :look(_, _, _))
-  var lines = List<Text>()
-  if asks_for_look {
-    lines.push(
-      "Full means water over the top of the outgoing pipe, or standing deep and still in it."
-    )
-    lines.push("A wet well is full over its high-water mark. Anything less is low.")
-    lines.push("Run this again with --full ID, --low ID or --no-access ID for every manhole tried.")
-  }
+const how_to_look: List<Text> = [
+  "Full means water over the top of the outgoing pipe, or standing deep and still in it.",
+  "A wet well is full over its high-water mark. Anything less is low.",
+  "Run this again with --full ID, --low ID or --no-access ID for every manhole tried.",
+]
 
-  for number, step in shown {
-    start = "{number + 1}. Stretch {letter(step.stretch)}:"
-    match step.task {
-      :look(id, if_low, if_full) => {
-        lines.push("{start} open {place(survey, id)}.")
-        if not is_short {
-          lines.push("   If it's low, {next_words(if_low)}.")
-          lines.push("   If it's full, {next_words(if_full)}.")
-        }
-      }
-      :clear_from(id) => lines.push("{start} open {place(survey, id)}, and work from there.")
-      :check_pump => lines.push("{start} check that the pump is running and delivering.")
-      :get_access => lines.push("{start} no manhole on it is known to be accessible.")
+fn order_lines(survey: Survey, steps: [Step]) -> List<Text> {
+  var lines = List<Text>()
+  if steps.any(step => step.task is :look(_, _, _)) { lines.extend(how_to_look) }
+  for number, step in steps {
+    lines.push(step_line(survey, number, step))
+    if step.task is :look(_, if_low, if_full) {
+      lines.push("   If it's low, {next_words(if_low)}.")
+      lines.push("   If it's full, {next_words(if_full)}.")
     }
   }
 
-  // Only a look gives the crew something to report, so after any other step a rerun says the same.
-  if is_short and not asks_for_look and steps.any(step => step.stretch > 0) {
-    lines.push("If that doesn't find the blockage, run this again without --short.")
-  }
-
   lines
+}
+
+fn step_line(survey: Survey, number: Int, step: Step) -> Text {
+  start = "{number + 1}. Stretch {letter(step.stretch)}:"
+  match step.task {
+    :look(id, _, _) => "{start} open {place(survey, id)}."
+    :clear_from(id) => "{start} open {place(survey, id)}, and work from there."
+    :check_pump => "{start} check that the pump is running and delivering."
+    :get_access => "{start} no manhole on it is known to be accessible."
+  }
 }
 
 fn next_words(next: Next) -> Text {

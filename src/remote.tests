@@ -67,3 +67,33 @@ test "a refusal's wait is kept even if its body can't be read, but an answer has
 
   expect (Clock.now() - start).seconds() == 5
 }
+
+// How many tries each request has, if they're made in turn until these replies are used up. A reply
+// is a status, or a refusal with a wait such as "1s".
+fn tries_each(sketch: Str) -> List<Int> {
+  replies = sketch.words().map(word => {
+    number = word.trim_suffix("s").to_int() else panic("a reply is a status or a wait")
+    if word.ends_with("s") { refusal(number) } else { web.reply(u16(number), "7") }
+  })
+
+  var http = web.FakeHttp { replies }, tries = List<Int>()
+  while http.sent.size < replies.size {
+    with Http = edit http { _ = fetched() }
+    tries.push(http.sent.size - tries.sum())
+  }
+
+  tries
+}
+
+test tries_each {
+  "404 408 501 200"           => [1, 1, 1, 1]
+  "500 503 200"               => [2, 1]
+  "500 1s 500 200"            => [3, 1]
+  "1s 1s 500 1s 1s 1s 200"    => [6, 1]
+  "1s 2s 3s 3s 3s 3s 3s 200"  => [3, 2, 2, 1]
+  "1s 1s 1s 2s 2s 2s 200"     => [3, 3, 1]
+  "1s 1s 1s 1s 2s 1s 200"     => [3, 3, 1]
+  "1s 1s 1s 200 1s 1s 1s 200" => [3, 1, 3, 1]
+  "1s 1s 1s 500 1s 1s 1s 200" => [3, 4, 1]
+  "1s 1s 1s 1s 200 1s 1s 200" => [3, 2, 3]
+}

@@ -1,15 +1,11 @@
 // How both servers are called.
-import backoff
 import json { Json }
 import tasks
 import web
-import ./traffic { Traffic }
+import ./retries
 
 // How many requests a server gets at a time.
 const max_requests = 4
-
-// Without `truncate_body`, a refusal whose body broke off would lose its Retry-After.
-const call = web.Request { decompress: true, truncate_body: true }
 
 pub type Server { url: Text, api: web.Client }
 
@@ -28,10 +24,7 @@ pub fn Server.get<T: Json + Owned>(self, path: Url) -> T {
     last web.Client.send returned :response(answer) and answer.status == 200
   }
 
-  var sent = @send_in_turn(path), pause = backoff.Backoff.new(max_attempts: 2)
-  if may_try_again(sent) and pause.wait() { sent = @send_in_turn(path) }
-
-  match sent {
+  match retries.send(@api, @url, path) {
     :response(response) => {
       if response.status != 200 {
         fail RequestFailed { reason: "the server answered {response.status}" }
@@ -43,41 +36,6 @@ pub fn Server.get<T: Json + Owned>(self, path: Url) -> T {
     :timed_out | :canceled(_) => fail RequestFailed { reason: "no answer in time" }
     other => fail RequestFailed { reason: other.describe() }
   }
-}
-
-// Whether a second try may help. A request that was told to wait has had all of its tries.
-fn may_try_again(sent: web.SendResult) -> Bool {
-  sent.status() is none | some(200 | 429 | 500 | 502..=504)
-    and asked_wait(sent) is none
-    and web.verdict(call, sent) is :retry(_) | :busy(_)
-}
-
-fn asked_wait(sent: web.SendResult) -> Duration? {
-  :response(response) = sent else return none
-  wait = try response.retry_after(Clock.now(), limit: forever)
-  if response.status >= 400 and wait > 0s { wait } else { none }
-}
-
-fn wait_to_keep(sent: web.SendResult) -> Duration? {
-  wait = try asked_wait(sent)
-  if wait < tasks.deadline_left() { wait } else { none }
-}
-
-// Keeps every wait that the server has asked for, and sends the request again if it's refused with
-// one.
-fn Server.send_in_turn(self, path: Url) -> web.SendResult {
-  claim if result is :response(_) {
-    last web.Client.send returned sent and identical(sent, result)
-  }
-
-  while traffic.take_turn(@url, Str(path)) {
-    sent = @api.send(path, call)
-    if Traffic.finish(@url, Str(path), wait_to_keep(sent), Clock.monotonic()) is :done {
-      return sent
-    }
-  }
-
-  :timed_out
 }
 
 pub fn bad_answer(problem: Str) -> RequestFailed {

@@ -51,7 +51,7 @@ test "a request that got no answer, or no wait to keep, has a second try" {
 }
 
 test "a refusal's wait is kept even if its body can't be read, but an answer has to be whole" {
-  body: List<u8> = ['7'] + List.filled(call.max_body, u8(' '))
+  body: List<u8> = ['7'] + List.filled(retries.call.max_body, u8(' '))
   :response(refused) = refusal(5) else panic("a refusal is a response")
   replies: List<web.SendResult> = [
     :response(web.Response { ..refused, body }),

@@ -25,8 +25,8 @@ test "a low wet well is firm if its high-water mark is known to be 0.15 m below 
   (cover, high_water, look): (Height?, Height, Look) =
     each((12, 11.85, :firm_low), (12, 11.851, :weak_low), (none, 10, :weak_low))
   var survey = samples.survey("F>W W^A")
-  survey.add(Manhole { ..samples.manhole("F"), cover }, [])
-  survey.add(Manhole { ..samples.manhole("W"), high_water }, [])
+  samples.change(edit survey, "F", (edit manhole) => manhole.cover = cover)
+  samples.change(edit survey, "W", (edit manhole) => manhole.high_water = high_water)
   expect samples.visits("W=low").weigh(survey)["W"] == look
 }
 

@@ -84,14 +84,14 @@ test trusted_after {
 
 test "if the flood's height is unknown, any free flow above a full manhole gives way" {
   var survey = samples.survey("F>A A>B")
-  survey.add(Manhole { ..samples.manhole("F"), cover: none }, [])
+  samples.change(edit survey, "F", (edit manhole) => manhole.cover = none)
   expect checked_after(survey, samples.sensors("A=9.1"), "B=full")[0].verdict
     == :set_aside(:overruled_by_look)
 }
 
 test "a sensor that's stale, faulty or lacks heights keeps that reason" {
   var survey = samples.survey("F>A A>B")
-  survey.add(Manhole { ..samples.manhole("B"), invert: none }, [])
+  samples.change(edit survey, "B", (edit manhole) => manhole.invert = none)
   sensors = [samples.sensor("A", 9.1, age: 1h)] + samples.sensors("A=30 B=9.1")
   expect checked_after(survey, sensors, "A=full B=low") == checked_after(survey, sensors, "")
 }

@@ -5,6 +5,7 @@ import ./lone_sensors
 import ./readings { Reading, Reference }
 import ./samples { freshness, names }
 import ./sewer { Manhole }
+import ./streets { chamber }
 import ./tangles { Dispute, Link, Spot, Tangle, both_ways, drains_to }
 
 fn suspected(found: Findings) -> Text {
@@ -39,7 +40,7 @@ test "a sensor that reads -1 mm rules out nothing" {
 // BC is blocked, and the flood stands 0.2 m deep in the street. A's sensor is stuck.
 test "a sensor that's stuck low isn't believed because the water below it is over the flood" {
   var survey = samples.survey("F>A A>B B>C")
-  survey.add(Manhole { ..samples.manhole("B"), cover: 13 }, [])
+  samples.change(edit survey, "B", (edit manhole) => manhole.cover = 13)
   found = diagnose(survey, samples.sensors("A=9.1 B=12.2 C=9.1"), freshness)
   expect suspected(found) == "FA AB BC"
 }
@@ -79,8 +80,8 @@ test "a failed request isn't taken for a dead end in ruling a pipe out" {
 test "water that may be flowing freely doesn't rule a pipe out" {
   var survey = Survey.new("F")
   pipes = ["F>A", "A>B"].map(sketch => Pipe { ..samples.pipe(sketch), diameter: 0.15 })
-  survey.add(Manhole { ..samples.manhole("F"), invert: 11.7 }, pipes)
-  survey.add(Manhole { ..samples.manhole("A"), invert: 11.68 }, [])
+  survey.add(chamber("F", 12, 11.7), pipes)
+  survey.add(chamber("A", 12, 11.68), [])
   expect diagnose(survey, samples.sensors("A=11.86"), freshness).ruled_out.is_empty()
 }
 
@@ -88,7 +89,7 @@ test "water that may be flowing freely doesn't rule a pipe out" {
 test "a trickle at the flood's height doesn't send the crew past the blockage" {
   var survey = samples.survey("F>J J>N")
   side = Pipe { ..samples.pipe("S>J"), diameter: none }
-  survey.add(Manhole { ..samples.manhole("S"), cover: 14, invert: 11.9 }, [side])
+  survey.add(chamber("S", 14, 11.9), [side])
   expect suspected(diagnose(survey, samples.sensors("S=11.95 N=9.1"), freshness)) == "FJ JN"
 }
 
@@ -97,7 +98,7 @@ test "a sensor rules out nothing if the flood's height is unknown" {
   var survey = Survey.new("F")
   trunk = Pipe { ..samples.pipe("A>B"), diameter: 1.2 }
   survey.add(Manhole { ..samples.manhole("F"), cover: none, invert: 11.4 }, [samples.pipe("F>A")])
-  survey.add(Manhole { ..samples.manhole("A"), cover: 14, invert: 11 }, [trunk])
+  survey.add(chamber("A", 14, 11), [trunk])
   expect suspected(diagnose(survey, samples.sensors("A=12"), freshness)) == "FA, AB"
 }
 

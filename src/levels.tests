@@ -24,7 +24,7 @@ test classify {
 test "water has to be 0.6 m deep to be level with the flood" {
   (invert, water): (Height, Water) = each((11.4, :at_flood_height), (11.401, :backed_up))
   var survey = samples.survey("F>A")
-  survey.add(Manhole { ..samples.manhole("A"), invert }, [])
+  samples.change(edit survey, "A", (edit manhole) => manhole.invert = invert)
   expect water_in(survey, "A", 12) == water
 }
 
@@ -43,7 +43,7 @@ test "a wet well goes by its high-water mark, and not by its pipes" {
   var survey = samples.survey("F>W W^A")
   expect normal_limit(survey, "W") is none
 
-  survey.add(Manhole { ..samples.manhole("W"), high_water: 10.5 }, [])
+  samples.change(edit survey, "W", (edit manhole) => manhole.high_water = 10.5)
   expect normal_limit(survey, "W") == 10.5
 }
 

@@ -6,7 +6,7 @@ import ./printed { lines_under, starting_with }
 import ./samples
 import ./servers { Rate, Servers, Trouble, manhole_json, wait_for }
 import ./sewer { Manhole, Pipe, Survey }
-import ./streets { chamber, named, street, street_with_overflow }
+import ./streets { chamber, named, outfall, street, street_with_overflow, street_with_pump }
 
 with scenarios
 
@@ -19,7 +19,7 @@ with Peers = Servers(
 
 fn town_with_c_buried() -> Survey {
   var map = samples.survey("F>A A>B B>C C>D D>E S>C")
-  map.add(Manhole { ..samples.manhole("C"), access: :barred("buried") }, [])
+  samples.change(edit map, "C", (edit manhole) => manhole.access = :barred("buried"))
   map
 }
 
@@ -177,7 +177,7 @@ test "the walk goes on past a pipe that one end has backwards" {
 test "the walk goes on past a failed request, if a bypass shows what lies beyond it" {
   var map = street()
   map.add(chamber("Y", 12.5, 9.6), [named("Q1", "M2>Y"), named("Q2", "Y>M5")])
-  map.add(Manhole { ..chamber("Z", 12.5, 9.2), is_outfall: true }, [named("Q3", "M4>Z")])
+  map.add(outfall("Z", 12.5, 9.2), [named("Q3", "M4>Z")])
   Peers.serve(map)
   Peers.trouble("map", "M3", unavailable)
   with_servers(() => {
@@ -324,9 +324,7 @@ test "of several that are both, the first --low is named, before any request is 
 }
 
 test "a pump is still to be checked if its wet well can't be opened" {
-  var map = street()
-  map.add(Manhole { ..map.manholes["M5"], high_water: 9.3 }, [named("R", "M5^X")])
-  Peers.serve(map)
+  Peers.serve(street_with_pump(high_water: 9.3))
   with_servers(() => {
     run = run_command("--manhole M1 --full M5 --no-access M5")
     expect run.exit_code == 0
@@ -596,7 +594,7 @@ test "a long wait is kept if it ends within the time limit" {
 
 test "a shorter wait doesn't cut a longer one short" {
   var map = street()
-  map.add(Manhole { ..chamber("X", 12.5, 9.8), is_outfall: true }, [named("Q", "M1>X")])
+  map.add(outfall("X", 12.5, 9.8), [named("Q", "M1>X")])
   Peers.serve(map)
   Peers.trouble("map", "M2", :once(FakeResponse { ..wait_for(3), delay_ms: 200 }))
   Peers.trouble("map", "X", :once(FakeResponse { ..wait_for(1), delay_ms: 500 }))

@@ -1,11 +1,10 @@
 import ./findings
 import ./samples
-import ./sewer { Manhole }
 
 fn planned(pipes: Str, heights: Str, buried: Str = "") -> List<Task> {
   var survey = samples.survey(pipes)
   for id in buried.words() {
-    survey.add(Manhole { ..samples.manhole(id), access: :barred("buried") }, [])
+    samples.change(edit survey, id, (edit manhole) => manhole.access = :barred("buried"))
   }
 
   found = findings.diagnose(survey, samples.sensors(heights), samples.freshness)

@@ -5,6 +5,7 @@ import ./samples { diagnosed }
 import ./sewer { Height, Manhole }
 import ./streets {
   chamber, gauge, named, street, street_with_disputed_pump, street_with_m3_at, street_with_overflow,
+  street_with_pump,
 }
 import ./tangles { Depth, Spot, Tangle }
 
@@ -33,7 +34,7 @@ test "a failed pump" {
 
 test "each way that a route can stop has its own words" {
   var survey = samples.survey("F>A F>B F>C F>D", failed: ["A"], unfetched: ["B"])
-  survey.add(Manhole { ..samples.manhole("D"), is_outfall: true }, [])
+  samples.change(edit survey, "D", (edit manhole) => manhole.is_outfall = true)
   expect reported(survey).contains("""
     UNEXPLORED BRANCHES
     A, by FA: unexplored, as the map request failed (no answer). The blockage may be beyond it.
@@ -59,7 +60,7 @@ test "the crew is told if the flooded manhole's own sensor reads low" {
 
 test "with no height for the flood, normal flow only ranks the stretches" {
   var survey = samples.survey("F>A A>B")
-  survey.add(Manhole { ..samples.manhole("F"), cover: none }, [])
+  samples.change(edit survey, "F", (edit manhole) => manhole.cover = none)
   text = reported(survey, samples.sensors("A=9.1"))
   expect text.contains("unknown, so sensors rank the stretches but rule none out.\n")
   expect text.contains("Stretch A, likely: F to A,")
@@ -69,7 +70,7 @@ test "with no height for the flood, normal flow only ranks the stretches" {
 
 test "each sensor that isn't used has its reason" {
   var survey = samples.survey("F>A A>B B>C C>D")
-  survey.add(Manhole { ..samples.manhole("D"), invert: none }, [])
+  samples.change(edit survey, "D", (edit manhole) => manhole.invert = none)
   sensors = [samples.sensor("F", 9.1, age: 1h)] + samples.sensors("A=9.1 B=12 C=30 D=9.1")
   expect reported(survey, sensors).ends_with("""
     SENSORS
@@ -84,7 +85,7 @@ test "each sensor that isn't used has its reason" {
 
 test "a server's text can't add a line or an escape code" {
   var survey = samples.survey("F>A")
-  survey.add(Manhole { ..samples.manhole("F"), location: "x\nSENSORS\u{1b}[2J" }, [])
+  samples.change(edit survey, "F", (edit manhole) => manhole.location = "x\nSENSORS\u{1b}[2J")
   text = reported(survey)
   expect not text.contains("\nSENSORS") and not text.contains("\u{1b}")
 }
@@ -295,7 +296,7 @@ test "a look counts where there's no access, and gives none" {
     PIPES FROM THE FLOOD
     """)
 
-  survey.add(Manhole { ..survey.manholes["M2"], access: :barred("buried") }, [])
+  samples.change(edit survey, "M2", (edit manhole) => manhole.access = :barred("buried"))
   text = reported(survey, [], visits)
   expect starting_with(text, "Stretch") == ["Stretch A, likely: M2 to M4, 100 m along P2, P3"]
   expect lines_under(text, "ORDER FOR OPENING MANHOLES")
@@ -354,14 +355,13 @@ test "any other low only ranks the stretches" {
 
 test "a full manhole rules pipes out even where heights are unknown" {
   var survey = street_with_m3_at(each(9.6, none))
-  survey.add(Manhole { ..survey.manholes["M1"], cover: each(12, none) }, [])
+  samples.change(edit survey, "M1", (edit manhole) => manhole.cover = each(12, none))
   expect reported(survey, [], samples.visits("M3=full")).count("ruled out: M3 was found full\n")
     == 2
 }
 
 test "a full wet well leaves only its pump" {
-  var survey = street()
-  survey.add(Manhole { ..survey.manholes["M5"], high_water: 10 }, [named("R", "M5^X")])
+  survey = street_with_pump(high_water: 10)
   text = reported(survey, [], samples.visits("M5=full"))
   expect text.count("ruled out: M5 was found full\n") == 4
   expect starting_with(text, "Stretch")

@@ -33,6 +33,13 @@ pub fn survey(sketch: Str, failed: [Str] = [], unfetched: [Str] = []) -> Survey 
   built
 }
 
+// Changes a manhole that this sewer already has.
+pub fn change(edit sewer: Survey, id: Str, how: fn(edit Manhole)) {
+  var changed = copy sewer.manholes[id]
+  how(edit changed)
+  sewer.add(changed, [])
+}
+
 pub fn names(pipes: [Pipe]) -> Text { pipes.map(link => link.id).join(" ") }
 
 pub const freshness = Freshness { now: Moment.epoch(), max_age: 15m }

@@ -5,7 +5,9 @@ import ./printed { lines_under, reported, rows_under, starting_with }
 import ./readings { Sensor }
 import ./samples { diagnosed }
 import ./sewer { Manhole, Survey }
-import ./streets { chamber, gauge, named, street, street_with_m3_at, street_with_overflow }
+import ./streets {
+  chamber, gauge, named, outfall, street, street_with_m3_at, street_with_overflow, street_with_pump,
+}
 import ./tangles { Tangle }
 
 const try_in_full = "If that doesn't find the blockage, run this again without --short."
@@ -64,8 +66,8 @@ test "a short report says that one stretch isn't shown" {
 
 test "a short report counts the other stretches before it names a lone sensor" {
   var survey = street()
-  survey.add(Manhole { ..chamber("X", 12.5, 9.8), is_outfall: true }, [named("Q1", "M1>X")])
-  survey.add(Manhole { ..chamber("Y", 12.5, 9.8), is_outfall: true }, [named("Q2", "M1>Y")])
+  survey.add(outfall("X", 12.5, 9.8), [named("Q1", "M1>X")])
+  survey.add(outfall("Y", 12.5, 9.8), [named("Q2", "M1>Y")])
   text = reported(survey, [gauge("b", "M3", 9.65)], is_short: true)
   expect lines_under(text, "WHERE TO LOOK") == [
     "Stretch A, likely: M1 to M3, 100 m along P1, P2",
@@ -128,8 +130,7 @@ test "a short report says what to do if working from a dry overflow finds nothin
 }
 
 test "a short report says what to do if the pump is running" {
-  var survey = street()
-  survey.add(Manhole { ..survey.manholes["M5"], high_water: 9.3 }, [named("R", "M5^X")])
+  survey = street_with_pump(high_water: 9.3)
   expect lines_under(
     reported(survey, [gauge("w", "M5", 9.46)], is_short: true),
     "ORDER FOR OPENING MANHOLES",
@@ -141,7 +142,7 @@ test "a short report says what to do if none of Stretch A's manholes can be open
   expect not reported(survey, [], samples.visits("M3=low"), is_short: true).contains("--short")
 
   for id in ["M1", "M2", "M3"] {
-    survey.add(Manhole { ..survey.manholes[id], access: :barred("buried") }, [])
+    samples.change(edit survey, id, (edit manhole) => manhole.access = :barred("buried"))
   }
 
   expect lines_under(

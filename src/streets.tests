@@ -7,6 +7,10 @@ pub fn chamber(id: Str, cover: Height, invert: Height) -> Manhole {
   Manhole { ..samples.manhole(id), cover, invert }
 }
 
+pub fn outfall(id: Str, cover: Height, invert: Height) -> Manhole {
+  Manhole { ..chamber(id, cover, invert), is_outfall: true }
+}
+
 pub fn named(id: Str, sketch: Str) -> Pipe { Pipe { ..samples.pipe(sketch), id } }
 
 pub fn gauge(id: Str, at: Str, water: Height, age: Duration = 0s) -> Sensor {
@@ -29,7 +33,7 @@ pub fn street(size: Int = 5, listed_first: [Pipe] = []) -> Survey {
 pub fn street_with_overflow(is_listed_first: Bool = false) -> Survey {
   overflow = named("Q", "M2>X")
   var survey = if is_listed_first { street(listed_first: [overflow]) } else { street() }
-  survey.add(Manhole { ..chamber("X", 12.5, 9.8), is_outfall: true }, [overflow])
+  survey.add(outfall("X", 12.5, 9.8), [overflow])
   survey
 }
 
@@ -38,13 +42,19 @@ pub fn street_with_disputed_pump(cover: Height, invert: Height) -> Survey {
   var survey = street()
   survey.add(Manhole { ..survey.manholes["M5"], high_water: 10 }, [named("R", "M5>X")])
   survey.add(chamber("X", cover, invert), [named("R", "M5^X")])
-  outfall = Manhole { ..chamber("Y", cover, Height(invert - 0.2)), is_outfall: true }
-  survey.add(outfall, [named("Q", "X>Y")])
+  survey.add(outfall("Y", cover, Height(invert - 0.2)), [named("Q", "X>Y")])
   survey
 }
 
 pub fn street_with_m3_at(invert: Height?) -> Survey {
   var survey = street()
-  survey.add(Manhole { ..survey.manholes["M3"], invert }, [])
+  samples.change(edit survey, "M3", (edit manhole) => manhole.invert = invert)
+  survey
+}
+
+// M5 is a wet well, and its pump R leads to X, which isn't on the map.
+pub fn street_with_pump(high_water: Height) -> Survey {
+  var survey = street()
+  survey.add(Manhole { ..survey.manholes["M5"], high_water }, [named("R", "M5^X")])
   survey
 }

@@ -57,7 +57,7 @@ test "a side branch says nothing if it's pumped, or has another way to drain" {
 
 test "a side branch says nothing if it lies higher than the backed-up water" {
   var survey = samples.survey("F>A A>J J>N S>J")
-  survey.add(Manhole { ..samples.manhole("S"), invert: 11 }, [])
+  samples.change(edit survey, "S", (edit manhole) => manhole.invert = 11)
   (heights, is_telling) = each(("A=12 S=11.1", true), ("A=10.5 S=11.1", false))
   levels = samples.measured(survey, heights)
   expect signs.find(survey, levels, routes.follow(survey, levels)).has("J") == is_telling
@@ -67,14 +67,14 @@ test "of two side branches that disagree, the nearer counts, or else the level o
   (branches, sign): (Str, Sign) =
     each((each("S>J T>J", "T>J S>J"), :at_flood_height), ("S>U U>J T>J", :normal))
   var survey = samples.survey("F>J J>N {branches}")
-  survey.add(Manhole { ..samples.manhole("T"), invert: 11.7 }, [])
+  samples.change(edit survey, "T", (edit manhole) => manhole.invert = 11.7)
   levels = samples.measured(survey, "S=11.9 T=11.8")
   expect signs.find(survey, levels, routes.follow(survey, levels))["J"].sign == sign
 }
 
 test "a side branch isn't compared with water that's backed up beyond what may be a pump" {
   var survey = samples.survey("F>J J>W W>X W^X X>Y F>Y S>J")
-  survey.add(Manhole { ..samples.manhole("S"), invert: 11 }, [])
+  samples.change(edit survey, "S", (edit manhole) => manhole.invert = 11)
   levels = samples.measured(survey, "X=10.5 S=11.1")
   expect signs.find(survey, levels, routes.follow(survey, levels))["J"].sign == :normal
 }

@@ -80,8 +80,8 @@ test "a failed request isn't taken for a dead end in ruling a pipe out" {
 test "water that may be flowing freely doesn't rule a pipe out" {
   var survey = Survey.new("F")
   pipes = ["F>A", "A>B"].map(sketch => Pipe { ..samples.pipe(sketch), diameter: 0.15 })
-  survey.add(chamber("F", 12, 11.7), pipes)
-  survey.add(chamber("A", 12, 11.68), [])
+  samples.add(edit survey, chamber("F", 12, 11.7), pipes)
+  survey.add_manhole(chamber("A", 12, 11.68))
   expect diagnose(survey, samples.sensors("A=11.86"), freshness).ruled_out.is_empty()
 }
 
@@ -89,7 +89,7 @@ test "water that may be flowing freely doesn't rule a pipe out" {
 test "a trickle at the flood's height doesn't send the crew past the blockage" {
   var survey = samples.survey("F>J J>N")
   side = Pipe { ..samples.pipe("S>J"), diameter: none }
-  survey.add(chamber("S", 14, 11.9), [side])
+  samples.add(edit survey, chamber("S", 14, 11.9), [side])
   expect suspected(diagnose(survey, samples.sensors("S=11.95 N=9.1"), freshness)) == "FJ JN"
 }
 
@@ -97,8 +97,10 @@ test "a trickle at the flood's height doesn't send the crew past the blockage" {
 test "a sensor rules out nothing if the flood's height is unknown" {
   var survey = Survey.new("F")
   trunk = Pipe { ..samples.pipe("A>B"), diameter: 1.2 }
-  survey.add(Manhole { ..samples.manhole("F"), cover: none, invert: 11.4 }, [samples.pipe("F>A")])
-  survey.add(chamber("A", 14, 11), [trunk])
+  samples.add(edit survey, Manhole { ..samples.manhole("F"), cover: none, invert: 11.4 }, [
+    samples.pipe("F>A"),
+  ])
+  samples.add(edit survey, chamber("A", 14, 11), [trunk])
   expect suspected(diagnose(survey, samples.sensors("A=12"), freshness)) == "FA, AB"
 }
 
@@ -277,7 +279,7 @@ test "whichever end is right about a pump, a pipe that's ruled out is the only w
   at = each(0..min(pipes.size, 4))
   var survey = tangle.survey(), pumped = copy pipes
   pumped[at].is_pumped = true
-  survey.add(survey.manholes[pipes[at].to], [pumped[at]])
+  survey.add_pipes([pumped[at]])
   for pipe, witnesses in diagnose(survey, samples.sensors("B=12"), freshness).ruled_out {
     expect is_needed(pipe, witnesses.nearest, pipes) and is_needed(pipe, witnesses.nearest, pumped)
   }
@@ -296,7 +298,7 @@ test "level water only rules pipes out if the flood surely drains to it" (tangle
 
 test "level water rules out neither of two parallel pipes" {
   var survey = samples.survey("F>A A>B B>C")
-  survey.add(samples.manhole("A"), [Pipe { ..samples.pipe("A>B"), id: "twin" }])
+  survey.add_pipes([Pipe { ..samples.pipe("A>B"), id: "twin" }])
   expect suspected(diagnose(survey, samples.sensors("C=12"), freshness)) == "AB, twin"
 }
 

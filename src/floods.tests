@@ -261,7 +261,7 @@ fn add_manhole(edit survey: Survey, town: Town, n: Int, is_buried: Bool) {
   }
 
   links = town.links.filter(link => link.from == n or link.to == n)
-  survey.add(manhole, links.map(link => link.pipe()))
+  samples.add(edit survey, manhole, links.map(link => link.pipe()))
 }
 
 fn sensor(edit rng: random.Rng, n: Int, node: Node, water: Int, age: Duration) -> Sensor {

@@ -32,10 +32,10 @@ test "a manhole is backed up from the top of its smallest outlet" {
   var survey = samples.survey("F>A A>B")
   expect normal_limit(survey, each("A", "B")) == 9.3
 
-  survey.add(samples.manhole("C"), [Pipe { ..samples.pipe("A>C"), diameter: 0.15 }])
+  samples.add(edit survey, samples.manhole("C"), [Pipe { ..samples.pipe("A>C"), diameter: 0.15 }])
   expect normal_limit(survey, "A") == 9.15
 
-  survey.add(samples.manhole("D"), [Pipe { ..samples.pipe("A>D"), diameter: none }])
+  samples.add(edit survey, samples.manhole("D"), [Pipe { ..samples.pipe("A>D"), diameter: none }])
   expect normal_limit(survey, "A") is none
 }
 

@@ -38,6 +38,6 @@ test unexplored {
 
 test "parallel pipes upstream aren't a fork, as they spill nowhere new" {
   var survey = samples.survey("U>F F>A")
-  survey.add(samples.manhole("U"), [Pipe { ..samples.pipe("U>F"), id: "twin" }])
+  survey.add_pipes([Pipe { ..samples.pipe("U>F"), id: "twin" }])
   expect diagnosed(survey).unexplored.is_empty()
 }

@@ -176,8 +176,8 @@ test "the walk goes on past a pipe that one end has backwards" {
 
 test "the walk goes on past a failed request, if a bypass shows what lies beyond it" {
   var map = street()
-  map.add(chamber("Y", 12.5, 9.6), [named("Q1", "M2>Y"), named("Q2", "Y>M5")])
-  map.add(outfall("Z", 12.5, 9.2), [named("Q3", "M4>Z")])
+  samples.add(edit map, chamber("Y", 12.5, 9.6), [named("Q1", "M2>Y"), named("Q2", "Y>M5")])
+  samples.add(edit map, outfall("Z", 12.5, 9.2), [named("Q3", "M4>Z")])
   Peers.serve(map)
   Peers.trouble("map", "M3", unavailable)
   with_servers(() => {
@@ -594,7 +594,7 @@ test "a long wait is kept if it ends within the time limit" {
 
 test "a shorter wait doesn't cut a longer one short" {
   var map = street()
-  map.add(outfall("X", 12.5, 9.8), [named("Q", "M1>X")])
+  samples.add(edit map, outfall("X", 12.5, 9.8), [named("Q", "M1>X")])
   Peers.serve(map)
   Peers.trouble("map", "M2", :once(FakeResponse { ..wait_for(3), delay_ms: 200 }))
   Peers.trouble("map", "X", :once(FakeResponse { ..wait_for(1), delay_ms: 500 }))

@@ -146,7 +146,7 @@ test "ordinary flow at the top of what may be a rising main discredits no sensor
 // S drains to both M4 and X, which is why x is trusted.
 test "level water beyond what may be a pump rules nothing out, even if it's trusted" {
   var survey = street_with_disputed_pump(13, 11)
-  survey.add(chamber("S", 13, 11.2), [named("S1", "S>M4"), named("S2", "S>X")])
+  samples.add(edit survey, chamber("S", 13, 11.2), [named("S1", "S>M4"), named("S2", "S>X")])
   text = reported(survey, [gauge("x", "X", 12)])
   expect text.contains("\nx  in X  12.000 m, backed up level with the flood\n")
   expect not text.contains("ruled out") and not text.contains("Only sensor")
@@ -154,8 +154,8 @@ test "level water beyond what may be a pump rules nothing out, even if it's trus
 
 test "a low wet well that may pump into the flood doesn't cast doubt on it" {
   var survey = street()
-  survey.add(survey.manholes["M1"], [named("R", "W>M1")])
-  survey.add(Manhole { ..chamber("W", 9, 5), high_water: 6.5 }, [named("R", "W^M1")])
+  survey.add_pipes([named("R", "W>M1")])
+  samples.add(edit survey, Manhole { ..chamber("W", 9, 5), high_water: 6.5 }, [named("R", "W^M1")])
   text = reported(survey, [gauge("w", "W", 5.8)])
   expect not text.contains("A sensor conflicts with a flood here")
   expect text.contains("\nw  in W  not used: across a pipe that may be pumped\n")
@@ -410,7 +410,7 @@ test "a look beyond what may be a pump isn't used, and isn't asked for again" {
 
 test "twin pipes above a full manhole are unlikely, however near an overflow's normal flow is" {
   var survey = street_with_overflow(is_listed_first: each(true, false))
-  survey.add(survey.manholes["M1"], [named("T", "M1>M2")])
+  survey.add_pipes([named("T", "M1>M2")])
   (full, rest) = each(("M3", "100 m along P3, P4"), ("M4", "50 m along P4"))
   text =
     reported(survey, [gauge("x", "X", 9.85), gauge("b", "M5", 9.25)], samples.visits("{full}=full"))

@@ -15,6 +15,12 @@ pub fn pipe(sketch: Str) -> Pipe {
   Pipe { id: "{from}{to}", from, to, is_pumped, length: 50, diameter: 0.3 }
 }
 
+// Adds one of the map's answers.
+pub fn add(edit sewer: Survey, take described: Manhole, pipes: [Pipe]) {
+  sewer.add_manhole(described)
+  sewer.add_pipes(pipes)
+}
+
 // Builds a sewer that's flooded at F from a sketch such as "F>A A>B". Its manholes are all alike:
 // the channel is at 9 m, the top of the pipes at 9.3 m, and the cover at 12 m.
 pub fn survey(sketch: Str, failed: [Str] = [], unfetched: [Str] = []) -> Survey {
@@ -25,7 +31,7 @@ pub fn survey(sketch: Str, failed: [Str] = [], unfetched: [Str] = []) -> Survey 
       if failed.has(id) {
         built.add_failure(id, "no answer")
       } else if not unfetched.has(id) {
-        built.add(manhole(id), [link])
+        add(edit built, manhole(id), [link])
       }
     }
   }
@@ -37,7 +43,7 @@ pub fn survey(sketch: Str, failed: [Str] = [], unfetched: [Str] = []) -> Survey 
 pub fn change(edit sewer: Survey, id: Str, how: fn(edit Manhole)) {
   var changed = copy sewer.manholes[id]
   how(edit changed)
-  sewer.add(changed, [])
+  sewer.add_manhole(changed)
 }
 
 pub fn names(pipes: [Pipe]) -> Text { pipes.map(link => link.id).join(" ") }

@@ -52,14 +52,27 @@ pub spec fn Survey.knows(self, pipe: Pipe) -> Bool {
   includes(@outlets(pipe.from), pipe) and includes(@inlets(pipe.to), pipe)
 }
 
-// A pipe counts at both of its ends, even if the map only lists it at one.
-pub fn Survey.add(edit self, take manhole: Manhole, pipes: [Pipe]) {
+pub fn Survey.add_manhole(edit self, take manhole: Manhole) {
   claim @manholes.get(manhole.id) == manhole
   claim every id: Text {
     id == manhole.id or @manholes.get(id) == (old @manholes).get(id)
   }
 
   claim @flooded == old @flooded and identical(@failures, old @failures)
+  claim identical(@pipes_at, old @pipes_at)
+
+  @manholes.put(manhole.id, manhole)
+}
+
+// Adds pipes that were fetched together. Each counts at both of its ends, even if the map only
+// lists it at one.
+//
+// Two ends can disagree on a pipe's size. One that's already known stays as it is. A new one has
+// the first length that these give it, but the smallest diameter, since their order comes from the
+// map's order of pipes, which mustn't change how likely a stretch is.
+pub fn Survey.add_pipes(edit self, pipes: [Pipe]) {
+  claim @flooded == old @flooded and identical(@failures, old @failures)
+  claim identical(@manholes, old @manholes)
 
   // No pipe is lost, and none is made up.
   claim every pipe in pipes { @knows(pipe) }
@@ -68,9 +81,12 @@ pub fn Survey.add(edit self, take manhole: Manhole, pipes: [Pipe]) {
   }
 
   claim every pipe: Pipe {
-    if @outlets(pipe.from).has(pipe) { (old self).outlets(pipe.from).has(pipe) or pipes.has(pipe) }
+    if @outlets(pipe.from).has(pipe) {
+      (old self).outlets(pipe.from).has(pipe) or is_drawn_from(pipe, pipes)
+    }
   }
 
+  diameters = smallest_diameters(pipes)
   for at, pipe in pipes {
     invariant every sent in pipes[..at] {
       includes(@kept_at(sent.from), sent) and includes(@kept_at(sent.to), sent)
@@ -81,17 +97,48 @@ pub fn Survey.add(edit self, take manhole: Manhole, pipes: [Pipe]) {
     }
 
     invariant every id: Text {
-      every kept in @kept_at(id) { (old self).kept_at(id).has(kept) or pipes.has(kept) }
+      every kept in @kept_at(id) {
+        (old self).kept_at(id).has(kept) or is_drawn_from(kept, pipes)
+      }
     }
 
-    @add_pipe_at(pipe.from, pipe)
-    @add_pipe_at(pipe.to, pipe)
+    sized = Pipe { ..pipe, diameter: diameters.get(pipe.key()) }
+    prove is_drawn_from(sized, pipes)
+    @add_if_new(pipe.from, sized)
+    @add_if_new(pipe.to, sized)
   }
-
-  @manholes.put(manhole.id, manhole)
 }
 
-fn Survey.add_pipe_at(edit self, end: Str, pipe: Pipe) {
+// Whether this is one of the pipes that were sent, with a diameter that was sent for that pipe.
+spec fn is_drawn_from(pipe: Pipe, sent: [Pipe]) -> Bool {
+  any other in sent { Pipe { ..other, diameter: pipe.diameter } == pipe }
+    and any other in sent { Pipe { ..other, length: pipe.length } == pipe }
+}
+
+fn smallest_diameters(pipes: [Pipe]) -> Map<PipeKey, Length> {
+  claim every pipe in pipes {
+    any other in pipes {
+      other.key() == pipe.key() and other.diameter == result.get(pipe.key())
+    }
+  }
+
+  var diameters = Map<PipeKey, Length>()
+  for at, pipe in pipes {
+    invariant every key, least in diameters {
+      any other in pipes { other.key() == key and other.diameter == least }
+    }
+
+    invariant every other in pipes[..at] { other.diameter is none or diameters.has(other.key()) }
+
+    diameter = pipe.diameter else continue
+    edit least = diameters.get_or_insert(pipe.key(), diameter)
+    if diameter < least { least = diameter }
+  }
+
+  diameters
+}
+
+fn Survey.add_if_new(edit self, end: Str, pipe: Pipe) {
   claim includes(@kept_at(end), pipe)
   claim @kept_at(end) == (old self).kept_at(end)
     or @kept_at(end) == (old self).kept_at(end) + [pipe]
@@ -103,11 +150,11 @@ fn Survey.add_pipe_at(edit self, end: Str, pipe: Pipe) {
 
 spec fn Survey.kept_at(self, id: Str) -> [Pipe] { @pipes_at.get(id) else [] }
 
-pub type PipeKey = (Str, Str, Str, Bool)
+type PipeKey = (Str, Str, Str, Bool)
 
 // What a pipe is known by. If its two ends disagree on whether it's pumped, it's kept as both
 // kinds. Believing just one could hide either a pump or the pipes beyond it.
-pub fn Pipe.key(self) -> PipeKey { (@id, @from, @to, @is_pumped) }
+fn Pipe.key(self) -> PipeKey { (@id, @from, @to, @is_pumped) }
 
 pub fn Survey.add_failure(edit self, id: Str, reason: Str) { @failures[id] = reason }
 

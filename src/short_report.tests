@@ -66,8 +66,8 @@ test "a short report says that one stretch isn't shown" {
 
 test "a short report counts the other stretches before it names a lone sensor" {
   var survey = street()
-  survey.add(outfall("X", 12.5, 9.8), [named("Q1", "M1>X")])
-  survey.add(outfall("Y", 12.5, 9.8), [named("Q2", "M1>Y")])
+  samples.add(edit survey, outfall("X", 12.5, 9.8), [named("Q1", "M1>X")])
+  samples.add(edit survey, outfall("Y", 12.5, 9.8), [named("Q2", "M1>Y")])
   text = reported(survey, [gauge("b", "M3", 9.65)], is_short: true)
   expect lines_under(text, "WHERE TO LOOK") == [
     "Stretch A, likely: M1 to M3, 100 m along P1, P2",
@@ -178,7 +178,10 @@ test "a short report keeps one way through a fork, and every pipe that's ruled o
 
 test "a short report shows a failed map request as an unexplored branch" {
   var survey = Survey.new("M1")
-  for id in ["M1", "M2", "M3"] { survey.add(street().manholes[id], street().outlets(id)) }
+  for id in ["M1", "M2", "M3"] {
+    samples.add(edit survey, street().manholes[id], street().outlets(id))
+  }
+
   survey.add_failure("M4", "no answer")
   text = reported(survey, is_short: true)
   expect text.contains("\nINCOMPLETE: 1 map request failed.\n")

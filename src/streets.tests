@@ -20,10 +20,10 @@ pub fn gauge(id: Str, at: Str, water: Height, age: Duration = 0s) -> Sensor {
 // P1 joins M1 to M2, and so on. M1's channel is at 10 m, and each one after is 0.2 m lower.
 pub fn street(size: Int = 5, listed_first: [Pipe] = []) -> Survey {
   var survey = Survey.new("M1")
-  survey.add(chamber("M1", 12, 10), listed_first)
+  samples.add(edit survey, chamber("M1", 12, 10), listed_first)
   for n in 1..size {
     invert = Height(Metres.units(10_000 - 200 * n))
-    survey.add(chamber("M{n + 1}", 12.5, invert), [named("P{n}", "M{n}>M{n + 1}")])
+    samples.add(edit survey, chamber("M{n + 1}", 12.5, invert), [named("P{n}", "M{n}>M{n + 1}")])
   }
 
   survey
@@ -33,16 +33,18 @@ pub fn street(size: Int = 5, listed_first: [Pipe] = []) -> Survey {
 pub fn street_with_overflow(is_listed_first: Bool = false) -> Survey {
   overflow = named("Q", "M2>X")
   var survey = if is_listed_first { street(listed_first: [overflow]) } else { street() }
-  survey.add(outfall("X", 12.5, 9.8), [overflow])
+  samples.add(edit survey, outfall("X", 12.5, 9.8), [overflow])
   survey
 }
 
 // M5 calls R gravity, and X calls it pumped. The outfall Y lies 0.2 m under X.
 pub fn street_with_disputed_pump(cover: Height, invert: Height) -> Survey {
   var survey = street()
-  survey.add(Manhole { ..survey.manholes["M5"], high_water: 10 }, [named("R", "M5>X")])
-  survey.add(chamber("X", cover, invert), [named("R", "M5^X")])
-  survey.add(outfall("Y", cover, Height(invert - 0.2)), [named("Q", "X>Y")])
+  samples.add(edit survey, Manhole { ..survey.manholes["M5"], high_water: 10 }, [
+    named("R", "M5>X"),
+  ])
+  samples.add(edit survey, chamber("X", cover, invert), [named("R", "M5^X")])
+  samples.add(edit survey, outfall("Y", cover, Height(invert - 0.2)), [named("Q", "X>Y")])
   survey
 }
 
@@ -55,6 +57,6 @@ pub fn street_with_m3_at(invert: Height?) -> Survey {
 // M5 is a wet well, and its pump R leads to X, which isn't on the map.
 pub fn street_with_pump(high_water: Height) -> Survey {
   var survey = street()
-  survey.add(Manhole { ..survey.manholes["M5"], high_water }, [named("R", "M5^X")])
+  samples.add(edit survey, Manhole { ..survey.manholes["M5"], high_water }, [named("R", "M5^X")])
   survey
 }

@@ -47,7 +47,7 @@ pub fn Tangle.survey(self, failed: Spot? = none, unfetched: Spot? = none) -> Sur
     if spot == failed or spot == unfetched { continue }
 
     manhole = Manhole { ..samples.manhole(id), cover: if spot is :f { 12 } else { 13 } }
-    survey.add(manhole, @pipes().filter(pipe => pipe.from == id or pipe.to == id))
+    samples.add(edit survey, manhole, @pipes().filter(pipe => pipe.from == id or pipe.to == id))
   }
 
   survey
@@ -66,7 +66,7 @@ pub fn Tangle.dispute(self, at: Int, is_reversed: Bool) -> Dispute {
   pipe = pipes[at]
   var survey = @survey(), pump = Pipe { ..pipe, is_pumped: true }
   if is_reversed { swap(edit pump.from, edit pump.to) }
-  survey.add(survey.manholes[pipe.to], [pump])
+  survey.add_pipes([pump])
   Dispute {
     survey,
     listed: pipes.filter(other => other != pump) + [pump],

@@ -1,6 +1,6 @@
 // Walks the map outward from the flooded manhole, a ring of manholes at a time.
 import ./remote { Answer, RequestFailed }
-import ./sewer { Length, Manhole, Pipe, PipeKey, Survey }
+import ./sewer { Manhole, Pipe, Survey }
 
 // Both are counted in pipes.
 pub data Reach { downstream: Size, up_branches: Size }
@@ -90,34 +90,29 @@ fn record(edit survey: Survey, answers: [(Text, Answer<Fetched>)]) {
         and any (_, answer) in answers { answer is :answered(fetched) and fetched.0 == manhole })
   }
 
-  diameters = narrowest(answers)
+  var pipes = List<Pipe>()
   for at, (id, answer) in answers {
-    invariant every (asked, earlier) in answers[..at] { is_recorded(survey, asked, earlier) }
+    // Each answer so far is recorded, apart from its pipes, which are still to be added.
+    invariant every (asked, earlier) in answers[..at] {
+      match earlier {
+        :answered((kept, sent)) => survey.manholes.has(kept.id)
+          and every pipe in sent { pipes.has(pipe) }
+        :failed(_) => survey.failures.has(asked)
+      }
+    }
+
     invariant adds_to(survey, old survey)
 
     match answer {
-      :answered((manhole, pipes)) => {
-        survey.add(manhole, pipes.map(pipe => Pipe { ..pipe, diameter: diameters.get(pipe.key()) }))
+      :answered((manhole, listed)) => {
+        survey.add_manhole(manhole)
+        pipes.extend(listed)
       }
       :failed(reason) => survey.add_failure(id, reason)
     }
   }
-}
 
-// A pipe keeps the diameter that was sent first. But a ring's answers are only in the order that
-// the map listed the pipes to them, so among those, the smallest counts.
-fn narrowest(answers: [(Text, Answer<Fetched>)]) -> Map<PipeKey, Length> {
-  var diameters = Map<PipeKey, Length>()
-  for (_, answer) in answers {
-    :answered((_, pipes)) = answer else continue
-    for pipe in pipes {
-      diameter = pipe.diameter else continue
-      edit least = diameters.get_or_insert(pipe.key(), diameter)
-      if diameter < least { least = diameter }
-    }
-  }
-
-  diameters
+  survey.add_pipes(pipes)
 }
 
 spec fn is_recorded(survey: Survey, id: Str, answer: Answer<Fetched>) -> Bool {

@@ -1,6 +1,6 @@
 import ./samples
 import ./sewer { Height, Manhole }
-import ./tangles { Dispute, Spot, Tangle, drains_to }
+import ./tangles { Dispute, Spot, Tangle, drains_to, visits_of }
 
 fn look_in_a(pipes: Str, visits: Str) -> Look {
   samples.visits(visits).weigh(samples.survey(pipes))["A"]
@@ -32,9 +32,8 @@ test "a low wet well is firm if its high-water mark is known to be 0.15 m below 
 
 // A tangle's manholes all lie deep, but its wet wells have no high-water marks.
 test "looks are weighed as a slow model does" (tangle: Tangle, seen: List<(Spot, Sight)>) {
-  Dispute { survey, listed, gravity } =
-    tangle.dispute(each(0..min(tangle.pipes().size, 4)), each(false, true))
-  sights = Map.of(seen, ((spot, sight)) => (spot.id(), sight))
+  Dispute { survey, listed, gravity } = tangle.each_dispute()
+  sights = visits_of(seen).sights
   below = sights.keys().filter(id => id != "F" and drains_to(gravity, "F", id))
   firm = below.filter(
     id => sights[id] is :low and not listed.any(pipe => pipe.is_pumped and pipe.from == id)

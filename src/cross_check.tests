@@ -1,7 +1,7 @@
-import ./crew { Sight, Visits }
+import ./crew { Sight }
 import ./samples
 import ./sewer { Manhole, Pipe }
-import ./tangles { Dispute, Spot, Tangle, both_ways, drains_to }
+import ./tangles { Dispute, Spot, Tangle, both_ways, drains_to, visits_of }
 
 // The manholes of the sensors that are still trusted. The flood at F stands at 12 m.
 fn trusted(pipes: Str, heights: Str) -> Text {
@@ -148,8 +148,7 @@ test "just the sensors that conflict, or are across a pump, are set aside" (tang
 }
 
 test "that holds too where only one end of a pipe calls it pumped" (tangle: Tangle) {
-  Dispute { survey, listed, gravity } =
-    tangle.dispute(each(0..min(tangle.pipes().size, 4)), each(false, true))
+  Dispute { survey, listed, gravity } = tangle.each_dispute()
   expect marks(check(survey, tangle.sensors(), samples.freshness))
     == believed(tangle, listed, gravity)
 }
@@ -168,9 +167,8 @@ test "the sensors that give way to a look might as well not be there" (
   tangle: Tangle,
   seen: List<(Spot, Sight)>,
 ) {
-  Dispute { survey, listed, gravity } =
-    tangle.dispute(each(0..min(tangle.pipes().size, 4)), each(false, true))
-  looks = Visits { sights: Map.of(seen, ((spot, sight)) => (spot.id(), sight)) }.weigh(survey)
+  Dispute { survey, listed, gravity } = tangle.each_dispute()
+  looks = visits_of(seen).weigh(survey)
   gauges = tangle.gauges.filter(
     ((spot, depth)) => not gives_way(survey, gravity, looks, spot.id(), depth.height)
   )

@@ -6,7 +6,7 @@ import ./readings { Reading, Reference }
 import ./samples { freshness, names }
 import ./sewer { Manhole }
 import ./streets { chamber }
-import ./tangles { Dispute, Link, Spot, Tangle, both_ways, drains_to }
+import ./tangles { Dispute, Spot, Tangle, both_ways, drains_to, visits_of }
 
 fn suspected(found: Findings) -> Text {
   found.stretches.map(stretch => names(stretch.pipes)).join(", ")
@@ -239,7 +239,7 @@ test "used looks rule out and rank just as sensors in their manholes would" (
   seen: List<(Spot, Sight)>,
 ) {
   survey = tangle.survey()
-  visits = Visits { sights: Map.of(seen, ((spot, sight)) => (spot.id(), sight)) }
+  visits = visits_of(seen)
   found = diagnose(survey, [], freshness, visits)
   sensors = found.looks.filter_map((id, look) => match look {
     :full => samples.sensor(id, 12)
@@ -265,7 +265,7 @@ fn is_needed(pipe: Pipe, witness: Str, pipes: [Pipe]) -> Bool {
 
 test "whatever a failed request hid, a pipe that's ruled out is the only way" (tangle: Tangle) {
   (failed, unfetched): (Spot, Spot) = each((:c, :d), (:d, :c))
-  hidden = Tangle { ..tangle, links: tangle.links + [Link { from: :c, to: :d, is_pumped: false }] }
+  hidden = tangle.with_links([(:c, :d)])
   sensors = samples.sensors(each("A=12", "B=12"))
   for pipe, witnesses in diagnose(hidden.survey(failed, unfetched), sensors, freshness).ruled_out {
     expect is_needed(pipe, witnesses.nearest, hidden.pipes())
@@ -275,21 +275,16 @@ test "whatever a failed request hid, a pipe that's ruled out is the only way" (t
 test "whichever end is right about a pump, a pipe that's ruled out is the only way" (
   tangle: Tangle,
 ) {
-  pipes = tangle.pipes()
-  at = each(0..min(pipes.size, 4))
-  var survey = tangle.survey(), pumped = copy pipes
-  pumped[at].is_pumped = true
-  survey.add_pipes([pumped[at]])
+  Dispute { survey, gravity, .. } = tangle.each_dispute()
   for pipe, witnesses in diagnose(survey, samples.sensors("B=12"), freshness).ruled_out {
-    expect is_needed(pipe, witnesses.nearest, pipes) and is_needed(pipe, witnesses.nearest, pumped)
+    expect is_needed(pipe, witnesses.nearest, tangle.pipes())
+    expect is_needed(pipe, witnesses.nearest, gravity)
   }
 }
 
 test "level water only rules pipes out if the flood surely drains to it" (tangle: Tangle) {
   // C drains to both A and B, so that B's sensor is trusted even if AB may be pumped.
-  links =
-    [(Spot.a, Spot.b), (:c, :a), (:c, :b)].map(((from, to)) => Link { from, to, is_pumped: false })
-  joined = Tangle { ..tangle, links: links + tangle.links }
+  joined = tangle.with_links([(:a, :b), (:c, :a), (:c, :b)])
   Dispute { survey, gravity, .. } = joined.dispute(1, each(false, true))
   found = diagnose(survey, samples.sensors("B=12"), freshness)
   expect has_water(found.levels, "B", :at_flood_height)
@@ -335,8 +330,7 @@ test "sensors that only a pump joins to the flood change no stretch" (tangle: Ta
 }
 
 test "sensors beyond what may be a pump change nothing but the list of sensors" (tangle: Tangle) {
-  Dispute { survey, gravity, .. } =
-    tangle.dispute(each(0..min(tangle.pipes().size, 4)), each(false, true))
+  Dispute { survey, gravity, .. } = tangle.each_dispute()
   near = tangle.sensors().filter(sensor => drains_to(both_ways(gravity), "F", sensor.manhole))
   without = diagnose(survey, near, freshness)
   found = diagnose(survey, tangle.sensors(), freshness)
@@ -344,8 +338,7 @@ test "sensors beyond what may be a pump change nothing but the list of sensors" 
 }
 
 test "no end calls a pipe pumped between two levels that rank a stretch" (tangle: Tangle) {
-  Dispute { survey, gravity, .. } =
-    tangle.dispute(each(0..min(tangle.pipes().size, 4)), each(false, true))
+  Dispute { survey, gravity, .. } = tangle.each_dispute()
   sensors = each(tangle.sensors(), [samples.sensor(each("A", "B"), each(9.1, 12))])
   for stretch in diagnose(survey, sensors, freshness).stretches {
     for clue in [stretch.above, stretch.below else stretch.above] {

@@ -1,7 +1,7 @@
 import ./routes
 import ./samples { names }
 import ./sewer { Manhole }
-import ./tangles { Spot, Tangle }
+import ./tangles { Spot, Tangle, backwards }
 
 // Ranks all of the routes' pipes, with none ruled out.
 fn ranked(pipes: Str, heights: Str) -> Text {
@@ -112,7 +112,7 @@ test "a stretch is unlikely above any level water, and else has the best of its 
   pipes = routes.follow(survey, Map()).pipes
   for stretch in rank(survey, pipes, pipes, clues) {
     ids = stretch.manholes()
-    uphill = pipes.map(pipe => Pipe { ..pipe, from: pipe.to, to: pipe.from })
+    uphill = pipes.map(backwards)
     above = closest(first_signs(ids[..1], uphill, clues))
     is_below_normal = above.all(clue => clue.sign is :normal)
     expect above.has(stretch.above) and (stretch.above.sign is :normal) == is_below_normal

@@ -1,4 +1,5 @@
 // Maps of five manholes that are joined in any way at all, with sensors that read anything.
+import ./crew { Sight, Visits }
 import ./readings { Sensor }
 import ./samples
 import ./sewer { Height, Manhole, Pipe, Survey }
@@ -74,6 +75,20 @@ pub fn Tangle.dispute(self, at: Int, is_reversed: Bool) -> Dispute {
   }
 }
 
+// Each choice runs the test again. The links are drawn at random, so later pipes would add time but
+// no new kind of case.
+const max_disputed = 4
+
+// Runs the test with each of the first few pipes in dispute, reversed and not.
+pub fn Tangle.each_dispute(self) -> Dispute {
+  @dispute(each(0..min(@pipes().size, max_disputed)), each(false, true))
+}
+
+// If a manhole is seen twice, the later sight counts.
+pub fn visits_of(seen: [(Spot, Sight)]) -> Visits {
+  Visits { sights: Map.of(seen, ((spot, sight)) => (spot.id(), sight)) }
+}
+
 pub fn drains_to(pipes: [Pipe], upper: Str, lower: Str) -> Bool {
   var below: List<Text> = [upper]
   for _ in Spot.all {
@@ -85,6 +100,6 @@ pub fn drains_to(pipes: [Pipe], upper: Str, lower: Str) -> Bool {
   below.has(lower)
 }
 
-pub fn both_ways(pipes: [Pipe]) -> List<Pipe> {
-  pipes + pipes.map(pipe => Pipe { ..pipe, from: pipe.to, to: pipe.from })
-}
+pub fn backwards(pipe: Pipe) -> Pipe { Pipe { ..pipe, from: pipe.to, to: pipe.from } }
+
+pub fn both_ways(pipes: [Pipe]) -> List<Pipe> { pipes + pipes.map(backwards) }

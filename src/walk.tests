@@ -6,7 +6,7 @@ import ./readings { Sensor }
 import ./samples
 import ./sewer { Length }
 import ./stretches { Likelihood }
-import ./tangles { Spot, Tangle }
+import ./tangles { Spot, Tangle, backwards }
 
 // The manholes that were fetched, and then those that failed. Requests for X always fail.
 fn walked(sketch: Str, downstream: Size, up_branches: Size) -> Text {
@@ -116,7 +116,7 @@ fn add_slip(edit answers: Answers, id: Str, number: u8, slip: Slip) {
   pipe = fetched.1[at]
   match slip {
     :omitted => _ = fetched.1.remove(at)
-    :reversed => fetched.1[at] = Pipe { ..pipe, from: pipe.to, to: pipe.from }
+    :reversed => fetched.1[at] = backwards(pipe)
     :pumped => fetched.1[at].is_pumped = true
     :request_fails => _ = answers.swap_remove(id)
   }
@@ -142,7 +142,7 @@ test "it asks for just what the answers put within reach, and blames --reach for
 
   sent = survey.manholes.keys().flat_map(id => answers[id].1)
   below = within(reach.downstream, ["F"], sent)
-  uphill = sent.map(pipe => Pipe { ..pipe, from: pipe.to, to: pipe.from })
+  uphill = sent.map(backwards)
   expect Set.of(survey.manholes.keys() + survey.failures.keys())
     == Set.of(within(reach.up_branches, below, uphill))
   for branch in findings.diagnose(survey, [], samples.freshness).unexplored {

@@ -1,4 +1,3 @@
-import ./findings
 import ./samples
 
 fn planned(pipes: Str, heights: Str, buried: Str = "") -> List<Task> {
@@ -7,7 +6,7 @@ fn planned(pipes: Str, heights: Str, buried: Str = "") -> List<Task> {
     samples.change(edit survey, id, (edit manhole) => manhole.access = :barred("buried"))
   }
 
-  found = findings.diagnose(survey, samples.sensors(heights), samples.freshness)
+  found = samples.diagnosed(survey, samples.sensors(heights))
   plan(survey, found.stretches, found.visits).map(step => step.task)
 }
 

@@ -1,21 +1,29 @@
 import random
 import ./crew { Visits }
-import ./findings
 import ./floods { Layout }
 import ./readings { Sensor }
-import ./samples
+import ./samples { diagnosed }
 import ./sewer { Length }
 import ./stretches { Likelihood }
 import ./tangles { Spot, Tangle, backwards }
 
+// What the map answers for each manhole. A request for any other fails.
+type Answers = Map<Text, Fetched>
+
+fn answers_of(map: Survey) -> Answers {
+  Map.of(map.manholes.values(), manhole => {
+    (copy manhole.id, (copy manhole, map.inlets(manhole.id) + map.outlets(manhole.id)))
+  })
+}
+
+fn surveyed(flooded: Str, answers: Answers, reach: Reach) -> Survey {
+  explore(flooded, reach, id => answers.get(id) else fail RequestFailed { reason: "no answer" })
+}
+
 // The manholes that were fetched, and then those that failed. Requests for X always fail.
 fn walked(sketch: Str, downstream: Size, up_branches: Size) -> Text {
-  map = samples.survey(sketch)
-  survey = explore("F", Reach { downstream, up_branches }, id => {
-    if id == "X" { fail RequestFailed { reason: "no answer" } }
-    (samples.manhole(id), map.inlets(id) + map.outlets(id))
-  })
-
+  answers = answers_of(samples.survey(sketch, failed: ["X"]))
+  survey = surveyed("F", answers, Reach { downstream, up_branches })
   (survey.manholes.keys() + survey.failures.map((id, _) => "!{id}")).join(" ")
 }
 
@@ -31,35 +39,18 @@ test walked {
 
 test "however far it walks, the blocked pipe is never dropped" (seed: u64) {
   flood = floods.generate(seed, each(Layout.all))
-  map = flood.survey
-  survey = explore(map.flooded, Reach { downstream: each(0, 2, 30), up_branches: 3 }, id => {
-    manhole = map.manholes.get(id) else fail RequestFailed { reason: "no answer" }
-    (copy manhole, map.inlets(id) + map.outlets(id))
-  })
-
+  reach = Reach { downstream: each(0, 2, 30), up_branches: 3 }
+  survey = surveyed(flood.survey.flooded, answers_of(flood.survey), reach)
   sensors = (flood.honest + flood.broken).filter(sensor => survey.manholes.has(sensor.manhole))
-  expect flood.is_covered_by(findings.diagnose(survey, sensors, samples.freshness))
+  expect flood.is_covered_by(diagnosed(survey, sensors))
 }
 
 // ## The order in which the map lists pipes
 
-// What the map answers for each manhole. A request for any other fails.
-type Answers = Map<Text, Fetched>
-
-fn answers_of(map: Survey) -> Answers {
-  Map.of(map.manholes.values(), manhole => {
-    (copy manhole.id, (copy manhole, map.inlets(manhole.id) + map.outlets(manhole.id)))
-  })
-}
-
-fn surveyed(flooded: Str, answers: Answers, reach: Reach) -> Survey {
-  explore(flooded, reach, id => answers.get(id) else fail RequestFailed { reason: "no answer" })
-}
-
 // Each stretch's likelihood, by its pipes.
 fn ranks(survey: Survey, sensors: [Sensor], visits: Visits) -> Map<List<Text>, Likelihood> {
   read = sensors.filter(sensor => survey.manholes.has(sensor.manhole))
-  found = findings.diagnose(survey, read, samples.freshness, visits)
+  found = diagnosed(survey, read, visits)
   Map.of(found.stretches, stretch => (stretch.pipes.map(pipe => pipe.id), stretch.likelihood))
 }
 
@@ -145,7 +136,7 @@ test "it asks for just what the answers put within reach, and blames --reach for
   uphill = sent.map(backwards)
   expect Set.of(survey.manholes.keys() + survey.failures.keys())
     == Set.of(within(reach.up_branches, below, uphill))
-  for branch in findings.diagnose(survey, [], samples.freshness).unexplored {
+  for branch in diagnosed(survey).unexplored {
     if branch.obstacle is :out_of_reach { expect not below.has(branch.manhole) }
   }
 }

@@ -2,13 +2,15 @@
 """Runs the built tool, $PROGRAM, over real sockets: on the demo's town, and on a whole city."""
 import os
 import pathlib
+import re
 import subprocess
 import sys
 import threading
 import time
 
 sys.dont_write_bytecode = True
-sys.path.insert(0, str(pathlib.Path(__file__).resolve().parent.parent / "demo"))
+project = pathlib.Path(__file__).resolve().parent.parent
+sys.path.insert(0, str(project / "demo"))
 from servers import Town, quayside, serving
 
 
@@ -39,6 +41,16 @@ def test_short_report():
     assert "1 more stretch isn't shown, and the blockage may be in it.\n" in text, text
     assert "1. Stretch A: open MH5 (Rope Walk, north end).\n\n" in text, text
     assert "MH21, by P21: unexplored" in text and "SENSORS" not in text, text
+
+
+def test_readme():
+    """Each example prints just what README.md shows, apart from the cuts that it marks."""
+    example = r"demo/servers.py out/which-manhole (.*?)\n.*?```text\n(.*?)```"
+    examples = re.findall(example, (project / "README.md").read_text(), re.DOTALL)
+    assert len(examples) == 3, examples
+    for arguments, shown in examples:
+        text = report(quayside(), 1, *arguments.split())
+        assert re.fullmatch(r"(.*\n)+".join(map(re.escape, shown.split("[...]\n"))), text), text
 
 
 class CountingTown(Town):
@@ -115,6 +127,7 @@ def test_forked_city(size=5000):
 test_demo()
 test_second_run()
 test_short_report()
+test_readme()
 test_a_few_requests_at_a_time()
 test_city()
 test_forked_city()
